@@ -1,0 +1,120 @@
+// Fits the line `utilization = background + cost * rate` to one server's reports, where the rate is
+// in requests per second.
+//
+// Least squares would go wrong here. When the background load rises, the balancer takes requests
+// away, so over time the reports show fewer requests going with more load. This is a Kalman filter
+// instead, which lets the background wander, and learns the cost from what follows each change of
+// rate. It keeps the line as a slope and an anchor: a running mean of the reports, whose error is
+// independent of the slope's. So there's no covariance, and rounding can't make a variance
+// negative.
+
+// Utilizations that differ by less than this aren't told apart.
+const resolution = 0.002
+
+// These are standard deviations: of a report's utilization until that's been learned, of the
+// background's change per report relative to that, and of the cost's relative change per report.
+const initial_noise = 0.01
+const background_drift = 0.5
+const cost_drift = 0.01
+
+// A report this many standard deviations off the line means that the server has changed.
+const surprise = 4.0
+const noise_learning_rate = 0.1
+
+// A server that's pegged at its maximum seems to handle extra requests for free. So the cost isn't
+// lowered to where requests would explain less than this share of the utilization.
+const least_request_share = 0.05
+
+pub type Estimator {
+  // This is none until the server has handled a request.
+  pub readonly cost: F64?,
+  cost_variance: F64,
+  anchor_rate: F64,
+  anchor_utilization: F64,
+  anchor_variance: F64,
+  noise_variance: F64,
+}
+
+pub fn Estimator.new(rate: F64, utilization: F64) -> Estimator {
+  var estimator = Estimator {
+    cost: none,
+    cost_variance: 0.0,
+    anchor_rate: rate,
+    anchor_utilization: utilization,
+    anchor_variance: square(initial_noise),
+    noise_variance: square(initial_noise),
+  }
+
+  estimator.guess_first_cost(rate, utilization)
+  estimator
+}
+
+// One report can't separate the two causes, so requests get all the blame. That's the safe error,
+// since a cost that's too high makes steps too small.
+fn Estimator.guess_first_cost(edit self, rate: F64, utilization: F64) {
+  if @cost is none and rate > 0.0 {
+    cost = highest_cost(rate, utilization)
+    @cost = cost
+    @cost_variance = square(cost / 2.0)
+  }
+}
+
+pub fn Estimator.observe(edit self, rate: F64, utilization: F64) {
+  @guess_first_cost(rate, utilization)
+  @anchor_variance += square(background_drift) * @noise_variance
+  if @cost is some(cost) { @cost_variance += square(cost_drift * cost) }
+
+  error = utilization - @utilization_at(rate)
+  @adapt_variances(rate, error)
+
+  distance = rate - @anchor_rate
+  variance = @report_variance(rate)
+  cost_change = error * distance * @cost_variance / variance
+  @cost_variance *= (@anchor_variance + @noise_variance) / variance
+
+  gain = @anchor_variance / (@anchor_variance + @noise_variance)
+  @anchor_rate += gain * distance
+  @anchor_utilization += gain * (utilization - @anchor_utilization)
+  @anchor_variance = gain * @noise_variance
+
+  if @cost is some(cost) {
+    highest = highest_cost(@anchor_rate, @anchor_utilization)
+    @cost = (cost + cost_change).clamp(min(cost, least_request_share * highest), highest)
+  }
+}
+
+// Learns how noisy the reports are. After a surprise, it also doubts both the background and the
+// cost by enough for either to explain the error, and leaves the next reports to say which did.
+fn Estimator.adapt_variances(edit self, rate: F64, error: F64) {
+  misfit = square(error) / @report_variance(rate)
+  if misfit > square(surprise) {
+    @anchor_variance += square(error)
+    if rate > 0.0 { @cost_variance += square(error / max(rate, @anchor_rate)) }
+  }
+
+  growth = 1.0 + noise_learning_rate * (min(misfit, square(surprise)) - 1.0)
+  @noise_variance = max(@noise_variance * growth, square(resolution))
+}
+
+// How far off the line a report at this rate is expected to be.
+fn Estimator.report_variance(self, rate: F64) -> F64 {
+  square(rate - @anchor_rate) * @cost_variance + @anchor_variance + @noise_variance
+}
+
+pub fn Estimator.utilization_at(self, rate: F64) -> F64 {
+  cost = @cost else return @anchor_utilization
+  @anchor_utilization + cost * (rate - @anchor_rate)
+}
+
+// The line can end up to `resolution` below zero, which means that there's no background load.
+pub fn Estimator.background(self) -> F64 { max(@utilization_at(0.0), 0.0) }
+
+// Whether the rate has varied enough for the cost to be more than a guess.
+pub fn Estimator.is_cost_measured(self) -> Bool {
+  @cost is some(cost) and @cost_variance < square(cost / 4.0)
+}
+
+// The cost that leaves no background load.
+fn highest_cost(rate: F64, utilization: F64) -> F64 { max(utilization, resolution) / rate }
+
+fn square(x: F64) -> F64 { x * x }

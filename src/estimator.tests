@@ -1,0 +1,84 @@
+import random
+
+// Feeds in reports from a server with a known line, at rates from 200 to 400.
+fn Estimator.watch(
+  edit self,
+  cost: F64,
+  background: F64,
+  reports: Int,
+  noise: F64 = 0.0,
+  seed: u64 = 1,
+) {
+  var rng = random.new(seed)
+  for _ in 0..reports {
+    rate = 200.0 + 200.0 * rng.float()
+    @observe(rate, background + cost * rate + noise * rng.normal())
+  }
+}
+
+fn Estimator.is_near(self, cost: F64, background: F64, margin: F64) -> Bool {
+  estimated = @cost else return false
+  (estimated - cost).abs() * 300.0 < margin and (@background() - background).abs() < margin
+}
+
+test "one report blames everything on requests" {
+  estimator = Estimator(100.0, 0.5)
+  expect estimator.cost == 0.005 and estimator.background() == 0.0
+  expect not estimator.is_cost_measured()
+}
+
+test "an idle server shows its background, and its first requests show their cost" {
+  var estimator = Estimator(0.0, 0.2)
+  expect estimator.cost is none and estimator.background() == 0.2
+  estimator.observe(300.0, 0.5)
+  expect estimator.is_near(0.001, 0.2, 0.002) and estimator.is_cost_measured()
+}
+
+test "a varying rate separates cost from background" {
+  cost = each(0.0003, 0.001, 0.002)
+  background = each(0.0, 0.1, 0.6)
+  var estimator = Estimator(300.0, background + cost * 300.0)
+  estimator.watch(cost, background, 20)
+  expect estimator.is_near(cost, background, 0.002)
+}
+
+test "noise averages out" {
+  var estimator = Estimator(300.0, 0.5)
+  estimator.watch(0.001, 0.2, 200, 0.02, u64(each(0..20)))
+  expect estimator.is_near(0.001, 0.2, 0.05)
+}
+
+test "a jump in load at a steady rate is background" {
+  var estimator = Estimator(300.0, 0.5)
+  estimator.watch(0.001, 0.2, 20)
+  for _ in 0..20 { estimator.observe(300.0, 0.5) }
+  estimator.observe(300.0, 0.8)
+  expect estimator.is_near(0.001, 0.5, 0.002)
+}
+
+test "a server that changes is learned again" {
+  cost = each(0.0004, 0.001, 0.003)
+  background = each(0.0, 0.2, 0.5)
+  var estimator = Estimator(300.0, 0.5)
+  estimator.watch(0.001, 0.2, 500)
+  estimator.watch(cost, background, 30, seed: 2)
+  expect estimator.is_near(cost, background, 0.02)
+}
+
+test "the cost survives a long time without requests" {
+  var estimator = Estimator(300.0, 0.5)
+  estimator.watch(0.001, 0.2, 20)
+  for _ in 0..100_000 { estimator.observe(0.0, 0.2) }
+  expect estimator.is_near(0.001, 0.2, 0.002)
+}
+
+test "the cost stays positive and finite, whatever is reported" (picks: List<(u8, u8)>) {
+  rates = [0.0, 1e-12, 1.0, 300.0, 301.0, 1e25]
+  utilizations = [0.0, 1e-300, 0.3, 1.0, 1e6]
+  var estimator = Estimator(0.0, 0.0)
+  for (rate, utilization) in picks {
+    estimator.observe(rates[rate % 6], utilizations[utilization % 5])
+    if estimator.cost is some(cost) { expect cost > 0.0 and cost.is_finite() }
+    expect estimator.background().is_finite()
+  }
+}
