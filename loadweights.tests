@@ -1,9 +1,15 @@
-const settings = Settings { total: 1000 }
+const settings = Settings { total: 1000, stale_after: 30s }
 const abc: List<Text> = ["a", "b", "c"]
 
 fn east_and_west() -> Balancer {
   groups = [Group { name: "east", reaches: ["a", "b"] }, Group { name: "west", reaches: abc }]
   Balancer(abc, groups, settings)
+}
+
+fn second(n: Int) -> Moment { Moment.from_seconds(n) }
+
+fn report(server: Str, at: Int, utilization: F64, requests: Int = 1000) -> Report {
+  Report { server, ended_at: second(at), period: 10s, requests, utilization }
 }
 
 test "weights start even, and are zero where a group can't reach" {
@@ -33,4 +39,51 @@ test "a balancer doesn't resume from weights that break the rules" {
   wrong = each([900, 0, 99], [900, 2, 99], [900, -1, 101], [huge, huge, 1002])
   table = Table { group: "east", servers: abc, weights: wrong }
   expect Balancer.resume(abc, [table], settings) fails :bad_weights("east")
+}
+
+test "reports over periods of any length give an estimate" {
+  var balancer = east_and_west()
+  expect balancer.estimate("a") is none
+  balancer.record(report("a", 10, 0.3), second(10))
+  balancer.record(Report { ..report("a", 12, 0.7), period: 2s }, second(12))
+
+  estimate = balancer.estimate("a") else panic("it has reported")
+  expect estimate.cost_per_request is some(cost) and (cost - 0.001).abs() < 0.00001
+  expect (estimate.background - 0.2).abs() < 0.002 and estimate.is_measured
+}
+
+test "a server is fresh from its report until stale_after has passed" {
+  var balancer = east_and_west()
+  expect balancer.is_stale("a", second(100))
+  balancer.record(report("a", 100, 0.5), second(120))
+  expect [99, 100, 130, 131].map(n => balancer.is_stale("a", second(n)))
+    == [true, false, false, true]
+}
+
+test "a bad report is refused, and changes nothing" {
+  var balancer = east_and_west()
+  balancer.record(report("a", 10, 0.5), second(10))
+  before = copy balancer
+  now = second(20)
+
+  expect balancer.record(report("z", 20, 0.5), now) fails :unknown_server
+  expect balancer.record(Report { ..report("a", 20, 0.5), period: 0s }, now) fails :bad_period
+  expect balancer.record(report("a", 20, 0.5, -1), now) fails :bad_requests
+  expect balancer.record(report("a", 21, 0.5), now) fails :in_the_future
+  for at in [9, 10] {
+    expect balancer.record(report("a", at, 0.9), now) fails :out_of_order
+  }
+
+  for utilization in [-0.1, 2e6, F64.infinity(), 0.0 / 0.0] {
+    expect balancer.record(report("a", 20, utilization), now) fails :bad_utilization
+  }
+
+  expect balancer == before
+}
+
+test "reports are still accepted after the clock is set back" {
+  var balancer = east_and_west()
+  balancer.record(report("a", 9000, 0.5), second(9000))
+  balancer.record(report("a", 20, 0.5), second(20))
+  expect not balancer.is_stale("a", second(20))
 }

@@ -1,0 +1,76 @@
+// Load reports, and what's remembered about a server that has sent some.
+import ./estimator { Estimator }
+
+// This is far beyond any real reading, and keeps the estimator's squares finite.
+const max_utilization = 1e6
+
+// What one server did in one period.
+pub data Report {
+  server: Text,
+  // When the period ended, by the same clock as the `now` that the balancer is given.
+  ended_at: Moment,
+  period: Duration,
+  // How many of the groups' requests it handled.
+  requests: Int,
+  // Its mean over the period, from all causes. 1.0 is fully busy, and more than that is allowed.
+  utilization: F64,
+}
+
+pub table ReportError | message: Str {
+  unknown_server      | "no server has the report's name"
+  bad_period          | "the report's period isn't positive"
+  bad_requests        | "the report's count of requests is negative"
+  bad_utilization     | "the report's utilization isn't a number from 0 to a million"
+  in_the_future       | "the report's period hasn't ended yet"
+  out_of_order        | "the report is no newer than the server's last one"
+}
+
+ReportError is Shown {
+  fn text(self) -> Text { @message }
+}
+
+// A server's utilization is `background + cost_per_request * requests per second`.
+pub data Estimate {
+  // In seconds of the whole server's time. It's none until the server has handled a request.
+  cost_per_request: F64?,
+  background: F64,
+  // False until the rate has varied enough to tell the cost from the background.
+  is_measured: Bool,
+}
+
+pub fn Report.validate(self, now: Moment) fails ReportError {
+  if @period <= 0s { fail :bad_period }
+  if @requests < 0 { fail :bad_requests }
+  if not (0.0 <= @utilization <= max_utilization) { fail :bad_utilization }
+
+  // It would pass for fresh later on, when its server may long have been silent.
+  if @ended_at > now { fail :in_the_future }
+}
+
+fn Report.rate(self) -> F64 { F64(@requests) / @period.float_seconds() }
+
+pub type History { pub readonly reported_at: Moment, pub readonly estimator: Estimator }
+
+pub fn History.new(first: Report) -> History {
+  claim result.reported_at == first.ended_at
+
+  History { reported_at: first.ended_at, estimator: Estimator(first.rate(), first.utilization) }
+}
+
+pub fn History.add(edit self, report: Report, now: Moment) fails ReportError {
+  claim if succeeds { @reported_at == report.ended_at } else { identical(self, old self) }
+
+  // If the last report is after now, the clock was set back, and that mustn't lock the server out.
+  if report.ended_at <= @reported_at <= now { fail :out_of_order }
+
+  @reported_at = report.ended_at
+  @estimator.observe(report.rate(), report.utilization)
+}
+
+pub fn History.estimate(self) -> Estimate {
+  Estimate {
+    cost_per_request: @estimator.cost,
+    background: @estimator.background(),
+    is_measured: @estimator.is_cost_measured(),
+  }
+}
