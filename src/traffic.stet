@@ -1,0 +1,78 @@
+// How the groups' requests flow to the servers. Servers report what they handled and not who sent
+// it, so each group's demand has to be inferred. Only fresh servers appear here, by number.
+
+// The part of a group's requests that goes to one server.
+pub data Link { server: Size, share: F64 }
+
+// A group of clients, with its demand in requests per second. Its shares add up to less than 1 if
+// it also sends to stale servers.
+pub data Source { demand: F64, links: List<Link> }
+
+// A fit that stops short is continued in the next round.
+const max_passes = 100
+const precision = 1e-4
+
+// A demand below this is taken as none, so that nothing is divided by a vanishing number.
+const idle_demand = 1e-9
+
+pub fn Source.total_share(self) -> F64 { @links.sum(link => link.share) }
+
+// The requests per second that each server gets.
+pub fn arrivals(sources: [Source], server_count: Size) -> List<F64> {
+  var rates = List.filled(server_count, 0.0)
+  for source in sources {
+    for link in source.links { rates[link.server] += source.demand * link.share }
+  }
+
+  rates
+}
+
+// What each server would get if all the groups that reach it sent it everything.
+pub fn demand_in_reach(sources: [Source], server_count: Size) -> List<F64> {
+  var rates = List.filled(server_count, 0.0)
+  for source in sources {
+    for link in source.links { rates[link.server] += source.demand }
+  }
+
+  rates
+}
+
+// Adjusts the demands to explain the rates that the servers handled, by expectation-maximization.
+// It starts from the demands that are there, so where one round's reports could be explained in
+// several ways, what earlier rounds showed decides.
+pub fn fit_demands(edit sources: List<Source>, handled: [F64]) {
+  // A pass only multiplies, so a new or idle group needs a little demand to grow from.
+  for edit source in sources {
+    nearby = source.links.sum(link => link.share * handled[link.server])
+    source.demand = max(source.demand, nearby / 1000.0)
+  }
+
+  for _ in 0..max_passes {
+    if rescale_demands(edit sources, handled) < precision { break }
+  }
+}
+
+// Credits each server's requests to the groups in proportion to what they're thought to send it.
+// Returns the largest relative change of a demand.
+fn rescale_demands(edit sources: List<Source>, handled: [F64]) -> F64 {
+  var ratios = arrivals(sources, handled.size)
+  for server, edit ratio in ratios {
+    if ratio > 0.0 { ratio = handled[server] / ratio }
+  }
+
+  var largest_change = 0.0
+  for edit source in sources {
+    if source.demand == 0.0 { continue }
+    share = source.total_share()
+    if share == 0.0 {
+      source.demand = 0.0  // All that it sends goes to stale servers, so none of it can be moved.
+      continue
+    }
+
+    factor = source.links.sum(link => link.share * ratios[link.server]) / share
+    source.demand = if source.demand * factor < idle_demand { 0.0 } else { source.demand * factor }
+    largest_change = max(largest_change, (factor - 1.0).abs())
+  }
+
+  largest_change
+}
