@@ -1,0 +1,77 @@
+// Plans how every group should shift its traffic to even out the servers.
+//
+// Each pass has each group level its own servers, supposing that the other groups there do the
+// same. So groups that share a cool server don't all rush in to fill it, and a wrong guess about
+// which of them sends the most does little harm. That's projected gradient descent on the sum of
+// utilization² / cost, whose minimum also has the lowest possible peak. Momentum carries load
+// quickly along a chain of groups.
+import ./leveling { Vessel, find_level }
+import ./traffic { Source }
+
+// A server's utilization now, and what one more request per second would add to it.
+pub data Server { utilization: F64, cost: F64 }
+
+// A plan that stops short is continued in the next round.
+const max_passes = 100
+const precision = 1e-5
+
+// A change to one link's share. The next pass starts from `ahead`, which includes the momentum.
+type Shift { planned: F64 = 0.0, ahead: F64 = 0.0 }
+
+// Returns a change of share for each link of each source, of at most max_shift either way.
+//
+// The limit has to be part of the plan. If it were applied afterward, one group could fill a server
+// faster than another is allowed to leave it.
+pub fn plan(servers: [Server], sources: [Source], max_shift: F64) -> List<List<F64>> {
+  in_reach = traffic.demand_in_reach(sources, servers.size)
+  var shifts = sources.map(source => List.filled(source.links.size, Shift {}))
+  var vessels = List<Vessel>(), streak = 0.0
+
+  for _ in 0..max_passes {
+    utilizations = predict(servers, sources, shifts)
+    momentum = streak / (streak + 3.0)
+    var largest_gap = 0.0, progress = 0.0
+
+    for at, source in sources {
+      if source.demand == 0.0 { continue }
+
+      vessels.clear()
+      for i, link in source.links {
+        full_load = servers[link.server].cost * in_reach[link.server]
+        vessels.push(Vessel {
+          base: utilizations[link.server] - shifts[at][i].ahead * full_load,
+          width: 1.0 / full_load,
+          least: -min(link.share, max_shift),
+          most: max_shift,
+        })
+      }
+
+      level = find_level(vessels, 0.0)
+      for i, edit shift in shifts[at] {
+        planned = vessels[i].amount(level)
+        gap = (planned - shift.ahead) / vessels[i].width
+        largest_gap = max(largest_gap, gap.abs())
+        progress += source.demand * gap * (planned - shift.planned)
+        shift = Shift { planned, ahead: planned + momentum * (planned - shift.planned) }
+      }
+    }
+
+    if largest_gap < precision { break }
+
+    // Momentum that has begun to carry the plan uphill is dropped.
+    streak = if progress > 0.0 { streak + 1.0 } else { 0.0 }
+  }
+
+  shifts.map(row => row.map(shift => shift.planned))
+}
+
+fn predict(servers: [Server], sources: [Source], shifts: [List<Shift>]) -> List<F64> {
+  var utilizations = servers.map(server => server.utilization)
+  for at, source in sources {
+    for i, link in source.links {
+      utilizations[link.server] += servers[link.server].cost * source.demand * shifts[at][i].ahead
+    }
+  }
+
+  utilizations
+}
