@@ -5,6 +5,7 @@ pub module
 
 import ./src/fleet
 import ./src/reports { History }
+import ./src/snapshot { Snapshot }
 import ./src/weights { adds_up }
 
 pub type Group = fleet.Group
@@ -14,12 +15,23 @@ pub type Report = reports.Report
 pub type ReportError = reports.ReportError
 pub type Estimate = reports.Estimate
 pub type Total = weights.Total
+pub type Percent = weights.Percent
 
 pub data Settings {
   // What each group's weights add up to.
   total: Total,
+  // The most that any one weight moves in a round.
+  step_limit: Total,
   // A report that's older than this is stale.
   stale_after: Duration,
+  // How much of the way to balance a round goes. Lower it if reports are late or noisy.
+  step_percent: Percent = 30,
+}
+
+pub data Round {
+  tables: List<Table>,
+  // The servers without a fresh report, whose weights were left as they were.
+  stale: List<Text>,
 }
 
 pub type Balancer {
@@ -28,6 +40,8 @@ pub type Balancer {
   pub readonly tables: List<Table>,
   // A server's history is none until its first report.
   servers: Map<Text, History?>,
+  // Each group's requests per second, as inferred in the last round.
+  demands: Map<Text, F64> = Map(),
 }
   claim every table in @tables { adds_up(table.weights, @settings.total) }
 
@@ -76,6 +90,71 @@ pub fn Balancer.record(edit self, report: Report, now: Moment) fails ReportError
   report.validate(now)
   edit known = @servers.get(report.server) else fail :unknown_server
   if edit known is some(history) { history.add(report, now) } else { known = History(report) }
+}
+
+// Runs one round, which moves every group's weights a damped step toward balance.
+pub fn Balancer.rebalance(edit self, now: Moment) -> Round {
+  claim result.tables == @tables and @tables.size == old @tables.size
+  claim every at, table in @tables { (old self).allows_step((old @tables)[at], table, now) }
+  claim identical(@settings, old @settings)
+  claim every server: Text { @reported_at(server) == (old self).reported_at(server) }
+
+  fresh = @fresh_servers(now)
+  snapshot = Snapshot(fresh, @tables, @demands, @settings.total)
+  plan = snapshot.plan(F64(@settings.step_limit) * 100.0 / F64(@settings.step_percent))
+  @tables = List.filled_by(@tables.size, at => stepped(@tables[at], plan[at], fresh, @settings))
+
+  for at, table in @tables { @demands[table.group] = snapshot.sources[at].demand }
+  for at, change in snapshot.rate_changes(fresh, @tables) {
+    edit history = @servers[fresh.key_at(at)] else panic("a fresh server has reported")
+    history.anticipate(change)
+  }
+
+  Round { tables: @tables, stale: @servers.keys().filter(server => not fresh.has(server)) }
+}
+
+// What one round may do to a table.
+pub spec fn Balancer.allows_step(self, before: Table, after: Table, now: Moment) -> Bool {
+  after.group == before.group
+    and after.servers == before.servers
+    and every i, server in before.servers {
+      -@settings.step_limit <= after.weights[i] - before.weights[i] <= @settings.step_limit
+        and if @is_stale(server, now) { after.weights[i] == before.weights[i] }
+    }
+}
+
+fn Balancer.fresh_servers(self, now: Moment) -> Map<Text, History> {
+  claim every server, _ in result { not @is_stale(server, now) }
+
+  var fresh = Map<Text, History>()
+  for server, known in @servers {
+    if known is some(history) and not @is_stale(server, now) { fresh[server] = history }
+  }
+
+  fresh
+}
+
+// `changes` has an entry for each of the table's fresh servers.
+fn stepped(table: Table, changes: [Int], fresh: Map<Text, History>, settings: Settings) -> Table {
+  proved require adds_up(table.weights, settings.total)
+  claim result.group == table.group and result.servers == table.servers
+  claim adds_up(result.weights, settings.total)
+  claim every i, server in table.servers {
+    -settings.step_limit <= result.weights[i] - table.weights[i] <= settings.step_limit
+      and (fresh.has(server) or result.weights[i] == table.weights[i])
+  }
+
+  var wanted = List.filled(table.servers.size, 0), next = 0
+  for at, server in table.servers {
+    if not fresh.has(server) { continue }
+    wanted[at] = changes[next]
+    next += 1
+  }
+
+  Table {
+    ..table,
+    weights: weights.step(table.weights, wanted, settings.step_percent, settings.step_limit),
+  }
 }
 
 // When the period of the server's last report ended, or none if it hasn't reported.

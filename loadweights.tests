@@ -1,4 +1,4 @@
-const settings = Settings { total: 1000, stale_after: 30s }
+const settings = Settings { total: 1000, step_limit: 50, stale_after: 30s }
 const abc: List<Text> = ["a", "b", "c"]
 
 fn east_and_west() -> Balancer {
@@ -86,4 +86,50 @@ test "reports are still accepted after the clock is set back" {
   balancer.record(report("a", 9000, 0.5), second(9000))
   balancer.record(report("a", 20, 0.5), second(20))
   expect not balancer.is_stale("a", second(20))
+}
+
+// One group that reaches a, b and c, with these weights.
+fn one_group(weights: [Int], chosen: Settings = settings) -> Balancer {
+  Balancer.resume(abc, [Table { group: "all", servers: abc, weights }], chosen)
+}
+
+test "a round goes part of the way to balance, and leaves a silent server alone" {
+  var balancer = one_group([400, 400, 200])
+  balancer.record(report("a", 10, 0.6), second(10))
+  balancer.record(report("b", 10, 0.4), second(10))
+
+  // Balance is at 320 and 480.
+  round = balancer.rebalance(second(10))
+  expect round.tables[0].weights == [376, 424, 200] and round.stale == ["c"]
+}
+
+test "an idle server gains nothing once its report is stale" {
+  var balancer = one_group([400, 400, 200])
+  balancer.record(report("c", 9, 0.01), second(40))
+  balancer.record(report("a", 40, 0.9), second(40))
+  balancer.record(report("b", 40, 0.1), second(40))
+  expect balancer.rebalance(second(40)).tables[0].weights == [350, 450, 200]
+}
+
+test "rounds without new reports don't overshoot" {
+  var balancer = one_group([400, 400, 200])
+  balancer.record(report("a", 10, 0.6), second(10))
+  balancer.record(report("b", 10, 0.4), second(10))
+  for _ in 0..50 { _ = balancer.rebalance(second(10)) }
+  expect balancer.tables[0].weights == [320, 480, 200]
+}
+
+test "nothing moves without reports, or without requests" {
+  var balancer = one_group([400, 400, 200])
+  expect balancer.rebalance(second(10)).stale == abc
+  for at, server in abc {
+    balancer.record(report(server, 10, 0.3 * F64(at), 0), second(10))
+  }
+
+  expect balancer.rebalance(second(10)).tables[0].weights == [400, 400, 200]
+}
+
+test "an empty fleet has empty rounds" {
+  var balancer = Balancer([], [], settings)
+  expect balancer.rebalance(second(0)).tables.is_empty()
 }

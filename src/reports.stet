@@ -49,12 +49,19 @@ pub fn Report.validate(self, now: Moment) fails ReportError {
 
 fn Report.rate(self) -> F64 { F64(@requests) / @period.float_seconds() }
 
-pub type History { pub readonly reported_at: Moment, pub readonly estimator: Estimator }
+pub type History {
+  pub readonly reported_at: Moment,
+  pub readonly estimator: Estimator,
+  // The last reported rate, plus what rounds have moved since. Without that, every round until the
+  // next report would correct the same imbalance again.
+  pub readonly rate: F64,
+}
 
 pub fn History.new(first: Report) -> History {
   claim result.reported_at == first.ended_at
 
-  History { reported_at: first.ended_at, estimator: Estimator(first.rate(), first.utilization) }
+  rate = first.rate()
+  History { reported_at: first.ended_at, estimator: Estimator(rate, first.utilization), rate }
 }
 
 pub fn History.add(edit self, report: Report, now: Moment) fails ReportError {
@@ -64,8 +71,12 @@ pub fn History.add(edit self, report: Report, now: Moment) fails ReportError {
   if report.ended_at <= @reported_at <= now { fail :out_of_order }
 
   @reported_at = report.ended_at
-  @estimator.observe(report.rate(), report.utilization)
+  @rate = report.rate()
+  @estimator.observe(@rate, report.utilization)
 }
+
+// The change comes from inferred demands, so it may take away more than the server had.
+pub fn History.anticipate(edit self, rate_change: F64) { @rate = max(@rate + rate_change, 0.0) }
 
 pub fn History.estimate(self) -> Estimate {
   Estimate {

@@ -1,0 +1,86 @@
+// Turns named servers and whole-number weights into the numbers that a round is planned with, and
+// turns the plan back into whole numbers.
+import ./fleet { Table }
+import ./planner { Server }
+import ./reports { History }
+import ./traffic { Link, Source }
+import ./weights { Total }
+
+// The fresh servers in order, and a source for each table.
+pub data Snapshot { servers: List<Server>, sources: List<Source>, total: Total }
+
+pub fn Snapshot.new(
+  fresh: Map<Text, History>,
+  tables: [Table],
+  last_demands: Map<Text, F64>,
+  total: Total,
+) -> Snapshot {
+  var sources = tables.map(table => Source {
+    demand: last_demands.get(table.group) else 0.0,
+    links: links_of(table, fresh, total),
+  })
+
+  traffic.fit_demands(edit sources, fresh.map((_, history) => history.rate))
+
+  typical = typical_cost(fresh)
+  servers = fresh.map((_, history) => Server {
+    utilization: history.estimator.utilization_at(history.rate),
+    cost: history.estimator.cost else typical,
+  })
+
+  Snapshot { servers, sources, total }
+}
+
+fn links_of(table: Table, fresh: Map<Text, History>, total: Total) -> List<Link> {
+  var links = List<Link>()
+  for at, name in table.servers {
+    server = fresh.position(name) else continue
+    links.push(Link { server, share: F64(table.weights[at]) / F64(total) })
+  }
+
+  links
+}
+
+// The mean cost of the requests that are being handled.
+fn typical_cost(fresh: Map<Text, History>) -> F64 {
+  var load = 0.0, rate = 0.0
+  for _, history in fresh {
+    cost = history.estimator.cost else continue
+    load += cost * history.rate
+    rate += history.rate
+  }
+
+  // With no requests there's nothing to move, so any cost will do.
+  if rate > 0.0 { load / rate } else { 1.0 }
+}
+
+// For each table, the undamped change of weight for each of its fresh servers.
+pub fn Snapshot.plan(self, max_change: F64) -> List<List<Int>> {
+  shifts = planner.plan(@servers, @sources, min(max_change / F64(@total), 1.0))
+  shifts.map(row => round_together(row.map(shift => shift * F64(@total))))
+}
+
+// Rounds by largest remainder, which keeps the sum.
+fn round_together(numbers: [F64]) -> List<Int> {
+  var rounded = numbers.map(number => whole(number.floor()))
+  remainders = numbers.map(number => number - number.floor())
+  largest_first = List.filled_by(numbers.size, i => i).sorted_by(i => -remainders[i])
+  for i in largest_first[..whole(remainders.sum().round())] { rounded[i] += 1 }
+  rounded
+}
+
+fn whole(number: F64) -> Int {
+  number.to_int() else panic("a planned change is at most the total")
+}
+
+// How much each fresh server's rate will change when the groups switch to new tables.
+pub fn Snapshot.rate_changes(self, fresh: Map<Text, History>, tables: [Table]) -> List<F64> {
+  var changes = List.filled(@servers.size, 0.0)
+  for at, source in @sources {
+    for i, link in links_of(tables[at], fresh, @total) {
+      changes[link.server] += source.demand * (link.share - source.links[i].share)
+    }
+  }
+
+  changes
+}
