@@ -11,15 +11,20 @@
 // Utilizations that differ by less than this aren't told apart.
 const resolution = 0.002
 
-// These are standard deviations: of a report's utilization until that's been learned, of the
-// background's change per report relative to that, and of the cost's relative change per report.
+// Standard deviations: of a report's utilization until that's been learned, and of the cost's
+// relative change from one report to the next.
 const initial_noise = 0.01
-const background_drift = 0.5
-const cost_drift = 0.01
+const cost_drift = 0.003
+
+// The range of the background's change per report, relative to the noise.
+const least_background_drift = 0.02
+const most_background_drift = 0.5
+
+// How quickly the noise and the background's drift are learned.
+const learning_rate = 0.1
 
 // A report this many standard deviations off the line means that the server has changed.
 const surprise = 4.0
-const noise_learning_rate = 0.1
 
 // A server that's pegged at its maximum seems to handle extra requests for free. So the cost isn't
 // lowered to where requests would explain less than this share of the utilization.
@@ -33,6 +38,9 @@ pub type Estimator {
   anchor_utilization: F64,
   anchor_variance: F64,
   noise_variance: F64,
+  background_drift: F64 = most_background_drift,
+  // How far off the line the last report was, in standard deviations.
+  last_misfit: F64 = 0.0,
 }
 
 pub fn Estimator.new(rate: F64, utilization: F64) -> Estimator {
@@ -61,7 +69,7 @@ fn Estimator.guess_first_cost(edit self, rate: F64, utilization: F64) {
 
 pub fn Estimator.observe(edit self, rate: F64, utilization: F64) {
   @guess_first_cost(rate, utilization)
-  @anchor_variance += square(background_drift) * @noise_variance
+  @anchor_variance += square(@background_drift) * @noise_variance
   if @cost is some(cost) { @cost_variance += square(cost_drift * cost) }
 
   error = utilization - @utilization_at(rate)
@@ -86,14 +94,20 @@ pub fn Estimator.observe(edit self, rate: F64, utilization: F64) {
 // Learns how noisy the reports are. After a surprise, it also doubts both the background and the
 // cost by enough for either to explain the error, and leaves the next reports to say which did.
 fn Estimator.adapt_variances(edit self, rate: F64, error: F64) {
-  misfit = square(error) / @report_variance(rate)
-  if misfit > square(surprise) {
+  misfit = (error / @report_variance(rate).sqrt()).clamp(-surprise, surprise)
+  if misfit.abs() == surprise {
     @anchor_variance += square(error)
     if rate > 0.0 { @cost_variance += square(error / max(rate, @anchor_rate)) }
   }
 
-  growth = 1.0 + noise_learning_rate * (min(misfit, square(surprise)) - 1.0)
+  growth = 1.0 + learning_rate * (square(misfit) - 1.0)
   @noise_variance = max(@noise_variance * growth, square(resolution))
+
+  // Errors on the same side mean that the anchor lags, and alternating ones that it chases noise.
+  // The balancer would then chase it too, and the echo of its own moves would inflate the cost.
+  drift = @background_drift * (learning_rate * misfit * @last_misfit).exp()
+  @background_drift = drift.clamp(least_background_drift, most_background_drift)
+  @last_misfit = misfit
 }
 
 // How far off the line a report at this rate is expected to be.

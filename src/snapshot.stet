@@ -1,10 +1,17 @@
 // Turns named servers and whole-number weights into the numbers that a round is planned with, and
 // turns the plan back into whole numbers.
+import ./estimator { Estimator }
 import ./fleet { Table }
 import ./planner { Server }
 import ./reports { History }
 import ./traffic { Link, Source }
 import ./weights { Total }
+
+// This is more than a half, so that a weight whose ideal is between two numbers doesn't flicker.
+const least_change = 0.75
+
+// A gap in utilization that moves a weight even if the server's cost is only a guess.
+const gap_worth_trying = 0.01
 
 // The fresh servers in order, and a source for each table.
 pub data Snapshot { servers: List<Server>, sources: List<Source>, total: Total }
@@ -23,12 +30,25 @@ pub fn Snapshot.new(
   traffic.fit_demands(edit sources, fresh.map((_, history) => history.rate))
 
   typical = typical_cost(fresh)
-  servers = fresh.map((_, history) => Server {
-    utilization: history.estimator.utilization_at(history.rate),
-    cost: history.estimator.cost else typical,
+  in_reach = traffic.demand_in_reach(sources, fresh.size)
+  servers = List.filled_by(fresh.size, at => {
+    history = fresh.value_at(at)
+    Server {
+      utilization: history.estimator.utilization_at(history.rate),
+      cost: planning_cost(history.estimator, typical, in_reach[at] / F64(total)),
+    }
   })
 
   Snapshot { servers, sources, total }
+}
+
+// The first guess at a cost can be far too high, if the server has few requests and much background
+// load. Its weights would then never move a whole unit, and nothing would correct the guess. So a
+// guess that's above the typical cost is believed only as far as lets them move.
+fn planning_cost(estimator: Estimator, typical: F64, rate_per_weight: F64) -> F64 {
+  cost = estimator.cost else return typical
+  if estimator.is_cost_measured() or rate_per_weight == 0.0 { return cost }
+  min(cost, max(typical, gap_worth_trying / rate_per_weight))
 }
 
 fn links_of(table: Table, fresh: Map<Text, History>, total: Total) -> List<Link> {
@@ -62,6 +82,8 @@ pub fn Snapshot.plan(self, max_change: F64) -> List<List<Int>> {
 
 // Rounds by largest remainder, which keeps the sum.
 fn round_together(numbers: [F64]) -> List<Int> {
+  if numbers.all(number => number.abs() < least_change) { return List.filled(numbers.size, 0) }
+
   var rounded = numbers.map(number => whole(number.floor()))
   remainders = numbers.map(number => number - number.floor())
   largest_first = List.filled_by(numbers.size, i => i).sorted_by(i => -remainders[i])

@@ -1,0 +1,148 @@
+// Runs the balancer in a closed loop with simulated servers.
+import loadweights { Balancer, Report, Settings, Table }
+import ../demo/simulation { Clients, Machine, World, random_world }
+import ./model { best_utilizations, largest_gap }
+
+const settings = Settings { total: 10_000, step_limit: 500, stale_after: 60s }
+
+fn distance_from_best(world: World, balancer: Balancer) -> F64 {
+  largest_gap(world.utilizations(balancer.tables), best_utilizations(world))
+}
+
+fn peak(world: World, balancer: Balancer) -> F64 {
+  world.utilizations(balancer.tables).max() else panic("the world has servers")
+}
+
+test "random fleets reach the best balance that their reach allows" {
+  var world = random_world(u64(each(0..10)), 6, each(2, 4, 12), each(2, 3, 6))
+  var balancer = world.balancer(settings)
+  _ = world.run(edit balancer, 60)
+  expect distance_from_best(world, balancer) < 0.002
+}
+
+test "the busiest server doesn't get busier on the way" {
+  var world = random_world(u64(each(0..20)), 8, each(4, 12), 3)
+  var balancer = world.balancer(settings)
+  for _ in 0..30 {
+    before = peak(world, balancer)
+    _ = world.run(edit balancer, 1)
+    expect peak(world, balancer) < before + 0.005
+  }
+}
+
+test "balanced weights come to rest" {
+  var world = random_world(u64(each(0..10)), 6, 4, 3)
+  var balancer = world.balancer(settings)
+  settled = world.run(edit balancer, 100).tables
+  for _ in 0..100 { expect world.run(edit balancer, 1).tables == settled }
+}
+
+test "noisy reports don't shake a balanced fleet" {
+  var world = World { ..random_world(u64(each(0..10)), 6, 4, 3), noise: 0.03 }
+  best = best_utilizations(world)
+  var balancer = world.balancer(settings)
+  _ = world.run(edit balancer, 60)
+  for _ in 0..500 {
+    tables = world.run(edit balancer, 1).tables
+    expect largest_gap(world.utilizations(tables), best) < 0.06
+  }
+}
+
+test "costs and backgrounds are learned from noisy reports while the weights move" {
+  var world = World { ..random_world(u64(each(0..10)), 6, 4, 6), noise: 0.03 }
+  var balancer = world.balancer(settings)
+  _ = world.run(edit balancer, 500)
+  for machine in world.machines {
+    estimate = balancer.estimate(machine.name) else panic("it has reported")
+    expect estimate.cost_per_request is some(cost) and 0.7 < cost / machine.cost < 1.3
+    expect (estimate.background - machine.background).abs() < 0.1
+  }
+}
+
+test "reports that arrive two rounds late still lead to balance" {
+  var world = random_world(u64(each(0..10)), 6, 4, 3)
+  var balancer = world.balancer(settings), sent = List<List<Report>>()
+  for round in 0..80 {
+    sent.push(world.serve(balancer.tables))
+    if round < 2 { continue }
+    for report in sent[round - 2] { balancer.record(report, world.now) }
+    _ = balancer.rebalance(world.now)
+  }
+
+  expect distance_from_best(world, balancer) < 0.002
+}
+
+type Upset = batch_job | slow_release | surge | group_goes_idle
+
+test "balance returns after an upset" {
+  var world = random_world(u64(each(0..10)), 6, 4, 3)
+  var balancer = world.balancer(settings)
+  _ = world.run(edit balancer, 60)
+  match each(Upset.all) {
+    :batch_job => world.machines[0].background += 0.5
+    :slow_release => world.machines[0].cost *= 4.0
+    :surge => world.clients[0].demand *= 3.0
+    :group_goes_idle => world.clients[0].demand = 0.0
+  }
+
+  _ = world.run(edit balancer, 60)
+  expect distance_from_best(world, balancer) < 0.002
+}
+
+test "a server that's pegged at full utilization is relieved" {
+  var world = World { ..random_world(u64(each(0..10)), 6, 3, 6), ceiling: 1.0 }
+  world.machines[0].cost = 0.02
+  var balancer = world.balancer(settings)
+  _ = world.run(edit balancer, 60)
+  expect distance_from_best(world, balancer) < 0.01
+}
+
+test "the others balance while one server is silent, and it joins when it reports" {
+  var world = random_world(1, 4, 3, 4)
+  world.machines[0].is_silent = true
+  var balancer = world.balancer(settings)
+  tables = world.run(edit balancer, 40).tables
+  others = world.utilizations(tables)[1..]
+  expect tables.all(table => table.weight("s0") == 2500)
+  expect others.all(utilization => (utilization - others[0]).abs() < 0.002)
+
+  world.machines[0].is_silent = false
+  _ = world.run(edit balancer, 40)
+  expect distance_from_best(world, balancer) < 0.002
+}
+
+test "a server whose load is nearly all background isn't taken for a slow one" {
+  var world = World {
+    machines: [
+      Machine { name: "a", cost: 0.001 },
+      Machine { name: "b", cost: 0.001, background: each(0.5, 0.6, 0.65) },
+    ],
+    clients: [Clients { name: "all", demand: 700.0, reaches: ["a", "b"] }],
+  }
+
+  weight = each(0, 1, 5)
+  table = Table { group: "all", servers: ["a", "b"], weights: [10_000 - weight, weight] }
+  var balancer = Balancer.resume(world.server_names(), [table], settings)
+  _ = world.run(edit balancer, 40)
+  expect distance_from_best(world, balancer) < 0.002
+}
+
+test "load travels the length of a chain of 100 servers" {
+  // The first half's extra background has to be made up for through every group in between.
+  var world = World {
+    machines: List.filled_by(100, at => Machine {
+      name: "s{at}",
+      cost: 0.001,
+      background: if at < 50 { 0.005 } else { 0.0 },
+    }),
+    clients: List.filled_by(99, at => Clients {
+      name: "g{at}",
+      demand: 500.0,
+      reaches: ["s{at}", "s{at + 1}"],
+    }),
+  }
+
+  var balancer = world.balancer(settings)
+  tables = world.run(edit balancer, 60).tables
+  expect largest_gap(world.utilizations(tables), List.filled(100, 0.4975)) < 0.001
+}
