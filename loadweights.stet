@@ -3,6 +3,7 @@
 
 pub module
 
+import ./src/bottlenecks
 import ./src/fleet
 import ./src/reports { History }
 import ./src/snapshot { Snapshot }
@@ -16,6 +17,7 @@ pub type ReportError = reports.ReportError
 pub type Estimate = reports.Estimate
 pub type Total = weights.Total
 pub type Percent = weights.Percent
+pub type Tolerance = F64 where it > 0.0
 
 pub data Settings {
   // What each group's weights add up to.
@@ -26,12 +28,27 @@ pub data Settings {
   stale_after: Duration,
   // How much of the way to balance a round goes. Lower it if reports are late or noisy.
   step_percent: Percent = 30,
+  // A server is named if limited reach keeps its utilization further than this from balance.
+  tolerance: Tolerance = 0.02,
+}
+
+// A server that limited reach keeps out of balance.
+pub data Imbalance {
+  server: Text,
+  // The utilization that it's expected to settle at.
+  within_reach: F64,
+  // Where it would settle if every group could reach every server.
+  with_full_reach: F64,
 }
 
 pub data Round {
   tables: List<Table>,
   // The servers without a fresh report, whose weights were left as they were.
   stale: List<Text>,
+  // The servers whose groups have nowhere cooler to go.
+  overloaded: List<Imbalance>,
+  // The servers that too little traffic can reach.
+  underloaded: List<Imbalance>,
 }
 
 pub type Balancer {
@@ -110,7 +127,13 @@ pub fn Balancer.rebalance(edit self, now: Moment) -> Round {
     history.anticipate(change)
   }
 
-  Round { tables: @tables, stale: @servers.keys().filter(server => not fresh.has(server)) }
+  limited = imbalances(snapshot, fresh.keys(), @settings.tolerance)
+  Round {
+    tables: @tables,
+    stale: @servers.keys().filter(server => not fresh.has(server)),
+    overloaded: limited.filter(server => server.within_reach > server.with_full_reach),
+    underloaded: limited.filter(server => server.within_reach < server.with_full_reach),
+  }
 }
 
 // What one round may do to a table.
@@ -155,6 +178,17 @@ fn stepped(table: Table, changes: [Int], fresh: Map<Text, History>, settings: Se
     ..table,
     weights: weights.step(table.weights, wanted, settings.step_percent, settings.step_limit),
   }
+}
+
+fn imbalances(snapshot: Snapshot, names: [Text], tolerance: Tolerance) -> List<Imbalance> {
+  outlook = bottlenecks.outlook(snapshot.servers, snapshot.sources)
+  servers = List.filled_by(names.size, at => Imbalance {
+    server: names[at],
+    within_reach: outlook.within_reach[at],
+    with_full_reach: outlook.with_full_reach[at],
+  })
+
+  servers.filter(server => (server.within_reach - server.with_full_reach).abs() > tolerance)
 }
 
 // When the period of the server's last report ended, or none if it hasn't reported.
