@@ -93,6 +93,80 @@ fn without_history(servers: [Text]) -> Map<Text, History?> {
   Map.of(servers, server => (server, none))
 }
 
+// Replaces the servers and the groups, and keeps what's known about those that remain. This isn't a
+// round, so a server that's now out of reach loses its weight at once, whatever the step limit.
+pub fn Balancer.set_fleet(edit self, servers: [Text], groups: [Group], now: Moment)
+    fails SetupError {
+  claim if succeeds { follows_reach(@tables, groups) } else { identical(self, old self) }
+  claim if succeeds {
+    every table in @tables { (old self).adds_nothing_to_stale(table, now) }
+  }
+
+  claim identical(@settings, old @settings)
+
+  fleet.validate(servers, groups)
+  @tables = @refitted_tables(groups, now)
+  @servers = Map.of(servers, server => (server, @servers.get(server) else none))
+  names = Set.of(groups.map(group => group.name))
+  @demands.retain((name, _) => names.has(name))
+}
+
+// A server that hasn't reported yet isn't covered, since a group of new servers has no others.
+pub spec fn Balancer.adds_nothing_to_stale(self, after: Table, now: Moment) -> Bool {
+  every i, server in after.servers {
+    if @reported_at(server) is not none and @is_stale(server, now) and after.weights[i] > 0 {
+      any before in @tables {
+        before.group == after.group and after.weights[i] <= before.weight(server)
+      }
+    }
+  }
+}
+
+fn Balancer.refitted_tables(self, groups: [Group], now: Moment) -> List<Table> {
+  claim if succeeds { follows_reach(result, groups) }
+  claim if succeeds {
+    every table in result {
+      adds_up(table.weights, @settings.total) and @adds_nothing_to_stale(table, now)
+    }
+  }
+
+  lapsed = @lapsed_servers(now)
+  var positions = Map<Text, Int>()
+  for at, table in @tables {
+    invariant every name, i in positions { 0 <= i < at and @tables[i].group == name }
+
+    positions[table.group] = at
+  }
+
+  var tables = List<Table>()
+  for at, group in groups {
+    invariant follows_reach(tables, groups[..at])
+    invariant every table in tables {
+      adds_up(table.weights, @settings.total) and @adds_nothing_to_stale(table, now)
+    }
+
+    blank = Table { group: group.name, servers: [], weights: [] }
+    before = if positions.get(group.name) is some(i) { @tables[i] } else { blank }
+    tables.push(before.refitted(group, @settings.total, lapsed))
+  }
+
+  tables
+}
+
+// The servers that have reported, but not lately.
+fn Balancer.lapsed_servers(self, now: Moment) -> Set<Text> {
+  claim every server: Text {
+    result.has(server) == (@reported_at(server) is not none and @is_stale(server, now))
+  }
+
+  var lapsed = Set<Text>()
+  for server, known in @servers {
+    if known is not none and @is_stale(server, now) { lapsed.add(server) }
+  }
+
+  lapsed
+}
+
 // Learns from a report. No weight changes until the next round.
 pub fn Balancer.record(edit self, report: Report, now: Moment) fails ReportError {
   claim @tables == old @tables and identical(@settings, old @settings)

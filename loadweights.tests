@@ -133,3 +133,43 @@ test "an empty fleet has empty rounds" {
   var balancer = Balancer([], [], settings)
   expect balancer.rebalance(second(0)).tables.is_empty()
 }
+
+fn all_reach(servers: [Text]) -> List<Group> { [Group { name: "all", reaches: servers }] }
+
+test "a server that leaves hands its weight to the others, and one that joins starts at zero" {
+  var balancer = one_group([300, 100, 600])
+  for server in abc { balancer.record(report(server, 10, 0.5), second(10)) }
+  balancer.set_fleet(["a", "b", "d"], all_reach(["d", "b", "a"]), second(10))
+  expect ["a", "b", "c", "d"].map(server => balancer.tables[0].weight(server)) == [750, 250, 0, 0]
+  expect balancer.reported_at("a") == second(10) and balancer.estimate("c") is none
+
+  balancer.record(report("d", 10, 0.0, 0), second(10))
+  expect balancer.rebalance(second(10)).tables[0].weight("d") == 50
+}
+
+test "a stale server gets none of the weight that's freed, and none from a new group" {
+  var balancer = one_group([300, 100, 600])
+  balancer.record(report("a", 10, 0.5), second(10))
+  balancer.record(report("b", 90, 0.5), second(90))
+  groups = [Group { name: "new", reaches: abc }, Group { name: "all", reaches: ["a", "b"] }]
+  balancer.set_fleet(abc, groups, second(90))
+  expect balancer.tables.map(table => table.weights) == [[0, 500, 500], [300, 700]]
+}
+
+test "a change that would put weight on a stale server is refused" {
+  var balancer = one_group([300, 700, 0])
+  for server in abc { balancer.record(report(server, 10, 0.5), second(10)) }
+  before = copy balancer
+  expect balancer.set_fleet(["a"], all_reach(["a"]), second(90)) fails :reaches_only_stale("all")
+  expect balancer == before
+
+  // c has no weight to hand over.
+  balancer.set_fleet(["a", "b"], all_reach(["a", "b"]), second(90))
+  expect balancer.tables[0].weights == [300, 700]
+}
+
+test "a group can move to servers that haven't reported yet" {
+  var balancer = one_group([300, 100, 600])
+  balancer.set_fleet(["x", "y"], all_reach(["x", "y"]), second(10))
+  expect balancer.tables[0].weights == [500, 500]
+}

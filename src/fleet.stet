@@ -1,5 +1,5 @@
 // Which client groups reach which servers, and the table of weights that each group uses.
-import ./weights { Total, adds_up, split }
+import ./weights { Total, add, adds_up, split }
 
 // Clients that reach the same servers and share one table of weights.
 pub data Group { name: Text, reaches: List<Text> }
@@ -16,6 +16,7 @@ pub type SetupError =
   | reaches_unknown(Text, Text)
   | reaches_twice(Text, Text)
   | bad_weights(Text)
+  | reaches_only_stale(Text)
 
 SetupError is Shown {
   fn text(self) -> Text {
@@ -26,6 +27,7 @@ SetupError is Shown {
       :reaches_unknown(group, server) => "group {group} reaches {server}, which isn't a server"
       :reaches_twice(group, server) => "group {group} lists {server} twice"
       :bad_weights(group) => "group {group} has a negative weight, or the wrong total"
+      :reaches_only_stale(group) => "group {group} has weight to place, and only stale servers"
     }
   }
 }
@@ -53,6 +55,63 @@ pub fn even_table(group: Group, total: Total) -> Table {
 
   weights = split(total, List.filled(group.reaches.size, 1))
   Table { group: group.name, servers: group.reaches, weights }
+}
+
+// Fits a table to its group's new reach. The weight of the servers that have left goes to those
+// that remain and aren't barred, in proportion to what they have, or evenly if they have none.
+pub fn Table.refitted(self, group: Group, total: Total, barred: Set<Text>) -> Table
+    fails SetupError {
+  proved require @weights.is_empty() or adds_up(@weights, total)
+  claim if succeeds { result.is_for(group) and adds_up(result.weights, total) }
+  claim if succeeds {
+    every i, server in result.servers {
+      if barred.has(server) { result.weights[i] <= @weight(server) }
+    }
+  }
+
+  kept = @weights_for(group.reaches)
+  freed = total - kept.sum()
+  var parts = List.filled_by(kept.size, i => if barred.has(group.reaches[i]) { 0 } else { kept[i] })
+  if parts.sum() == 0 {
+    parts = group.reaches.map(server => if barred.has(server) { 0 } else { 1 })
+  }
+
+  if parts.sum() == 0 and freed > 0 { fail :reaches_only_stale(group.name) }
+  Table { group: group.name, servers: group.reaches, weights: add(kept, split(freed, parts)) }
+}
+
+fn Table.weights_for(self, servers: [Text]) -> List<Int> {
+  proved require every weight in @weights { weight >= 0 }
+  claim result.size == servers.size and result.sum() <= @weights.sum()
+  claim every i, weight in result { 0 <= weight <= @weight(servers[i]) }
+
+  var unclaimed = @by_server(), weights = List<Int>()
+  for at, server in servers {
+    invariant weights.size == at and weights.sum() + unclaimed.values().sum() <= @weights.sum()
+    invariant every name, weight in unclaimed { 0 <= weight and weight == @weight(name) }
+    invariant every i, weight in weights { 0 <= weight <= @weight(servers[i]) }
+
+    weights.push(unclaimed.swap_remove(server) else 0)
+  }
+
+  weights
+}
+
+fn Table.by_server(self) -> Map<Text, Int> {
+  proved require every weight in @weights { weight >= 0 }
+  claim result.values().sum() <= @weights.sum()
+  claim every name, weight in result { 0 <= weight and weight == @weight(name) }
+
+  var weights = Map<Text, Int>()
+  for at, server in @servers {
+    invariant weights.values().sum() <= @weights[..at].sum()
+    invariant every i in 0..at { weights.has(@servers[i]) }
+    invariant every name, weight in weights { 0 <= weight and weight == @weight(name) }
+
+    if not weights.has(server) { weights[server] = @weights[at] }
+  }
+
+  weights
 }
 
 pub fn validate(servers: [Text], groups: [Group]) fails SetupError {
