@@ -192,7 +192,7 @@ pub fn Balancer.rebalance(edit self, now: Moment) -> Round {
 
   fresh = @fresh_servers(now)
   snapshot = Snapshot(fresh, @tables, @demands, @settings.total)
-  plan = snapshot.plan(F64(@settings.step_limit) * 100.0 / F64(@settings.step_percent))
+  plan = snapshot.plan(@settings.step_percent, @settings.step_limit)
   @tables = List.filled_by(@tables.size, at => stepped(@tables[at], plan[at], fresh, @settings))
 
   for at, table in @tables { @demands[table.group] = snapshot.sources[at].demand }

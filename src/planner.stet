@@ -21,9 +21,11 @@ type Shift { planned: F64 = 0.0, ahead: F64 = 0.0 }
 // Returns a change of share for each link of each source, of at most max_shift either way.
 //
 // The limit has to be part of the plan. If it were applied afterward, one group could fill a server
-// faster than another is allowed to leave it.
-pub fn plan(servers: [Server], sources: [Source], max_shift: F64) -> List<List<F64>> {
+// faster than another is allowed to leave it. `damping` is the part of the plan that will be taken.
+pub fn plan(servers: [Server], sources: [Source], max_shift: F64, damping: F64) -> List<List<F64>> {
   in_reach = traffic.demand_in_reach(sources, servers.size)
+  arrivals = traffic.arrivals(sources, servers.size)
+  margins = sources.map(source => demand_margin(source, arrivals, damping))
   var shifts = sources.map(source => List.filled(source.links.size, Shift {}))
   var vessels = List<Vessel>(), streak = 0.0
 
@@ -40,7 +42,7 @@ pub fn plan(servers: [Server], sources: [Source], max_shift: F64) -> List<List<F
         full_load = servers[link.server].cost * in_reach[link.server]
         vessels.push(Vessel {
           base: utilizations[link.server] - shifts[at][i].ahead * full_load,
-          width: 1.0 / full_load,
+          width: 1.0 / (full_load + servers[link.server].cost * margins[at]),
           least: -min(link.share, max_shift),
           most: max_shift,
         })
@@ -63,6 +65,15 @@ pub fn plan(servers: [Server], sources: [Source], max_shift: F64) -> List<List<F
   }
 
   shifts.map(row => row.map(shift => shift.planned))
+}
+
+// Where the reports can't tell groups apart, one may send many times what was inferred, and would
+// swing back and forth for ever. So it moves as if it had this much more demand, which is enough
+// that a damped step doesn't overshoot even if it sends as much as it possibly could.
+fn demand_margin(source: Source, arrivals: [F64], damping: F64) -> F64 {
+  used = source.links.filter(link => link.share > 0.0)
+  most_demand = used.map(link => arrivals[link.server] / link.share).min() else return 0.0
+  max(damping * most_demand - source.demand, 0.0)
 }
 
 fn predict(servers: [Server], sources: [Source], shifts: [List<Shift>]) -> List<F64> {

@@ -5,7 +5,7 @@ import ./fleet { Table }
 import ./planner { Server }
 import ./reports { History }
 import ./traffic { Link, Source }
-import ./weights { Total }
+import ./weights { Percent, Total }
 
 // This is more than a half, so that a weight whose ideal is between two numbers doesn't flicker.
 const least_change = 0.75
@@ -75,8 +75,10 @@ fn typical_cost(fresh: Map<Text, History>) -> F64 {
 }
 
 // For each table, the undamped change of weight for each of its fresh servers.
-pub fn Snapshot.plan(self, max_change: F64) -> List<List<Int>> {
-  shifts = planner.plan(@servers, @sources, min(max_change / F64(@total), 1.0))
+pub fn Snapshot.plan(self, percent: Percent, step_limit: Total) -> List<List<Int>> {
+  damping = F64(percent) / 100.0
+  max_shift = min(F64(step_limit) / F64(@total) / damping, 1.0)
+  shifts = planner.plan(@servers, @sources, max_shift, damping)
   shifts.map(row => round_together(row.map(shift => shift * F64(@total))))
 }
 

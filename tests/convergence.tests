@@ -146,3 +146,21 @@ test "load travels the length of a chain of 100 servers" {
   tables = world.run(edit balancer, 60).tables
   expect largest_gap(world.utilizations(tables), List.filled(100, 0.4975)) < 0.001
 }
+
+test "many groups of very unequal size each settle on their coolest servers" {
+  var world = random_world(u64(each(0..6)), 30, 100, 3)
+  for at, edit clients in world.clients {
+    clients.demand *= if at % 5 == 0 { 4.0 } else { 0.002 }
+  }
+
+  var balancer = world.balancer(settings)
+  tables = world.run(edit balancer, 80).tables
+
+  var utilizations = Map<Text, F64>()
+  for at, utilization in world.utilizations(tables) { utilizations["s{at}"] = utilization }
+  for table in tables {
+    for used in table.servers.filter(server => table.weight(server) > 0) {
+      expect table.servers.all(other => utilizations[used] < utilizations[other] + 0.02)
+    }
+  }
+}
