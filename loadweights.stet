@@ -17,6 +17,7 @@ pub type ReportError = reports.ReportError
 pub type Estimate = reports.Estimate
 pub type Total = weights.Total
 pub type Percent = weights.Percent
+pub type Age = Duration where it >= 0s
 pub type Tolerance = F64 where it > 0.0
 
 pub data Settings {
@@ -25,7 +26,7 @@ pub data Settings {
   // The most that any one weight moves in a round.
   step_limit: Total,
   // A report that's older than this is stale.
-  stale_after: Duration,
+  stale_after: Age,
   // How much of the way to balance a round goes. Lower it if reports are late or noisy.
   step_percent: Percent = 30,
   // A server is named if limited reach keeps its utilization further than this from balance.
@@ -69,6 +70,10 @@ pub fn Balancer.new(servers: [Text], groups: [Group], settings: Settings) -> Bal
     identical(result.settings, settings) and follows_reach(result.tables, groups)
   }
 
+  claim if succeeds {
+    every server: Text { result.reported_at(server) is none }
+  }
+
   fleet.validate(servers, groups)
   tables = groups.map(group => fleet.even_table(group, settings.total))
   Balancer { settings, tables, servers: without_history(servers) }
@@ -79,6 +84,10 @@ pub fn Balancer.resume(servers: [Text], tables: [Table], settings: Settings) -> 
     fails SetupError {
   claim if succeeds {
     identical(result.settings, settings) and result.tables == tables
+  }
+
+  claim if succeeds {
+    every server: Text { result.reported_at(server) is none }
   }
 
   fleet.validate(servers, tables.map(table => Group { name: table.group, reaches: table.servers }))
@@ -103,6 +112,7 @@ pub fn Balancer.set_fleet(edit self, servers: [Text], groups: [Group], now: Mome
   }
 
   claim identical(@settings, old @settings)
+  claim every server in servers { @reported_at(server) == (old self).reported_at(server) }
 
   fleet.validate(servers, groups)
   @tables = @refitted_tables(groups, now)

@@ -35,6 +35,9 @@ SetupError is Shown {
 // Returns zero for a server that the group can't reach.
 pub fn Table.weight(self, server: Str) -> Int {
   claim if not @servers.has(server) { result == 0 }
+  claim every i, name in @servers {
+    if name == server and not @servers[..i].has(name) { result == @weights[i] }
+  }
 
   if @servers.find(server) is some(at) { @weights[at] } else { 0 }
 }
