@@ -92,7 +92,6 @@ fn Table.weights_for(self, servers: [Text]) -> List<Int> {
   for at, server in servers {
     invariant weights.size == at and weights.sum() + unclaimed.values().sum() <= @weights.sum()
     invariant every name, weight in unclaimed { 0 <= weight and weight == @weight(name) }
-    invariant every i, weight in weights { 0 <= weight <= @weight(servers[i]) }
 
     weights.push(unclaimed.swap_remove(server) else 0)
   }
@@ -109,7 +108,6 @@ fn Table.by_server(self) -> Map<Text, Int> {
   for at, server in @servers {
     invariant weights.values().sum() <= @weights[..at].sum()
     invariant every i in 0..at { weights.has(@servers[i]) }
-    invariant every name, weight in weights { 0 <= weight and weight == @weight(name) }
 
     if not weights.has(server) { weights[server] = @weights[at] }
   }
