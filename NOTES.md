@@ -1,7 +1,9 @@
 # Notes
 
 ## Open questions
+- **What wins when a server goes out of reach?** It can't both get zero and keep to the step limit. Here `set_fleet` isn't a round, so the weight moves at once.
 - **Should a stale server lose weight?** The spec only says that it never gains. Here it keeps exactly what it has, so that an outage of the reporting doesn't move any traffic.
+- **Is a server that has never reported stale?** In a round it is. But it gets its share at the start and from `set_fleet`, or a group of new servers could have no table.
 - **How much does each group send?** The spec's reports don't say, so it's inferred from the servers' request counts and the weights.
 
 ## Rules that must always hold
@@ -11,3 +13,15 @@
 4. A server whose report is stale never gains weight.
 5. Under steady load, the servers end up as evenly utilized as reach allows, and stay there.
 6. The servers that are named are the ones that limited reach keeps out of balance.
+
+## Other rules
+- A report that's exactly `stale_after` old is still fresh. If the clock is set back to before a server's last report, the server is stale, and its next report is accepted.
+- A utilization may be above 1, up to a million. A period has to be positive.
+- Names have to be unique. A group has to reach at least one server, and only listed ones. A server that no group reaches is allowed.
+- A weight can fall to zero, and rise again. A group with no sign of traffic keeps its weights.
+- A server is named by comparing where it would settle with and without the limits on reach. So one that's busy only with background load isn't named, and in a split fleet both sides are.
+- Stale servers, and the traffic that goes to them, are left out of that comparison.
+- A server that has handled no requests is supposed to have the fleet's mean cost per request.
+- `set_fleet` gives freed weight to the group's other servers in proportion to their weights, or evenly if those are all zero, as in a new group. So a server that joins a group normally starts at zero.
+- `set_fleet` skips servers whose reports are stale, and fails if that leaves weight with nowhere to go.
+- `resume` keeps only the weights. The estimates start afresh.

@@ -1,3 +1,75 @@
 # loadweights
 
 Adjusts the traffic weights that many clients use until unequal servers report equal utilization, even when each client reaches only some servers.
+
+You say which client groups reach which servers, and pass in the servers' load reports. The package estimates each server's cost per request and background load. Each round then moves every group's whole-number weights a damped step toward balance, and names the servers that limited reach keeps out of balance. It reads no clock and does no input or output.
+
+## Using it
+
+Add it with `stet add PATH/TO/THIS/FOLDER local/loadweights`.
+
+```stet
+import local/loadweights { Balancer, Group, Report, Settings }
+
+fn main() {
+  groups = [
+    Group { name: "east", reaches: ["old", "new"] },
+    Group { name: "office", reaches: ["branch"] },
+  ]
+
+  settings = Settings { total: 1000, step_limit: 50, stale_after: 30s }
+  var balancer = Balancer(["old", "new", "branch"], groups, settings)
+
+  // Repeat the rest once per reporting period.
+  now = Clock.now()
+  for (server, utilization) in [("old", 0.8), ("new", 0.2), ("branch", 0.9)] {
+    report = Report { server, ended_at: now, period: 10s, requests: 4000, utilization }
+    balancer.record(report, now) catch e { Log.line("{server}: {e}") }
+  }
+
+  round = balancer.rebalance(now)
+  Console.print("east: {round.tables[0].weights}")  // east: [450, 550]
+  for hot in round.overloaded { Console.print("overloaded: {hot.server}") }  // overloaded: branch
+}
+```
+
+| Call | What it does |
+|-|-|
+| `Balancer(servers, groups, settings)` | Starts with even weights. |
+| `Balancer.resume(servers, tables, settings)` | Starts from the tables in use, as after a restart. |
+| `record(report, now)` | Takes a report. It fails for one that's malformed, dated after `now`, or no newer than the server's last. |
+| `rebalance(now)` | Runs a round. Returns the `tables`, and the `stale`, `overloaded` and `underloaded` servers. |
+| `table.weight(server)` | Looks up one weight, which is zero if the group can't reach the server. |
+| `estimate(server)` | Returns its cost per request and background load, and whether they're still a guess. |
+| `set_fleet(servers, groups, now)` | Changes the servers, groups or reach, and keeps what's been learned. |
+
+| Setting | Meaning |
+|-|-|
+| `total` | What each group's weights add up to, at most 2³² − 1. Balance is no finer than one unit, so allow 100 or more for each server that a group reaches. |
+| `step_limit` | The most that one weight moves in a round. |
+| `stale_after` | How long a report stays fresh. Date reports by your own clock, and not the server's. |
+| `step_percent` | How much of the way to balance a round goes. The default is 30. Lower it for late or noisy reports. |
+| `tolerance` | How far from balance limited reach has to keep a server for it to be named. The default is 0.02. |
+
+This isn't a health check. A server that fails every request cheaply looks cool, and one that goes silent keeps its weight, so remove broken servers with `set_fleet`.
+
+`stet run demo/main.stet` shows a simulated fleet coming into balance. bench/main.stet times larger ones: a round took about 35 ms for 1,000 groups that each reach 50 servers, and about a second for 10,000 that each reach 100.
+
+## What's proved
+
+These hold for every call that returns, whatever the reports say.
+
+- Each group's weights add up to exactly the total, and none is negative.
+- A group's table lists exactly the servers that it reaches, and any other server's weight is zero.
+- No weight moves more than the step limit in a round, and recording a report moves none.
+- A round doesn't change the weights of a server whose last report is stale, or that hasn't reported.
+- `set_fleet` adds no weight to a server whose last report is stale, and changes nothing if it fails.
+
+## What's only tested
+
+- That the weights move toward balance and settle. Simulated fleets are compared with a brute-force model of the best balance, also with noise, late reports and sudden changes.
+- That the right servers are named, against the same model. The names rest on the estimates, so they can change in the first rounds.
+- That the estimates approach the true cost and background. They suppose that utilization is linear in requests, and they need the request rate to vary.
+- That good fleets and reports are accepted and bad ones refused, and that extreme reports cause no panic.
+
+The settings' ranges are checked at run time, where the compiler can't prove them.
