@@ -18,15 +18,35 @@ test "weights start even, and are zero where a group can't reach" {
   expect abc.map(server => tables[1].weight(server)) == [333, 333, 334]
 }
 
-test "a fleet that's described wrongly is refused" {
+type Setup = new | resume | set_fleet
+
+fn Setup.run(self, servers: [Text], groups: [Group]) {
+  match self {
+    :new => _ = Balancer(servers, groups, settings)
+    :resume => _ = Balancer.resume(servers, groups.map(all_on_first), settings)
+    :set_fleet => {
+      var balancer = east_and_west()
+      balancer.set_fleet(servers, groups, second(0))
+    }
+  }
+}
+
+fn all_on_first(group: Group) -> Table {
+  weights = List.filled_by(group.reaches.size, at => if at == 0 { settings.total } else { 0 })
+  Table { group: group.name, servers: group.reaches, weights }
+}
+
+test "a fleet that's described wrongly is refused, however it's set up" {
+  setup = each(Setup.all)
   east = Group { name: "east", reaches: ["a"] }
-  expect Balancer(["a", "a"], [east], settings) fails :duplicate_server("a")
-  expect Balancer(abc, [east, east], settings) fails :duplicate_group("east")
-  expect Balancer(abc, [Group { ..east, reaches: [] }], settings) fails :reaches_nothing("east")
-  expect Balancer(["b"], [east], settings) fails :reaches_unknown("east", "a")
+  expect setup.run(abc, [east]) succeeds
+  expect setup.run(["a", "a"], [east]) fails :duplicate_server("a")
+  expect setup.run(abc, [east, east]) fails :duplicate_group("east")
+  expect setup.run(abc, [Group { ..east, reaches: [] }]) fails :reaches_nothing("east")
+  expect setup.run(["b"], [east]) fails :reaches_unknown("east", "a")
 
   twice = Group { ..east, reaches: ["a", "b", "a"] }
-  expect Balancer(abc, [twice], settings) fails :reaches_twice("east", "a")
+  expect setup.run(abc, [twice]) fails :reaches_twice("east", "a")
 }
 
 test "a balancer resumes from the tables that are in use" {
@@ -103,6 +123,25 @@ test "a round goes part of the way to balance, and leaves a silent server alone"
   expect round.tables[0].weights == [376, 424, 200] and round.stale == ["c"]
 }
 
+test "a round goes step_percent of the way" {
+  (percent, moved) = each((1, 1), (10, 8), (50, 40), (100, 80))
+  chosen = Settings { ..settings, step_limit: 1000, step_percent: percent }
+  var balancer = one_group([400, 400, 200], chosen)
+  balancer.record(report("a", 10, 0.6), second(10))
+  balancer.record(report("b", 10, 0.4), second(10))
+
+  // Balance is 80 away.
+  expect balancer.rebalance(second(10)).tables[0].weights == [400 - moved, 400 + moved, 200]
+}
+
+test "a round that's far from balance uses the whole step limit, whatever step_percent is" {
+  chosen = Settings { ..settings, step_limit: 20, step_percent: each(10, 30, 100) }
+  var balancer = one_group([400, 400, 200], chosen)
+  balancer.record(report("a", 10, 0.9), second(10))
+  balancer.record(report("b", 10, 0.1), second(10))
+  expect balancer.rebalance(second(10)).tables[0].weights == [380, 420, 200]
+}
+
 test "an idle server gains nothing once its report is stale" {
   var balancer = one_group([400, 400, 200])
   balancer.record(report("c", 9, 0.01), second(40))
@@ -172,4 +211,41 @@ test "a group can move to servers that haven't reported yet" {
   var balancer = one_group([300, 100, 600])
   balancer.set_fleet(["x", "y"], all_reach(["x", "y"]), second(10))
   expect balancer.tables[0].weights == [500, 500]
+}
+
+const large = Group { name: "large", reaches: ["a", "b"] }
+const small = Group { name: "small", reaches: ["b", "c"] }
+
+// Has seen one balanced round, in which the groups sent 900 and 100 requests a second.
+fn large_and_small() -> Balancer {
+  var balancer = Balancer(abc, [large, small], settings)
+  for (server, requests) in [("a", 4500), ("b", 5000), ("c", 500)] {
+    balancer.record(report(server, 10, 0.5, requests), second(10))
+  }
+
+  _ = balancer.rebalance(second(10))
+  balancer
+}
+
+fn Balancer.rounded_demands(self) -> List<(Text, F64)> {
+  @demands.map((group, demand) => (group, demand.round()))
+}
+
+test "earlier rounds say what each group sends, when the reports no longer do" {
+  var balancer = large_and_small()
+
+  // Only b is fresh now, and it gets half of each group's requests.
+  balancer.record(report("b", 90, 0.5, 10_000), second(90))
+  _ = balancer.rebalance(second(90))
+  expect balancer.rounded_demands() == [("large", 1800.0), ("small", 200.0)]
+}
+
+test "a change of fleet keeps what's been learned about what remains, and forgets the rest" {
+  var balancer = large_and_small()
+  learned = balancer.estimate("a") else panic("it has reported")
+  balancer.set_fleet(["a", "b"], [large], second(10))
+  expect balancer.rounded_demands() == [("large", 900.0)] and balancer.estimate("a") == learned
+
+  balancer.set_fleet(abc, [large, small], second(10))
+  expect balancer.rounded_demands() == [("large", 900.0)] and balancer.estimate("c") is none
 }

@@ -42,6 +42,14 @@ test "a varying rate separates cost from background" {
   expect estimator.is_near(cost, background, 0.002)
 }
 
+test "a cost is measured once the rate has moved enough to give it within a quarter" {
+  // Each report is taken to be 0.01 off, so a change of 0.04 isn't enough, and one of 0.06 is.
+  (rate, is_enough) = each((100.0, false), (108.0, false), (112.0, true))
+  var estimator = Estimator(100.0, 0.5)
+  estimator.observe(rate, 0.005 * rate)
+  expect estimator.is_cost_measured() == is_enough
+}
+
 test "noise averages out" {
   var estimator = Estimator(300.0, 0.5)
   estimator.watch(0.001, 0.2, 200, 0.02, u64(each(0..20)))
