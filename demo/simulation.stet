@@ -13,6 +13,8 @@ pub data World {
   clients: List<Clients>,
   // The standard deviation of the relative jitter in each rate, and in each reading of utilization.
   noise: F64 = 0.0,
+  // Leaves the jitter out of the rates, so that only the readings are noisy.
+  is_steady: Bool = false,
   // The highest utilization that a machine can report.
   ceiling: F64 = F64.infinity(),
   now: Moment = Moment.epoch(),
@@ -52,7 +54,7 @@ pub fn World.serve(edit self, tables: [Table]) -> List<Report> {
   var reports = List<Report>()
   for at, mean_rate in @rates(tables) {
     if @machines[at].is_silent { continue }
-    rate = @jitter(mean_rate)
+    rate = if @is_steady { mean_rate } else { @jitter(mean_rate) }
     count = (rate * period.float_seconds()).round()
     requests = count.to_int() else panic("a simulated demand is far too large")
     utilization = min(@jitter(@machines[at].utilization(rate)), @ceiling)

@@ -26,6 +26,14 @@ const learning_rate = 0.1
 // A report this many standard deviations off the line means that the server has changed.
 const surprise = 4.0
 
+// A change of rate is the traffic's own if the balancer's moves make up less than this part of it.
+const most_steered_share = 1.0 / 3.0
+
+// A cost is measured once this many standard deviations are within a quarter of it. It takes more
+// at first, since the noise may be far above `initial_noise`.
+const first_confidence = 5.0
+const least_confidence = 1.5
+
 // A server that's pegged at its maximum seems to handle extra requests for free. So the cost isn't
 // lowered to where requests would explain less than this share of the utilization.
 const least_request_share = 0.05
@@ -41,6 +49,10 @@ pub type Estimator {
   background_drift: F64 = most_background_drift,
   // How far off the line the last report was, in standard deviations.
   last_misfit: F64 = 0.0,
+  highest_noise_variance: F64 = square(initial_noise),
+  confidence: F64 = first_confidence,
+  // How far the balancer's own moves have taken the rate from the anchor's.
+  steered_rate: F64 = 0.0,
 }
 
 pub fn Estimator.new(rate: F64, utilization: F64) -> Estimator {
@@ -63,32 +75,54 @@ fn Estimator.guess_first_cost(edit self, rate: F64, utilization: F64) {
   if @cost is none and rate > 0.0 {
     cost = highest_cost(rate, utilization)
     @cost = cost
-    @cost_variance = square(cost / 2.0)
+    @cost_variance = guess_variance(cost)
   }
 }
+
+// Notes that the balancer has changed the server's rate.
+pub fn Estimator.steer(edit self, rate_change: F64) { @steered_rate += rate_change }
 
 pub fn Estimator.observe(edit self, rate: F64, utilization: F64) {
   @guess_first_cost(rate, utilization)
   @anchor_variance += square(@background_drift) * @noise_variance
   if @cost is some(cost) { @cost_variance += square(cost_drift * cost) }
 
+  distance = rate - @anchor_rate
+  shows_cost = @shows_cost(distance)
   error = utilization - @utilization_at(rate)
   @adapt_variances(rate, error)
 
-  distance = rate - @anchor_rate
-  variance = @report_variance(rate)
-  cost_change = error * distance * @cost_variance / variance
-  @cost_variance *= (@anchor_variance + @noise_variance) / variance
+  var cost_change = 0.0
+  if shows_cost {
+    variance = @report_variance(rate)
+    cost_change = error * distance * @cost_variance / variance
+    @cost_variance *= (@anchor_variance + @noise_variance) / variance
+  }
 
   gain = @anchor_variance / (@anchor_variance + @noise_variance)
   @anchor_rate += gain * distance
   @anchor_utilization += gain * (utilization - @anchor_utilization)
   @anchor_variance = gain * @noise_variance
+  @steered_rate *= 1.0 - gain
 
   if @cost is some(cost) {
     highest = highest_cost(@anchor_rate, @anchor_utilization)
     @cost = (cost + cost_change).clamp(min(cost, least_request_share * highest), highest)
   }
+}
+
+// Whether a report this far from the anchor's rate is evidence of the cost. When noise puts the
+// anchor too high, the balancer takes requests away, and the next reports are lower whatever those
+// cost. That error builds up over many reports. So after the first few, the balancer's own move
+// counts only if the doubt about the cost matters about as much there as that about the anchor.
+fn Estimator.shows_cost(self, distance: F64) -> Bool {
+  is_early = @confidence > least_confidence
+  is_steered = @steered_rate.abs() >= most_steered_share * distance.abs()
+  if is_early or not is_steered { return true }
+
+  // The largest moves follow the wildest readings, which leave the anchor further off than usual.
+  anchor_doubt = @anchor_variance * max(square(@last_misfit), 1.0)
+  square(distance) * @cost_variance > anchor_doubt / 2.0
 }
 
 // Learns how noisy the reports are. After a surprise, it also doubts both the background and the
@@ -102,12 +136,25 @@ fn Estimator.adapt_variances(edit self, rate: F64, error: F64) {
 
   growth = 1.0 + learning_rate * (square(misfit) - 1.0)
   @noise_variance = max(@noise_variance * growth, square(resolution))
+  @confidence = max(@confidence * (1.0 - learning_rate), least_confidence)
+  if @noise_variance > @highest_noise_variance { @doubt_earlier_reports() }
 
   // Errors on the same side mean that the anchor lags, and alternating ones that it chases noise.
   // The balancer would then chase it too, and the echo of its own moves would inflate the cost.
   drift = @background_drift * (learning_rate * misfit * @last_misfit).exp()
   @background_drift = drift.clamp(least_background_drift, most_background_drift)
   @last_misfit = misfit
+}
+
+// The reports so far were trusted as if they were less noisy than they've turned out to be. This
+// takes that back, though it doesn't make the cost more doubtful than a first guess.
+fn Estimator.doubt_earlier_reports(edit self) {
+  growth = @noise_variance / @highest_noise_variance
+  @highest_noise_variance = @noise_variance
+  @anchor_variance *= growth
+  if @cost is some(cost) and @cost_variance < guess_variance(cost) {
+    @cost_variance = min(@cost_variance * growth, guess_variance(cost))
+  }
 }
 
 // How far off the line a report at this rate is expected to be.
@@ -125,10 +172,12 @@ pub fn Estimator.background(self) -> F64 { max(@utilization_at(0.0), 0.0) }
 
 // Whether the rate has varied enough for the cost to be more than a guess.
 pub fn Estimator.is_cost_measured(self) -> Bool {
-  @cost is some(cost) and @cost_variance < square(cost / 4.0)
+  @cost is some(cost) and square(@confidence) * @cost_variance < square(cost / 4.0)
 }
 
 // The cost that leaves no background load.
 fn highest_cost(rate: F64, utilization: F64) -> F64 { max(utilization, resolution) / rate }
+
+fn guess_variance(cost: F64) -> F64 { square(cost / 2.0) }
 
 fn square(x: F64) -> F64 { x * x }

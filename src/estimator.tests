@@ -43,9 +43,13 @@ test "a varying rate separates cost from background" {
 }
 
 test "a cost is measured once the rate has moved enough to give it within a quarter" {
-  // Each report is taken to be 0.01 off, so a change of 0.04 isn't enough, and one of 0.06 is.
-  (rate, is_enough) = each((100.0, false), (108.0, false), (112.0, true))
+  // It takes a far larger change while the noise is still unknown.
+  (steady_reports, too_close, far_enough) = each((0, 150.0, 155.0), (100, 102.7, 103.1))
+  is_enough = each(false, true)
+  rate = if is_enough { far_enough } else { too_close }
+
   var estimator = Estimator(100.0, 0.5)
+  for _ in 0..steady_reports { estimator.observe(100.0, 0.5) }
   estimator.observe(rate, 0.005 * rate)
   expect estimator.is_cost_measured() == is_enough
 }

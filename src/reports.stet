@@ -34,7 +34,7 @@ pub data Estimate {
   // In seconds of the whole server's time. It's none until the server has handled a request.
   cost_per_request: F64?,
   background: F64,
-  // False until the rate has varied enough to tell the cost from the background.
+  // Whether the rate has varied enough, and lately enough, to tell the cost from the background.
   is_measured: Bool,
 }
 
@@ -76,7 +76,11 @@ pub fn History.add(edit self, report: Report, now: Moment) fails ReportError {
 }
 
 // The change comes from inferred demands, so it may take away more than the server had.
-pub fn History.anticipate(edit self, rate_change: F64) { @rate = max(@rate + rate_change, 0.0) }
+pub fn History.anticipate(edit self, rate_change: F64) {
+  rate = max(@rate + rate_change, 0.0)
+  @estimator.steer(rate - @rate)
+  @rate = rate
+}
 
 pub fn History.estimate(self) -> Estimate {
   Estimate {
