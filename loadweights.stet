@@ -265,7 +265,7 @@ fn stepped(table: Table, changes: [Int], fresh: Map<Text, History>, settings: Se
 }
 
 fn imbalances(snapshot: Snapshot, names: [Text], tolerance: Tolerance) -> List<Imbalance> {
-  outlook = bottlenecks.outlook(snapshot.servers, snapshot.sources)
+  outlook = bottlenecks.outlook(snapshot.likely_servers, snapshot.sources)
   servers = List.filled_by(names.size, at => Imbalance {
     server: names[at],
     within_reach: outlook.within_reach[at],

@@ -34,9 +34,9 @@ const most_steered_share = 1.0 / 3.0
 const first_confidence = 5.0
 const least_confidence = 1.5
 
-// A server that's pegged at its maximum seems to handle extra requests for free. So the cost isn't
-// lowered to where requests would explain less than this share of the utilization.
-const least_request_share = 0.05
+// The cost is kept positive: it isn't lowered to where requests would explain less than this share
+// of the utilization, which is too little to measure.
+const least_request_share = 1e-6
 
 pub type Estimator {
   // This is none until the server has handled a request.

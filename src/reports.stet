@@ -4,6 +4,9 @@ import ./estimator { Estimator }
 // This is far beyond any real reading, and keeps the estimator's squares finite.
 const max_utilization = 1e6
 
+// The least share of a pegged server's utilization that its requests are supposed to cause.
+const pegged_request_share = 0.05
+
 // What one server did in one period.
 pub data Report {
   server: Text,
@@ -80,6 +83,14 @@ pub fn History.anticipate(edit self, rate_change: F64) {
   rate = max(@rate + rate_change, 0.0)
   @estimator.steer(rate - @rate)
   @rate = rate
+}
+
+// A server that's pegged at its maximum seems to handle extra requests for free. So this raises a
+// cost that's too small to measure to what it might be on such a server.
+pub fn History.cost_if_pegged(self) -> F64? {
+  cost = try @estimator.cost
+  if @estimator.is_cost_measured() or @rate == 0.0 { return cost }
+  max(cost, pegged_request_share * @estimator.utilization_at(@rate) / @rate)
 }
 
 pub fn History.estimate(self) -> Estimate {

@@ -1,6 +1,5 @@
 // Turns named servers and whole-number weights into the numbers that a round is planned with, and
 // turns the plan back into whole numbers.
-import ./estimator { Estimator }
 import ./fleet { Table }
 import ./planner { Server }
 import ./reports { History }
@@ -13,8 +12,18 @@ const least_change = 0.75
 // A gap in utilization that moves a weight even if the server's cost is only a guess.
 const gap_worth_trying = 0.01
 
-// The fresh servers in order, and a source for each table.
-pub data Snapshot { servers: List<Server>, sources: List<Source>, total: Total }
+// A server that's this busy may be pegged at its maximum.
+const nearly_full = 0.95
+
+pub data Snapshot {
+  // The fresh servers in order, with costs that are safe to plan with.
+  servers: List<Server>,
+  // The same, with the costs that they're named by.
+  likely_servers: List<Server>,
+  // One for each table.
+  sources: List<Source>,
+  total: Total,
+}
 
 pub fn Snapshot.new(
   fresh: Map<Text, History>,
@@ -35,20 +44,35 @@ pub fn Snapshot.new(
     history = fresh.value_at(at)
     Server {
       utilization: history.estimator.utilization_at(history.rate),
-      cost: planning_cost(history.estimator, typical, in_reach[at] / F64(total)),
+      cost: planning_cost(history, typical, in_reach[at] / F64(total)),
     }
   })
 
-  Snapshot { servers, sources, total }
+  likely_servers = List.filled_by(fresh.size, at => likely_server(servers[at], fresh.value_at(at)))
+  Snapshot { servers, likely_servers, sources, total }
 }
 
 // The first guess at a cost can be far too high, if the server has few requests and much background
 // load. Its weights would then never move a whole unit, and nothing would correct the guess. So a
 // guess that's above the typical cost is believed only as far as lets them move.
-fn planning_cost(estimator: Estimator, typical: F64, rate_per_weight: F64) -> F64 {
-  cost = estimator.cost else return typical
-  if estimator.is_cost_measured() or rate_per_weight == 0.0 { return cost }
+fn planning_cost(history: History, typical: F64, rate_per_weight: F64) -> F64 {
+  cost = cautious_cost(history, typical) else return typical
+  if history.estimator.is_cost_measured() or rate_per_weight == 0.0 { return cost }
   min(cost, max(typical, gap_worth_trying / rate_per_weight))
+}
+
+// A cost that's too low makes steps too large. But a server that has only a few requests isn't
+// pegged by them, so its cost isn't raised above the typical one.
+fn cautious_cost(history: History, typical: F64) -> F64? {
+  max(try history.estimator.cost, min(try history.cost_if_pegged(), typical))
+}
+
+// A cautious cost would blame limited reach for what's really background load, so only a server
+// that may be pegged is named by it.
+fn likely_server(planned: Server, history: History) -> Server {
+  if planned.utilization >= nearly_full { return planned }
+  fitted = history.estimator.cost else return planned
+  Server { ..planned, cost: min(planned.cost, fitted) }
 }
 
 fn links_of(table: Table, fresh: Map<Text, History>, total: Total) -> List<Link> {
@@ -65,7 +89,7 @@ fn links_of(table: Table, fresh: Map<Text, History>, total: Total) -> List<Link>
 fn typical_cost(fresh: Map<Text, History>) -> F64 {
   var load = 0.0, rate = 0.0
   for _, history in fresh {
-    cost = history.estimator.cost else continue
+    cost = history.cost_if_pegged() else continue
     load += cost * history.rate
     rate += history.rate
   }

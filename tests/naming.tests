@@ -1,5 +1,5 @@
 // Which servers a round names as out of balance.
-import loadweights { Imbalance, Settings }
+import loadweights { Balancer, Imbalance, Round, Settings }
 import ../demo/simulation { Clients, Machine, World, random_world }
 import ./model { best_utilizations, common_level }
 
@@ -33,6 +33,78 @@ test "with full reach nobody is named, however far from balance" {
     round = world.run(edit balancer, 1)
     expect round.overloaded.is_empty() and round.underloaded.is_empty()
   }
+}
+
+// One group shares a and b, and another is tied to c.
+fn tied_to(c: Machine, demand: F64) -> World {
+  World {
+    machines: ["a", "b"].map(name => Machine { name, cost: 0.001, background: 0.05 }) + [c],
+    clients: [
+      Clients { name: "free", demand: 800.0, reaches: ["a", "b"] },
+      Clients { name: "tied", demand, reaches: ["c"] },
+    ],
+  }
+}
+
+// Runs three rounds for each wave, at a half, one and a half, and one times the demands.
+fn World.run_waves(edit self, edit balancer: Balancer, waves: Int) -> List<Round> {
+  usual = copy @clients
+  List.filled_by(3 * waves, round => {
+    scale = [0.5, 1.5, 1.0][round % 3]
+    @clients = usual.map(clients => Clients { ..clients, demand: scale * clients.demand })
+    @run(edit balancer, 1)
+  })
+}
+
+fn names_nobody(round: Round) -> Bool {
+  round.overloaded.is_empty() and round.underloaded.is_empty()
+}
+
+test "a small group doesn't get a server that's busy with background load named" {
+  (cost, background, demand) =
+    each((0.001, 0.85, 10.0), (0.001, 0.99, 10.0), (0.0003, 0.85, 24.0), (0.01, 0.85, 1.0))
+  var world = tied_to(Machine { name: "c", cost, background }, demand)
+  var balancer = world.balancer(settings)
+  expect world.run_waves(edit balancer, 100)[10..].all(names_nobody)
+
+  estimate = balancer.estimate("c") else panic("it has reported")
+  expect estimate.cost_per_request is some(measured) and 0.98 < measured / cost < 1.02
+  expect (estimate.background - background).abs() < 0.001 and estimate.is_measured
+}
+
+test "nor does a group that's too small to measure the cost by" {
+  c = Machine { name: "c", cost: 0.001, background: 0.85 }
+  var world = World { ..tied_to(c, 0.4), noise: each(0.0, 0.01) }
+  var balancer = world.balancer(settings)
+  expect world.run_waves(edit balancer, 100)[30..].all(names_nobody)
+  expect balancer.estimate("c")?.is_measured == false
+}
+
+test "a group that adds more than the tolerance to a busy server gets it named" {
+  var world = tied_to(Machine { name: "c", cost: 0.001, background: 0.85 }, 24.0)
+  var balancer = world.balancer(settings)
+  _ = world.run_waves(edit balancer, 100)
+  overloaded = world.run(edit balancer, 1).overloaded
+  expect names(overloaded) == ["c"]
+  expect (overloaded[0].within_reach - 0.874).abs() < 0.001
+  expect (overloaded[0].with_full_reach - 0.85).abs() < 0.001
+}
+
+test "a server that its group keeps pegged is named, though its requests seem free" {
+  var world = World { ..tied_to(Machine { name: "c", cost: 0.004 }, 600.0), ceiling: 1.0 }
+  world.clients[0].demand = each(0.0, 800.0)
+  var balancer = world.balancer(settings)
+  expect world.run_waves(edit balancer, 100).all(round => names(round.overloaded) == ["c"])
+  expect balancer.estimate("c")?.is_measured == false
+}
+
+test "so is one that was measured before it was pegged" {
+  var world = World { ..tied_to(Machine { name: "c", cost: 0.004 }, 100.0), ceiling: 1.0 }
+  world.noise = each(0.0, 0.03)
+  var balancer = world.balancer(settings)
+  _ = world.run_waves(edit balancer, 30)
+  world.clients[1].demand = 600.0
+  expect world.run_waves(edit balancer, 100).all(round => names(round.overloaded) == ["c"])
 }
 
 test "the servers that are named are those that the model finds" {
