@@ -38,6 +38,15 @@ const least_confidence = 1.5
 // of the utilization, which is too little to measure.
 const least_request_share = 1e-6
 
+// A server that's this busy may be pegged at its maximum, where extra requests seem to be free.
+pub const nearly_full = 0.95
+
+// Requests seem free if they explain less than this share of the utilization.
+pub const pegged_request_share = 0.05
+
+// A server that was pegged has been relieved once it's down to this.
+const relieved = 0.9
+
 pub type Estimator {
   // This is none until the server has handled a request.
   pub readonly cost: F64?,
@@ -53,6 +62,7 @@ pub type Estimator {
   confidence: F64 = first_confidence,
   // How far the balancer's own moves have taken the rate from the anchor's.
   steered_rate: F64 = 0.0,
+  was_pegged: Bool = false,
 }
 
 pub fn Estimator.new(rate: F64, utilization: F64) -> Estimator {
@@ -108,6 +118,17 @@ pub fn Estimator.observe(edit self, rate: F64, utilization: F64) {
   if @cost is some(cost) {
     highest = highest_cost(@anchor_rate, @anchor_utilization)
     @cost = (cost + cost_change).clamp(min(cost, least_request_share * highest), highest)
+    if rate > 0.0 { @watch_for_relief(cost, highest_cost(rate, utilization)) }
+  }
+}
+
+// What a pegged server showed isn't its cost, and a gradual relief brings no surprise to say so.
+fn Estimator.watch_for_relief(edit self, cost: F64, highest: F64) {
+  if @anchor_utilization >= nearly_full and cost < pegged_request_share * highest {
+    @was_pegged = true
+  } else if @was_pegged and @anchor_utilization < relieved {
+    @was_pegged = false
+    @cost_variance = guess_variance(highest)
   }
 }
 

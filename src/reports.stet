@@ -1,11 +1,8 @@
 // Load reports, and what's remembered about a server that has sent some.
-import ./estimator { Estimator }
+import ./estimator { Estimator, pegged_request_share }
 
 // This is far beyond any real reading, and keeps the estimator's squares finite.
 const max_utilization = 1e6
-
-// The least share of a pegged server's utilization that its requests are supposed to cause.
-const pegged_request_share = 0.05
 
 // What one server did in one period.
 pub data Report {
@@ -86,10 +83,10 @@ pub fn History.anticipate(edit self, rate_change: F64) {
 }
 
 // A server that's pegged at its maximum seems to handle extra requests for free. So this raises a
-// cost that's too small to measure to what it might be on such a server.
+// cost that's next to nothing to what it might be on such a server.
 pub fn History.cost_if_pegged(self) -> F64? {
   cost = try @estimator.cost
-  if @estimator.is_cost_measured() or @rate == 0.0 { return cost }
+  if @rate == 0.0 { return cost }
   max(cost, pegged_request_share * @estimator.utilization_at(@rate) / @rate)
 }
 

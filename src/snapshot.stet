@@ -1,5 +1,6 @@
 // Turns named servers and whole-number weights into the numbers that a round is planned with, and
 // turns the plan back into whole numbers.
+import ./estimator { nearly_full }
 import ./fleet { Table }
 import ./planner { Server }
 import ./reports { History }
@@ -11,9 +12,6 @@ const least_change = 0.75
 
 // A gap in utilization that moves a weight even if the server's cost is only a guess.
 const gap_worth_trying = 0.01
-
-// A server that's this busy may be pegged at its maximum.
-const nearly_full = 0.95
 
 pub data Snapshot {
   // The fresh servers in order, with costs that are safe to plan with.

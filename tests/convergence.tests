@@ -89,6 +89,26 @@ test "balance returns after an upset" {
   expect distance_from_best(world, balancer) < 0.002
 }
 
+test "balance returns after one absurd report" {
+  var world = random_world(u64(each(0..3)), 4, 3, 4)
+  var balancer = world.balancer(settings)
+  _ = world.run(edit balancer, 40)
+
+  world.now += 10s
+  absurd = Report {
+    server: "s0",
+    ended_at: world.now,
+    period: each(1us, 100_000_000h),
+    requests: each(0, 1, Int.max_value()),
+    utilization: each(0.0, 50.0, 1e6),
+  }
+
+  balancer.record(absurd, world.now)
+  _ = balancer.rebalance(world.now)
+  _ = world.run(edit balancer, 100)
+  expect distance_from_best(world, balancer) < 0.002
+}
+
 test "a server that's pegged at full utilization is relieved" {
   var world = World { ..random_world(u64(each(0..10)), 6, 3, 6), ceiling: 1.0 }
   world.machines[0].cost = 0.02

@@ -69,3 +69,14 @@ test "jitter in the traffic measures the servers whose load is mostly requests" 
     expect balancer.estimate(machine.name)?.is_measured == true
   }
 }
+
+test "costs are measured again after an overload that ends gradually" {
+  var world = World { ..random_world(u64(each(0..5)), 4, 1, 4), ceiling: 1.0, noise: 0.01 }
+  var balancer = world.balancer(settings)
+  for round in 0..1000 {
+    world.clients[0].demand = 9000.0 - 8.0 * F64(round)
+    _ = world.run(edit balancer, 1)
+  }
+
+  expect world.check_measured(edit balancer, 100) == 400
+}
