@@ -7,7 +7,7 @@ import ./src/bottlenecks
 import ./src/fleet
 import ./src/reports { History }
 import ./src/snapshot { Snapshot }
-import ./src/weights { adds_up }
+import ./src/weights { Change, adds_up }
 
 pub type Group = fleet.Group
 pub type Table = fleet.Table
@@ -242,7 +242,12 @@ fn Balancer.fresh_servers(self, now: Moment) -> Map<Text, History> {
 }
 
 // `changes` has an entry for each of the table's fresh servers.
-fn stepped(table: Table, changes: [Int], fresh: Map<Text, History>, settings: Settings) -> Table {
+fn stepped(
+  table: Table,
+  changes: [Change],
+  fresh: Map<Text, History>,
+  settings: Settings,
+) -> Table {
   proved require adds_up(table.weights, settings.total)
   claim result.group == table.group and result.servers == table.servers
   claim adds_up(result.weights, settings.total)
@@ -251,7 +256,7 @@ fn stepped(table: Table, changes: [Int], fresh: Map<Text, History>, settings: Se
       and (fresh.has(server) or result.weights[i] == table.weights[i])
   }
 
-  var wanted = List.filled(table.servers.size, 0), next = 0
+  var wanted = List.filled(table.servers.size, Change(0)), next = 0
   for at, server in table.servers {
     if not fresh.has(server) { continue }
     wanted[at] = changes[next]

@@ -1,5 +1,8 @@
 // Which client groups reach which servers, and the table of weights that each group uses.
-import ./weights { Total, add, adds_up, split }
+
+must not panic
+
+import ./weights { Total, add, adds_up, split, wide_sum }
 
 // Clients that reach the same servers and share one table of weights.
 pub data Group { name: Text, reaches: List<Text> }
@@ -49,7 +52,7 @@ pub spec fn Table.is_for(self, group: Group) -> Bool {
 pub fn Table.has_total(self, total: Total) -> Bool {
   claim result == adds_up(@weights, total)
 
-  @weights.all(weight => 0 <= weight <= total) and @weights.sum() == total
+  @weights.all(weight => 0 <= weight <= total) and wide_sum(@weights) == total
 }
 
 pub fn even_table(group: Group, total: Total) -> Table {
@@ -75,11 +78,11 @@ pub fn Table.refitted(self, group: Group, total: Total, barred: Set<Text>) -> Ta
   kept = @weights_for(group.reaches)
   freed = total - kept.sum()
   var parts = List.filled_by(kept.size, i => if barred.has(group.reaches[i]) { 0 } else { kept[i] })
-  if parts.sum() == 0 {
+  if wide_sum(parts) == 0 {
     parts = group.reaches.map(server => if barred.has(server) { 0 } else { 1 })
   }
 
-  if parts.sum() == 0 and freed > 0 { fail :reaches_only_stale(group.name) }
+  if wide_sum(parts) == 0 and freed > 0 { fail :reaches_only_stale(group.name) }
   Table { group: group.name, servers: group.reaches, weights: add(kept, split(freed, parts)) }
 }
 

@@ -5,7 +5,7 @@ import ./fleet { Table }
 import ./planner { Server }
 import ./reports { History }
 import ./traffic { Link, Source }
-import ./weights { Percent, Total }
+import ./weights { Change, Percent, Total, max_total }
 
 // This is more than a half, so that a weight whose ideal is between two numbers doesn't flicker.
 const least_change = 0.75
@@ -97,26 +97,32 @@ fn typical_cost(fresh: Map<Text, History>) -> F64 {
 }
 
 // For each table, the undamped change of weight for each of its fresh servers.
-pub fn Snapshot.plan(self, percent: Percent, step_limit: Total) -> List<List<Int>> {
+pub fn Snapshot.plan(self, percent: Percent, step_limit: Total) -> List<List<Change>> {
   damping = F64(percent) / 100.0
   max_shift = min(F64(step_limit) / F64(@total) / damping, 1.0)
   shifts = planner.plan(@servers, @sources, max_shift, damping)
   shifts.map(row => round_together(row.map(shift => shift * F64(@total))))
 }
 
-// Rounds by largest remainder, which keeps the sum.
-fn round_together(numbers: [F64]) -> List<Int> {
-  if numbers.all(number => number.abs() < least_change) { return List.filled(numbers.size, 0) }
+// Rounds by largest remainder, which keeps the sum. Nothing proves that the floats stay finite for
+// all reports, so a plan that has overflowed moves nothing.
+fn round_together(numbers: [F64]) -> List<Change> {
+  claim result.size == numbers.size
 
-  var rounded = numbers.map(number => whole(number.floor()))
+  is_usable = numbers.all(number => number.abs() <= F64(max_total))
+  if not is_usable or numbers.all(number => number.abs() < least_change) {
+    return List.filled(numbers.size, 0)
+  }
+
+  var rounded = numbers.map(number => number.floor())
   remainders = numbers.map(number => number - number.floor())
+  spare_units = remainders.sum().round()
   largest_first = List.filled_by(numbers.size, i => i).sorted_by(i => -remainders[i])
-  for i in largest_first[..whole(remainders.sum().round())] { rounded[i] += 1 }
-  rounded
-}
+  for rank, i in largest_first {
+    if F64(rank) < spare_units { rounded[i] += 1.0 }
+  }
 
-fn whole(number: F64) -> Int {
-  number.to_int() else panic("a planned change is at most the total")
+  rounded.map(number => number.to_int_clamped(-max_total, max_total))
 }
 
 // How much each fresh server's rate will change when the groups switch to new tables.

@@ -1,25 +1,46 @@
 // Whole-number arithmetic on one group's weights. The promises about weights are kept here, so they
 // hold whatever the floating-point planning proposes.
 
+must not panic
+
 // Proxies and RPC libraries keep a weight in 32 bits.
 pub const max_total = 0xffff_ffff
 
 pub type Total = Int where 1 <= it <= max_total
+pub type Change = Int where -max_total <= it <= max_total
 pub type Percent = Int where 1 <= it <= 100
 
 pub spec fn adds_up(weights: [Int], total: Int) -> Bool {
   weights.sum() == total and every weight in weights { 0 <= weight <= total }
 }
 
+pub spec fn are_weights(numbers: [Int]) -> Bool {
+  every number in numbers { 0 <= number <= max_total }
+}
+
+// A sum that can't overflow, however many numbers there are.
+pub fn wide_sum(numbers: [Int]) -> i128 {
+  claim result == numbers.sum()
+
+  var sum = i128(0)
+  for at, number in numbers {
+    invariant sum == numbers[..at].sum() and at * Int.min_value() <= sum <= at * Int.max_value()
+
+    sum += i128(number)
+  }
+
+  sum
+}
+
 // Divides an amount in proportion to the parts. Each share is less than 1 from its exact value.
 pub fn split(amount: Int, parts: [Int]) -> List<Int> {
-  proved require 0 <= amount <= max_total, every part in parts { 0 <= part <= max_total }
+  proved require 0 <= amount <= max_total, are_weights(parts)
   proved require amount == 0 or parts.sum() > 0
-  claim result.size == parts.size and result.sum() == amount
+  claim result.size == parts.size and adds_up(result, amount)
   claim every i, share in result { is_fair_share(share, parts[i], amount, parts.sum()) }
 
   if amount == 0 { return List.filled(parts.size, 0) }
-  whole = i128(parts.sum())
+  whole = wide_sum(parts)
   var shares = List<Int>(), carry = i128(0)
   for at, part in parts {
     invariant shares.size == at
@@ -40,7 +61,7 @@ spec fn is_fair_share(share: Int, part: Int, amount: Int, whole: Int) -> Bool {
 
 // Moves each weight by a percentage of the change that's wanted for it. The wanted changes needn't
 // cancel out: only as much is moved as one side can give and the other can take.
-pub fn step(weights: [Int], wanted: [Int], percent: Percent, limit: Total) -> List<Int> {
+pub fn step(weights: [Int], wanted: [Change], percent: Percent, limit: Total) -> List<Int> {
   proved require wanted.size == weights.size, adds_up(weights, weights.sum())
   proved require weights.sum() <= max_total
   claim result.size == weights.size and adds_up(result, weights.sum())
@@ -52,19 +73,19 @@ pub fn step(weights: [Int], wanted: [Int], percent: Percent, limit: Total) -> Li
   can_gain = wanted.map(change => damped(change, percent, limit))
   can_lose = List.filled_by(weights.size, i => min(damped(-wanted[i], percent, limit), weights[i]))
   proof smaller_sum(can_lose, weights)
-  moved = min(can_gain.sum(), can_lose.sum())
+  moved = Int(min(wide_sum(can_gain), wide_sum(can_lose)))
   add(subtract(weights, split(moved, can_lose)), split(moved, can_gain))
 }
 
 // Rounds up, or a small percentage would leave the weights short of their goal for good.
-fn damped(distance: Int, percent: Percent, limit: Total) -> Int {
+fn damped(distance: Change, percent: Percent, limit: Total) -> Int {
   claim 0 <= result <= limit and result <= max(distance, 0)
 
   if distance <= 0 { 0 } else { min((distance * percent).ceil_div(100), limit) }
 }
 
 pub fn add(weights: [Int], gains: [Int]) -> List<Int> {
-  proved require gains.size == weights.size
+  proved require gains.size == weights.size, are_weights(weights), are_weights(gains)
   claim result.size == weights.size and result.sum() == weights.sum() + gains.sum()
   claim every i, weight in result { weight == weights[i] + gains[i] }
 
@@ -72,7 +93,7 @@ pub fn add(weights: [Int], gains: [Int]) -> List<Int> {
 }
 
 fn subtract(weights: [Int], losses: [Int]) -> List<Int> {
-  proved require losses.size == weights.size
+  proved require losses.size == weights.size, are_weights(weights), are_weights(losses)
   claim result.size == weights.size and result.sum() == weights.sum() - losses.sum()
   claim every i, weight in result { weight == weights[i] - losses[i] }
 
