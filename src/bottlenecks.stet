@@ -5,7 +5,7 @@
 import graph { Network }
 import ./leveling { Vessel, find_level }
 import ./planner { Server }
-import ./traffic { Source }
+import ./traffic { Source, links_fit }
 
 // Flows are whole numbers, so a region's traffic is divided into this many units.
 const flow_units = 1 << 31
@@ -19,6 +19,8 @@ pub data Outlook { within_reach: List<F64>, with_full_reach: List<F64> }
 // Tries to bring a region to one level. If some servers have to take more than that, no group that
 // has a choice should use them, so they and the rest are solved as two separate regions.
 pub fn outlook(servers: [Server], sources: [Source]) -> Outlook {
+  proved require links_fit(sources, servers.size)
+
   arrivals = traffic.arrivals(sources, servers.size)
   supplies = sources.map(source => source.demand * source.total_share())
   everything = Region {

@@ -6,7 +6,7 @@
 // utilization² / cost, whose minimum also has the lowest possible peak. Momentum carries load
 // quickly along a chain of groups.
 import ./leveling { Vessel, find_level }
-import ./traffic { Source }
+import ./traffic { Source, links_fit }
 
 // A server's utilization now, and what one more request per second would add to it.
 pub data Server { utilization: F64, cost: F64 }
@@ -18,11 +18,18 @@ const precision = 1e-5
 // A change to one link's share. The next pass starts from `ahead`, which includes the momentum.
 type Shift { planned: F64 = 0.0, ahead: F64 = 0.0 }
 
+pub spec fn has_one_per_link<T: Exact>(rows: [List<T>], sources: [Source]) -> Bool {
+  rows.size == sources.size and every at, row in rows { row.size == sources[at].links.size }
+}
+
 // Returns a change of share for each link of each source, of at most max_shift either way.
 //
 // The limit has to be part of the plan. If it were applied afterward, one group could fill a server
 // faster than another is allowed to leave it. `damping` is the part of the plan that will be taken.
 pub fn plan(servers: [Server], sources: [Source], max_shift: F64, damping: F64) -> List<List<F64>> {
+  proved require links_fit(sources, servers.size)
+  claim has_one_per_link(result, sources)
+
   in_reach = traffic.demand_in_reach(sources, servers.size)
   arrivals = traffic.arrivals(sources, servers.size)
   margins = sources.map(source => demand_margin(source, arrivals, damping))
@@ -35,7 +42,7 @@ pub fn plan(servers: [Server], sources: [Source], max_shift: F64, damping: F64) 
     var largest_gap = 0.0, progress = 0.0
 
     for at, source in sources {
-      if source.demand == 0.0 { continue }
+      if source.demand == 0.0 or source.links.is_empty() { continue }
 
       vessels.clear()
       for i, link in source.links {
@@ -71,12 +78,17 @@ pub fn plan(servers: [Server], sources: [Source], max_shift: F64, damping: F64) 
 // swing back and forth for ever. So it moves as if it had this much more demand, which is enough
 // that a damped step doesn't overshoot even if it sends as much as it possibly could.
 fn demand_margin(source: Source, arrivals: [F64], damping: F64) -> F64 {
+  proved require every link in source.links { link.server < arrivals.size }
+
   used = source.links.filter(link => link.share > 0.0)
   most_demand = used.map(link => arrivals[link.server] / link.share).min() else return 0.0
   max(damping * most_demand - source.demand, 0.0)
 }
 
 fn predict(servers: [Server], sources: [Source], shifts: [List<Shift>]) -> List<F64> {
+  proved require links_fit(sources, servers.size), has_one_per_link(shifts, sources)
+  claim result.size == servers.size
+
   var utilizations = servers.map(server => server.utilization)
   for at, source in sources {
     for i, link in source.links {

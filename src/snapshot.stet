@@ -1,10 +1,13 @@
 // Turns named servers and whole-number weights into the numbers that a round is planned with, and
 // turns the plan back into whole numbers.
+
+must not panic
+
 import ./estimator { nearly_full }
 import ./fleet { Table }
-import ./planner { Server }
+import ./planner { Server, has_one_per_link }
 import ./reports { History }
-import ./traffic { Link, Source }
+import ./traffic { Link, Source, links_fit }
 import ./weights { Change, Percent, Total, max_total }
 
 // This is more than a half, so that a weight whose ideal is between two numbers doesn't flicker.
@@ -13,14 +16,26 @@ const least_change = 0.75
 // A gap in utilization that moves a weight even if the server's cost is only a guess.
 const gap_worth_trying = 0.01
 
-pub data Snapshot {
+pub type Snapshot {
   // The fresh servers in order, with costs that are safe to plan with.
   servers: List<Server>,
   // The same, with the costs that they're named by.
-  likely_servers: List<Server>,
+  pub readonly likely_servers: List<Server>,
   // One for each table.
-  sources: List<Source>,
+  pub readonly sources: List<Source>,
   total: Total,
+}
+  claim @likely_servers.size == @servers.size and links_fit(@sources, @servers.size)
+
+// There's a server for each fresh one, and a link for each place where a table lists one.
+pub spec fn Snapshot.is_of(self, fresh: Map<Text, History>, tables: [Table]) -> Bool {
+  @likely_servers.size == fresh.size
+    and @sources.size == tables.size
+    and every at, source in @sources { source.links.size == fresh_count(tables[at].servers, fresh) }
+}
+
+pub spec fn fresh_count(servers: [Text], fresh: Map<Text, History>) -> Int {
+  servers.count(server => fresh.has(server))
 }
 
 pub fn Snapshot.new(
@@ -29,6 +44,8 @@ pub fn Snapshot.new(
   last_demands: Map<Text, F64>,
   total: Total,
 ) -> Snapshot {
+  claim result.is_of(fresh, tables)
+
   var sources = tables.map(table => Source {
     demand: last_demands.get(table.group) else 0.0,
     links: links_of(table, fresh, total),
@@ -74,6 +91,9 @@ fn likely_server(planned: Server, history: History) -> Server {
 }
 
 fn links_of(table: Table, fresh: Map<Text, History>, total: Total) -> List<Link> {
+  claim result.size == fresh_count(table.servers, fresh)
+  claim every link in result { link.server < fresh.size }
+
   var links = List<Link>()
   for at, name in table.servers {
     server = fresh.position(name) else continue
@@ -98,6 +118,8 @@ fn typical_cost(fresh: Map<Text, History>) -> F64 {
 
 // For each table, the undamped change of weight for each of its fresh servers.
 pub fn Snapshot.plan(self, percent: Percent, step_limit: Total) -> List<List<Change>> {
+  claim has_one_per_link(result, @sources)
+
   damping = F64(percent) / 100.0
   max_shift = min(F64(step_limit) / F64(@total) / damping, 1.0)
   shifts = planner.plan(@servers, @sources, max_shift, damping)
@@ -127,6 +149,9 @@ fn round_together(numbers: [F64]) -> List<Change> {
 
 // How much each fresh server's rate will change when the groups switch to new tables.
 pub fn Snapshot.rate_changes(self, fresh: Map<Text, History>, tables: [Table]) -> List<F64> {
+  proved require @is_of(fresh, tables)
+  claim result.size == fresh.size
+
   var changes = List.filled(@servers.size, 0.0)
   for at, source in @sources {
     for i, link in links_of(tables[at], fresh, @total) {

@@ -15,10 +15,25 @@ const precision = 1e-4
 // A demand below this is taken as none, so that nothing is divided by a vanishing number.
 const idle_demand = 1e-9
 
+// Every link is to one of this many servers.
+pub spec fn links_fit(sources: [Source], server_count: Int) -> Bool {
+  every source in sources {
+    every link in source.links { link.server < server_count }
+  }
+}
+
+spec fn have_same_links(before: [Source], after: [Source]) -> Bool {
+  after.size == before.size
+    and every at, source in after { identical(source.links, before[at].links) }
+}
+
 pub fn Source.total_share(self) -> F64 { @links.sum(link => link.share) }
 
 // The requests per second that each server gets.
 pub fn arrivals(sources: [Source], server_count: Size) -> List<F64> {
+  proved require links_fit(sources, server_count)
+  claim result.size == server_count
+
   var rates = List.filled(server_count, 0.0)
   for source in sources {
     for link in source.links { rates[link.server] += source.demand * link.share }
@@ -29,6 +44,9 @@ pub fn arrivals(sources: [Source], server_count: Size) -> List<F64> {
 
 // What each server would get if all the groups that reach it sent it everything.
 pub fn demand_in_reach(sources: [Source], server_count: Size) -> List<F64> {
+  proved require links_fit(sources, server_count)
+  claim result.size == server_count
+
   var rates = List.filled(server_count, 0.0)
   for source in sources {
     for link in source.links { rates[link.server] += source.demand }
@@ -41,6 +59,9 @@ pub fn demand_in_reach(sources: [Source], server_count: Size) -> List<F64> {
 // It starts from the demands that are there, so where one round's reports could be explained in
 // several ways, what earlier rounds showed decides.
 pub fn fit_demands(edit sources: List<Source>, handled: [F64]) {
+  proved require links_fit(sources, handled.size)
+  claim have_same_links(old sources, sources)
+
   // A pass only multiplies, so a new or idle group needs a little demand to grow from.
   for edit source in sources {
     nearby = source.links.sum(link => link.share * handled[link.server])
@@ -55,6 +76,9 @@ pub fn fit_demands(edit sources: List<Source>, handled: [F64]) {
 // Credits each server's requests to the groups in proportion to what they're thought to send it.
 // Returns the largest relative change of a demand.
 fn rescale_demands(edit sources: List<Source>, handled: [F64]) -> F64 {
+  proved require links_fit(sources, handled.size)
+  claim have_same_links(old sources, sources)
+
   var ratios = arrivals(sources, handled.size)
   for server, edit ratio in ratios {
     if ratio > 0.0 { ratio = handled[server] / ratio }
