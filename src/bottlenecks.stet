@@ -2,16 +2,28 @@
 //
 // The planner can't answer this, since it stops early: a server that it hasn't balanced yet would
 // look the same as one that it never will.
-import graph { Network }
+
+must not panic
+
+import ./flow { Network }
 import ./leveling { Vessel, find_level }
 import ./planner { Server }
 import ./traffic { Source, links_fit }
 
-// Flows are whole numbers, so a region's traffic is divided into this many units.
-const flow_units = 1 << 31
+// Each server gets this part of its region's traffic as extra room, so that rounding never makes a
+// bottleneck.
+const slack = 5e-10
 
 // Some servers, and the sources whose traffic ends up on them.
 type Region { servers: List<Int>, sources: List<Int> }
+
+spec fn Region.fits(self, server_count: Int, source_count: Int) -> Bool {
+  are_below(@servers, server_count) and are_below(@sources, source_count)
+}
+
+spec fn are_below(positions: [Int], count: Int) -> Bool {
+  every at in positions { 0 <= at < count }
+}
 
 // Each list has a utilization for each server.
 pub data Outlook { within_reach: List<F64>, with_full_reach: List<F64> }
@@ -20,6 +32,7 @@ pub data Outlook { within_reach: List<F64>, with_full_reach: List<F64> }
 // has a choice should use them, so they and the rest are solved as two separate regions.
 pub fn outlook(servers: [Server], sources: [Source]) -> Outlook {
   proved require links_fit(sources, servers.size)
+  claim result.within_reach.size == servers.size and result.with_full_reach.size == servers.size
 
   arrivals = traffic.arrivals(sources, servers.size)
   supplies = sources.map(source => source.demand * source.total_share())
@@ -31,6 +44,9 @@ pub fn outlook(servers: [Server], sources: [Source]) -> Outlook {
   ideal_rates = level_rates(everything.servers, servers, arrivals, supplies.sum())
   var best_rates = List.filled(servers.size, 0.0), pending: List<Region> = [everything]
   while pending.pop() is some(region) {
+    decreases pending.sum(waiting => max(2 * waiting.servers.size - 1, 1))
+    invariant every waiting in pending { waiting.fits(servers.size, sources.size) }
+
     rates = level_rates(region.servers, servers, arrivals, region.sources.sum(at => supplies[at]))
     if region.split(rates, sources, supplies) is some((hot, cool)) {
       pending.append([hot, cool])
@@ -46,6 +62,9 @@ pub fn outlook(servers: [Server], sources: [Source]) -> Outlook {
 }
 
 fn utilizations(servers: [Server], arrivals: [F64], rates: [F64]) -> List<F64> {
+  proved require arrivals.size == servers.size, rates.size == servers.size
+  claim result.size == servers.size
+
   List.filled_by(servers.size, at => {
     servers[at].utilization + servers[at].cost * (rates[at] - arrivals[at])
   })
@@ -53,7 +72,10 @@ fn utilizations(servers: [Server], arrivals: [F64], rates: [F64]) -> List<F64> {
 
 // The rates that level the chosen servers, if any request could go to any of them.
 fn level_rates(chosen: [Int], servers: [Server], arrivals: [F64], supply: F64) -> List<F64> {
-  if supply == 0.0 { return List.filled(chosen.size, 0.0) }
+  proved require are_below(chosen, servers.size), arrivals.size == servers.size
+  claim result.size == chosen.size
+
+  if supply == 0.0 or chosen.is_empty() { return List.filled(chosen.size, 0.0) }
 
   vessels = chosen.map(at => Vessel {
     base: servers[at].utilization - servers[at].cost * arrivals[at],
@@ -69,51 +91,75 @@ fn level_rates(chosen: [Int], servers: [Server], arrivals: [F64], supply: F64) -
 // Separates the servers that have to take more than these rates from the rest. Returns none if the
 // sources can deliver the rates.
 fn Region.split(self, rates: [F64], sources: [Source], supplies: [F64]) -> (Region, Region)? {
-  cool = @servers_within(rates, sources, supplies)
-  if cool.is_empty() or cool.size == @servers.size { return none }
-
-  has_choice = Set.of(@sources.filter(at => sources[at].links.any(link => cool.has(link.server))))
-  hot_region = Region {
-    servers: @servers.filter(server => not cool.has(server)),
-    sources: @sources.filter(source => not has_choice.has(source)),
+  proved require rates.size == @servers.size, supplies.size == sources.size
+  proved require are_below(@sources, sources.size)
+  claim if result is some((hot, cool)) {
+    hot.is_part_of(self)
+      and cool.is_part_of(self)
+      and hot.servers.size + cool.servers.size == @servers.size
   }
 
-  (hot_region, Region { servers: cool.keys(), sources: has_choice.keys() })
+  within = @servers_within(rates, sources, supplies)
+  var hot = Region { servers: [], sources: [] }, cool = Region { servers: [], sources: [] }
+  for at, server in @servers {
+    invariant hot.servers.size + cool.servers.size == at
+    invariant are_among(hot.servers, @servers) and are_among(cool.servers, @servers)
+
+    if within.has(server) { cool.servers.push(server) } else { hot.servers.push(server) }
+  }
+
+  if hot.servers.is_empty() or cool.servers.is_empty() { return none }
+  for source in @sources {
+    invariant are_among(hot.sources, @sources) and are_among(cool.sources, @sources)
+
+    has_choice = sources[source].links.any(link => within.has(link.server))
+    if has_choice { cool.sources.push(source) } else { hot.sources.push(source) }
+  }
+
+  (hot, cool)
+}
+
+spec fn Region.is_part_of(self, whole: Region) -> Bool {
+  @servers.size > 0 and are_among(@servers, whole.servers) and are_among(@sources, whole.sources)
+}
+
+spec fn are_among(positions: [Int], all: [Int]) -> Bool {
+  every at in positions { all.has(at) }
 }
 
 // The servers that needn't take more than these rates: those beyond a maximum flow's minimum cut.
 fn Region.servers_within(self, rates: [F64], sources: [Source], supplies: [F64]) -> Set<Int> {
+  proved require rates.size == @servers.size, supplies.size == sources.size
+  proved require are_below(@sources, sources.size)
+
   supply = @sources.sum(at => supplies[at])
   if supply == 0.0 { return Set.of(@servers) }
 
-  // The nodes are the servers, the sources, the start and the end. Room is rounded up and supply
-  // down, so that rounding never makes a bottleneck.
+  // The nodes are the servers, the sources, the start and the end.
   start = @servers.size + @sources.size
   end = start + 1
-  var nodes = Map<Int, Int>(), edges = List<(Int, Int)>(), capacities = List<u32>()
+  var nodes = Map<Int, Size>(), network = Network(end + 1)
   for node, server in @servers {
+    invariant network.node_count() == end + 1
+    invariant every _, known in nodes { known < start }
+
     nodes[server] = node
-    edges.push((node, end))
-    capacities.push(units(rates[node], supply) + 1)
+    network.add_edge(node, end, rates[node] + slack * supply)
   }
 
   for i, source in @sources {
+    invariant network.node_count() == end + 1
+
     node = @servers.size + i
-    edges.push((start, node))
-    capacities.push(units(supplies[source], supply))
+    network.add_edge(start, node, supplies[source])
     for link in sources[source].links {
+      invariant network.node_count() == end + 1
+
       target = nodes.get(link.server) else continue
-      edges.push((node, target))
-      capacities.push(u32.max_value())
+      network.add_edge(node, target, F64.infinity())
     }
   }
 
-  network = Network.from_edges(end + 1, edges) else panic("the edges join the network's nodes")
-  flow = network.max_flow(start, end, capacities)
-  Set.of(@servers.filter(server => not flow.is_source_side[nodes[server]]))
-}
-
-fn units(rate: F64, supply: F64) -> u32 {
-  count = (rate / supply * F64(flow_units)).floor()
-  u32(count.to_int(0, flow_units) else panic("a rate is part of the supply"))
+  is_overfull = network.minimum_cut(start, end)
+  Set.of(nodes.filter_map((server, node) => if is_overfull[node] { none } else { server }))
 }
