@@ -3,10 +3,15 @@
 
 pub module
 
+// Reports come from other machines, and a panic or a hang would stop the importer's program. These
+// lines cover every module in src/, and the library code that they call.
+must not panic
+must terminate
+
 import ./src/bottlenecks
 import ./src/fleet
 import ./src/reports { History }
-import ./src/snapshot { Snapshot }
+import ./src/snapshot { Snapshot, fresh_count }
 import ./src/weights { Change, adds_up }
 
 pub type Group = fleet.Group
@@ -207,7 +212,9 @@ pub fn Balancer.rebalance(edit self, now: Moment) -> Round {
 
   for at, table in @tables { @demands[table.group] = snapshot.sources[at].demand }
   for at, change in snapshot.rate_changes(fresh, @tables) {
-    edit history = @servers[fresh.key_at(at)] else panic("a fresh server has reported")
+    invariant every server, _ in fresh { @reported_at(server) is not none }
+
+    edit history = @servers[fresh.key_at(at)] else never
     history.anticipate(change)
   }
 
@@ -249,6 +256,7 @@ fn stepped(
   settings: Settings,
 ) -> Table {
   proved require adds_up(table.weights, settings.total)
+  proved require changes.size == fresh_count(table.servers, fresh)
   claim result.group == table.group and result.servers == table.servers
   claim adds_up(result.weights, settings.total)
   claim every i, server in table.servers {
@@ -258,6 +266,10 @@ fn stepped(
 
   var wanted = List.filled(table.servers.size, Change(0)), next = 0
   for at, server in table.servers {
+    invariant next == fresh_count(table.servers[..at], fresh)
+    invariant wanted.size == table.servers.size
+    invariant every i, change in wanted { change == 0 or fresh.has(table.servers[i]) }
+
     if not fresh.has(server) { continue }
     wanted[at] = changes[next]
     next += 1
@@ -270,6 +282,8 @@ fn stepped(
 }
 
 fn imbalances(snapshot: Snapshot, names: [Text], tolerance: Tolerance) -> List<Imbalance> {
+  proved require names.size == snapshot.likely_servers.size
+
   outlook = bottlenecks.outlook(snapshot.likely_servers, snapshot.sources)
   servers = List.filled_by(names.size, at => Imbalance {
     server: names[at],

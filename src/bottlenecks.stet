@@ -2,9 +2,6 @@
 //
 // The planner can't answer this, since it stops early: a server that it hasn't balanced yet would
 // look the same as one that it never will.
-
-must not panic
-
 import ./flow { Network }
 import ./leveling { Vessel, find_level }
 import ./planner { Server }

@@ -1,7 +1,4 @@
 // Which client groups reach which servers, and the table of weights that each group uses.
-
-must not panic
-
 import ./weights { Total, add, adds_up, split, wide_sum }
 
 // Clients that reach the same servers and share one table of weights.

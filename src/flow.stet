@@ -1,8 +1,6 @@
 // Finds a network's minimum cut, by Dinic's algorithm for the maximum flow. The graph library has
 // one too, but that isn't proved not to panic.
 
-must not panic
-
 // One direction of an edge. Its `id` and the other direction's are positions in the list of rooms.
 type Arc { target: Size, id: Size, reverse_id: Size }
 

@@ -1,8 +1,5 @@
 // Turns named servers and whole-number weights into the numbers that a round is planned with, and
 // turns the plan back into whole numbers.
-
-must not panic
-
 import ./estimator { nearly_full }
 import ./fleet { Table }
 import ./planner { Server, has_one_per_link }

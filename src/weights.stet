@@ -1,8 +1,6 @@
 // Whole-number arithmetic on one group's weights. The promises about weights are kept here, so they
 // hold whatever the floating-point planning proposes.
 
-must not panic
-
 // Proxies and RPC libraries keep a weight in 32 bits.
 pub const max_total = 0xffff_ffff
 
