@@ -18,6 +18,9 @@ spec fn Region.fits(self, server_count: Int, source_count: Int) -> Bool {
   are_below(@servers, server_count) and are_below(@sources, source_count)
 }
 
+// How many regions this can be split into, counting itself and those in between.
+spec fn Region.most_regions(self) -> Int { max(2 * @servers.size - 1, 1) }
+
 spec fn are_below(positions: [Int], count: Int) -> Bool {
   every at in positions { 0 <= at < count }
 }
@@ -40,10 +43,12 @@ pub fn outlook(servers: [Server], sources: [Source]) -> Outlook {
 
   ideal_rates = level_rates(everything.servers, servers, arrivals, supplies.sum())
   var best_rates = List.filled(servers.size, 0.0), pending: List<Region> = [everything]
-  while pending.pop() is some(region) {
-    decreases pending.sum(waiting => max(2 * waiting.servers.size - 1, 1))
+  max_regions = 2 * servers.size + 1
+  for solved in 0..max_regions {
+    invariant solved + pending.sum(waiting => waiting.most_regions()) <= max_regions
     invariant every waiting in pending { waiting.fits(servers.size, sources.size) }
 
+    region = pending.pop() else break
     rates = level_rates(region.servers, servers, arrivals, region.sources.sum(at => supplies[at]))
     if region.split(rates, sources, supplies) is some((hot, cool)) {
       pending.append([hot, cool])
@@ -51,6 +56,9 @@ pub fn outlook(servers: [Server], sources: [Source]) -> Outlook {
       for i, server in region.servers { best_rates[server] = rates[i] }
     }
   }
+
+  // The loop's bound never cuts the work short.
+  prove pending.is_empty()
 
   Outlook {
     within_reach: utilizations(servers, arrivals, best_rates),

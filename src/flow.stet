@@ -109,16 +109,13 @@ fn Network.find_path(
   proved require start < @node_count(), depths.size == @node_count(), counts_fit(untried, @arcs)
   claim counts_fit(untried, @arcs) and all_fit(result, @arcs.size, @rooms.size)
 
+  // A step gives up an arc, enters a node or leaves one, and none of those is done twice.
   var path = List<Arc>(), node = start
-  while node != end and path.size < @node_count() {
-    // Between one arc that's given up and the next, the path first shrinks and then grows.
-    decreases (
-      untried.sum(),
-      @node_count() + if untried[node] == 0 { path.size } else { -path.size },
-    )
+  for _ in 0..@rooms.size + 2 * @node_count() {
     invariant node < @node_count() and counts_fit(untried, @arcs)
     invariant all_fit(path, @arcs.size, @rooms.size)
 
+    if node == end { break }
     if untried[node] == 0 {
       _ = path.pop() else break
       node = path.last()?.target else start
