@@ -137,7 +137,8 @@ fn Region.servers_within(self, rates: [F64], sources: [Source], supplies: [F64])
   proved require rates.size == @servers.size, supplies.size == sources.size
   proved require are_below(@sources, sources.size)
 
-  supply = @sources.sum(at => supplies[at])
+  own_supplies = @sources.map(at => supplies[at])
+  supply = own_supplies.sum()
   if supply == 0.0 { return Set.of(@servers) }
 
   // The nodes are the servers, the sources, the start and the end.
@@ -156,7 +157,7 @@ fn Region.servers_within(self, rates: [F64], sources: [Source], supplies: [F64])
     invariant network.node_count() == end + 1
 
     node = @servers.size + i
-    network.add_edge(start, node, supplies[source])
+    network.add_edge(start, node, own_supplies[i])
     for link in sources[source].links {
       invariant network.node_count() == end + 1
 
