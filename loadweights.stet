@@ -71,6 +71,7 @@ pub type Balancer {
 // Starts with each group's total split evenly over the servers that it reaches.
 pub fn Balancer.new(servers: [Text], groups: [Group], settings: Settings) -> Balancer
     fails SetupError {
+  claim succeeds == fleet.is_valid(servers, groups)
   claim if succeeds {
     identical(result.settings, settings) and follows_reach(result.tables, groups)
   }
@@ -87,6 +88,9 @@ pub fn Balancer.new(servers: [Text], groups: [Group], settings: Settings) -> Bal
 // Starts from the tables that the clients already use, so that a restart moves no traffic.
 pub fn Balancer.resume(servers: [Text], tables: [Table], settings: Settings) -> Balancer
     fails SetupError {
+  spec have_totals = every table in tables { adds_up(table.weights, settings.total) }
+
+  claim succeeds == (fleet.is_valid(servers, fleet.groups_of(tables)) and have_totals)
   claim if succeeds {
     identical(result.settings, settings) and result.tables == tables
   }
@@ -95,7 +99,7 @@ pub fn Balancer.resume(servers: [Text], tables: [Table], settings: Settings) -> 
     every server: Text { result.reported_at(server) is none }
   }
 
-  fleet.validate(servers, tables.map(table => Group { name: table.group, reaches: table.servers }))
+  fleet.validate(servers, fleet.groups_of(tables))
   for table in tables {
     if not table.has_total(settings.total) { fail :bad_weights(table.group) }
   }
@@ -119,11 +123,30 @@ pub fn Balancer.set_fleet(edit self, servers: [Text], groups: [Group], now: Mome
   claim identical(@settings, old @settings)
   claim every server in servers { @reported_at(server) == (old self).reported_at(server) }
 
+  // Only a stale server can get a valid fleet refused.
+  claim if succeeds { fleet.is_valid(servers, groups) }
+  claim if fails and fleet.is_valid(servers, groups) {
+    fails :reaches_only_stale(_)
+      and any group in groups { (old self).reaches_only_lapsed(group, now) }
+  }
+
+  // What's been learned is kept.
+  claim every server in servers { identical(@history(server), (old self).history(server)) }
+  claim every group in groups {
+    identical(@demands.get(group.name), (old @demands).get(group.name))
+  }
+
   fleet.validate(servers, groups)
   @tables = @refitted_tables(groups, now)
   @servers = Map.of(servers, server => (server, @servers.get(server) else none))
   names = Set.of(groups.map(group => group.name))
   @demands.retain((name, _) => names.has(name))
+}
+
+spec fn Balancer.history(self, server: Text) -> History? { @servers.get(server) else none }
+
+pub spec fn Balancer.reaches_only_lapsed(self, group: Group, now: Moment) -> Bool {
+  every server in group.reaches { @reported_at(server) is not none and @is_stale(server, now) }
 }
 
 // A server that hasn't reported yet isn't covered, since a group of new servers has no others.
@@ -138,6 +161,10 @@ pub spec fn Balancer.adds_nothing_to_stale(self, after: Table, now: Moment) -> B
 }
 
 fn Balancer.refitted_tables(self, groups: [Group], now: Moment) -> List<Table> {
+  claim if fails {
+    fails :reaches_only_stale(_) and any group in groups { @reaches_only_lapsed(group, now) }
+  }
+
   claim if succeeds { follows_reach(result, groups) }
   claim if succeeds {
     every table in result {
@@ -184,6 +211,10 @@ fn Balancer.lapsed_servers(self, now: Moment) -> Set<Text> {
 
 // Learns from a report. No weight changes until the next round.
 pub fn Balancer.record(edit self, report: Report, now: Moment) fails ReportError {
+  spec is_old =
+    (old self).reported_at(report.server) is some(last) and report.ended_at <= last <= now
+
+  claim succeeds == ((old @servers).has(report.server) and report.is_valid(now) and not is_old)
   claim @tables == old @tables and identical(@settings, old @settings)
   claim every server: Text {
     if succeeds and server == report.server {

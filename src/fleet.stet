@@ -46,6 +46,12 @@ pub spec fn Table.is_for(self, group: Group) -> Bool {
   @group == group.name and @servers == group.reaches
 }
 
+pub fn groups_of(tables: [Table]) -> List<Group> {
+  claim result.size == tables.size and every at, table in tables { table.is_for(result[at]) }
+
+  tables.map(table => Group { name: table.group, reaches: table.servers })
+}
+
 pub fn Table.has_total(self, total: Total) -> Bool {
   claim result == adds_up(@weights, total)
 
@@ -65,6 +71,10 @@ pub fn even_table(group: Group, total: Total) -> Table {
 pub fn Table.refitted(self, group: Group, total: Total, barred: Set<Text>) -> Table
     fails SetupError {
   proved require @weights.is_empty() or adds_up(@weights, total)
+  claim if fails {
+    fails :reaches_only_stale(_) and every server in group.reaches { barred.has(server) }
+  }
+
   claim if succeeds { result.is_for(group) and adds_up(result.weights, total) }
   claim if succeeds {
     every i, server in result.servers {
@@ -115,10 +125,22 @@ fn Table.by_server(self) -> Map<Text, Int> {
   weights
 }
 
+pub spec fn is_valid(servers: [Text], groups: [Group]) -> Bool {
+  are_distinct(servers)
+    and are_distinct(groups.map(group => group.name))
+    and every group in groups { is_valid_reach(group.reaches, servers) }
+}
+
+spec fn is_valid_reach(reaches: [Text], servers: [Text]) -> Bool {
+  reaches.size > 0 and are_distinct(reaches) and every server in reaches { servers.has(server) }
+}
+
+spec fn are_distinct(names: [Text]) -> Bool {
+  every at, name in names { not names[..at].has(name) }
+}
+
 pub fn validate(servers: [Text], groups: [Group]) fails SetupError {
-  claim if succeeds {
-    every group in groups { not group.reaches.is_empty() }
-  }
+  claim succeeds == is_valid(servers, groups)
 
   if first_repeat(servers) is some(server) { fail :duplicate_server(server) }
   if first_repeat(groups.map(group => group.name)) is some(name) { fail :duplicate_group(name) }
@@ -136,8 +158,13 @@ pub fn validate(servers: [Text], groups: [Group]) fails SetupError {
 }
 
 fn first_repeat(names: [Text]) -> Text? {
+  claim (result is none) == are_distinct(names)
+
   var seen = Set<Str>()
-  for name in names {
+  for at, name in names {
+    invariant are_distinct(names[..at])
+    invariant every other: Str { seen.has(other) == names[..at].has(other) }
+
     if not seen.add(name) { return name }
   }
 

@@ -38,7 +38,13 @@ pub data Estimate {
   is_measured: Bool,
 }
 
+pub spec fn Report.is_valid(self, now: Moment) -> Bool {
+  @period > 0s and @requests >= 0 and 0.0 <= @utilization <= 1e6 and @ended_at <= now
+}
+
 pub fn Report.validate(self, now: Moment) fails ReportError {
+  claim succeeds == @is_valid(now)
+
   if @period <= 0s { fail :bad_period }
   if @requests < 0 { fail :bad_requests }
   if not (0.0 <= @utilization <= max_utilization) { fail :bad_utilization }
@@ -65,6 +71,7 @@ pub fn History.new(first: Report) -> History {
 }
 
 pub fn History.add(edit self, report: Report, now: Moment) fails ReportError {
+  claim fails == (report.ended_at <= old @reported_at <= now)
   claim if succeeds { @reported_at == report.ended_at } else { identical(self, old self) }
 
   // If the last report is after now, the clock was set back, and that mustn't lock the server out.
