@@ -49,6 +49,12 @@ test "a fleet that's described wrongly is refused, however it's set up" {
   expect setup.run(abc, [twice]) fails :reaches_twice("east", "a")
 }
 
+test "a refusal says which name is the group and which is the server" {
+  expect SetupError.reaches_twice("east", "a").text() == "group east lists a twice"
+  expect SetupError.reaches_unknown("east", "z").text()
+    == "group east reaches z, which isn't a server"
+}
+
 test "a balancer resumes from the tables that are in use" {
   tables: List<Table> = [Table { group: "east", servers: abc, weights: [900, 0, 100] }]
   expect Balancer.resume(abc, tables, settings).tables == tables
@@ -70,6 +76,12 @@ test "reports over periods of any length give an estimate" {
   estimate = balancer.estimate("a") else panic("it has reported")
   expect estimate.cost_per_request is some(cost) and (cost - 0.001).abs() < 0.00001
   expect (estimate.background - 0.2).abs() < 0.002 and estimate.is_measured
+}
+
+test "a background is never negative" {
+  var balancer = east_and_west()
+  balancer.record(report("a", 10, 0.0), second(10))
+  expect balancer.estimate("a")?.background == 0.0
 }
 
 test "a server is fresh from its report until stale_after has passed" {

@@ -84,6 +84,33 @@ test "the cost survives a long time without requests" {
   expect estimator.is_near(0.001, 0.2, 0.002)
 }
 
+test "a cost stops being measured if the rate is steady for long enough" {
+  var estimator = Estimator(300.0, 0.5)
+  estimator.watch(0.001, 0.2, 20)
+  for _ in 0..2000 { estimator.observe(300.0, 0.5) }
+  expect estimator.is_cost_measured()
+  for _ in 0..2000 { estimator.observe(300.0, 0.5) }
+  expect not estimator.is_cost_measured()
+}
+
+test "a measurement is doubted if the reports then turn out to be noisy" {
+  var estimator = Estimator(300.0, 0.5)
+  estimator.observe(400.0, 0.65)
+
+  // The noise grows too slowly for any one report to be a surprise.
+  for n in 0..50 { estimator.observe(400.0, 0.65 + 0.01 * (-1.05).powi(n)) }
+  expect not estimator.is_cost_measured()
+}
+
+test "a server that was full but not pegged stays measured as its load falls" {
+  var estimator = Estimator(300.0, 0.8)
+  estimator.watch(0.002, 0.2, 50)
+  for rate in List.filled(20, 400.0) + List.filled(20, 200.0) {
+    estimator.observe(rate, 0.2 + 0.002 * rate)
+    expect estimator.is_cost_measured()
+  }
+}
+
 test "the cost stays positive and finite, whatever is reported" (picks: List<(u8, u8)>) {
   rates = [0.0, 1e-12, 1.0, 300.0, 301.0, 1e25]
   utilizations = [0.0, 1e-300, 0.3, 1.0, 1e6]

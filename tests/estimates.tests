@@ -42,6 +42,16 @@ test "the balancer's own answers to noise aren't taken for measurements" {
   expect world.check_measured(edit balancer, 3000) > 0
 }
 
+test "with exact reports, the first moves correct the guesses" {
+  var world = steady_world(0, 0.0)
+  var balancer = world.balancer(settings)
+  _ = world.run(edit balancer, 50)
+  for machine in world.machines {
+    cost = balancer.estimate(machine.name)?.cost_per_request else panic("it has had requests")
+    expect 1.0 <= cost / machine.cost < 1.4
+  }
+}
+
 test "reports that are noisier than was supposed aren't trusted too soon" {
   var world = steady_world(each(0..10), each(0.01, 0.03, 0.1))
   var balancer = world.balancer(settings)

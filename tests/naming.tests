@@ -35,6 +35,22 @@ test "with full reach nobody is named, however far from balance" {
   }
 }
 
+test "a stale server, and the traffic that goes to it, are left out" {
+  var world = World {
+    machines: ["a", "b", "c"].map(name => Machine { name, cost: 0.001, is_silent: name == "c" }),
+    clients: [
+      Clients { name: "large", demand: 1600.0, reaches: ["a", "c"] },
+      Clients { name: "small", demand: 200.0, reaches: ["b"] },
+    ],
+  }
+
+  var balancer = world.balancer(settings)
+  round = world.run(edit balancer, 1)
+  expect names(round.overloaded) == ["a"] and names(round.underloaded) == ["b"]
+  expect (round.overloaded[0].within_reach - 0.8).abs() < 0.001
+  expect (round.overloaded[0].with_full_reach - 0.5).abs() < 0.001
+}
+
 // One group shares a and b, and another is tied to c.
 fn tied_to(c: Machine, demand: F64) -> World {
   World {

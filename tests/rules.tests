@@ -1,5 +1,5 @@
-// Feeds the balancer reports that no real fleet would send, and checks the rules from outside. The
-// proofs cover the calls that return, so this is also what shows that they do.
+// Feeds the balancer reports that no real fleet would send, and checks the rules from outside. No
+// proof says that the estimates and the imbalances stay finite, so this checks that too.
 import loadweights { Balancer, Group, Report, Settings }
 import random { Rng }
 
@@ -42,6 +42,10 @@ fn check_rules(seed: u64) {
       if rng.chance(0.4) { continue }
       balancer.record(wild_report(edit rng, server, now), now)
       heard_in[server] = turn
+
+      estimate = balancer.estimate(server) else panic("it has reported")
+      expect estimate.background.is_finite()
+      if estimate.cost_per_request is some(cost) { expect cost > 0.0 and cost.is_finite() }
     }
 
     if rng.chance(0.1) {
