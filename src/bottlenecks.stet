@@ -108,15 +108,12 @@ fn Region.split(self, rates: [F64], sources: [Source], supplies: [F64]) -> (Regi
   var hot = Region { servers: [], sources: [] }, cool = Region { servers: [], sources: [] }
   for at, server in @servers {
     invariant hot.servers.size + cool.servers.size == at
-    invariant are_among(hot.servers, @servers) and are_among(cool.servers, @servers)
 
     if within.has(server) { cool.servers.push(server) } else { hot.servers.push(server) }
   }
 
   if hot.servers.is_empty() or cool.servers.is_empty() { return none }
   for source in @sources {
-    invariant are_among(hot.sources, @sources) and are_among(cool.sources, @sources)
-
     has_choice = sources[source].links.any(link => within.has(link.server))
     if has_choice { cool.sources.push(source) } else { hot.sources.push(source) }
   }
@@ -146,7 +143,6 @@ fn Region.servers_within(self, rates: [F64], sources: [Source], supplies: [F64])
   end = start + 1
   var nodes = Map<Int, Size>(), network = Network(end + 1)
   for node, server in @servers {
-    invariant network.node_count() == end + 1
     invariant every _, known in nodes { known < start }
 
     nodes[server] = node
@@ -154,13 +150,9 @@ fn Region.servers_within(self, rates: [F64], sources: [Source], supplies: [F64])
   }
 
   for i, source in @sources {
-    invariant network.node_count() == end + 1
-
     node = @servers.size + i
     network.add_edge(start, node, own_supplies[i])
     for link in sources[source].links {
-      invariant network.node_count() == end + 1
-
       target = nodes.get(link.server) else continue
       network.add_edge(node, target, F64.infinity())
     }

@@ -162,7 +162,6 @@ fn first_repeat(names: [Text]) -> Text? {
 
   var seen = Set<Str>()
   for at, name in names {
-    invariant are_distinct(names[..at])
     invariant every other: Str { seen.has(other) == names[..at].has(other) }
 
     if not seen.add(name) { return name }

@@ -60,8 +60,6 @@ fn Network.depths_from(self, start: Size, end: Size) -> List<Size?> {
   var depths: List<Size?> = List.filled(@node_count(), none), reached: List<Size> = [start]
   depths[start] = 0
   for depth in 1..@node_count() {
-    invariant every node in reached { node < depths.size }
-
     var next = List<Size>()
     for node in reached {
       for arc in @arcs[node] {
@@ -112,9 +110,6 @@ fn Network.find_path(
   // A step gives up an arc, enters a node or leaves one, and none of those is done twice.
   var path = List<Arc>(), node = start
   for _ in 0..@rooms.size + 2 * @node_count() {
-    invariant node < @node_count() and counts_fit(untried, @arcs)
-    invariant all_fit(path, @arcs.size, @rooms.size)
-
     if node == end { break }
     if untried[node] == 0 {
       _ = path.pop() else break

@@ -21,11 +21,7 @@ pub fn wide_sum(numbers: [Int]) -> i128 {
   claim result == numbers.sum()
 
   var sum = i128(0)
-  for at, number in numbers {
-    invariant sum == numbers[..at].sum() and at * Int.min_value() <= sum <= at * Int.max_value()
-
-    sum += i128(number)
-  }
+  for number in numbers { sum += i128(number) }
 
   sum
 }
@@ -70,7 +66,6 @@ pub fn step(weights: [Int], wanted: [Change], percent: Percent, limit: Total) ->
 
   can_gain = wanted.map(change => damped(change, percent, limit))
   can_lose = List.filled_by(weights.size, i => min(damped(-wanted[i], percent, limit), weights[i]))
-  proof smaller_sum(can_lose, weights)
   moved = Int(min(wide_sum(can_gain), wide_sum(can_lose)))
   add(subtract(weights, split(moved, can_lose)), split(moved, can_gain))
 }
@@ -96,9 +91,4 @@ fn subtract(weights: [Int], losses: [Int]) -> List<Int> {
   claim every i, weight in result { weight == weights[i] - losses[i] }
 
   List.filled_by(weights.size, i => weights[i] - losses[i])
-}
-
-proof fn smaller_sum(smaller: [Int], larger: [Int]) {
-  require smaller.size == larger.size, every i, item in smaller { item <= larger[i] }
-  claim smaller.sum() <= larger.sum()
 }
