@@ -76,6 +76,7 @@ pub fn Balancer.new(servers: [Text], groups: [Group], settings: Settings) -> Bal
     identical(result.settings, settings) and follows_reach(result.tables, groups)
   }
 
+  claim if succeeds { result.has_exactly(servers) }
   claim if succeeds {
     every server: Text { result.reported_at(server) is none }
   }
@@ -95,6 +96,7 @@ pub fn Balancer.resume(servers: [Text], tables: [Table], settings: Settings) -> 
     identical(result.settings, settings) and result.tables == tables
   }
 
+  claim if succeeds { result.has_exactly(servers) }
   claim if succeeds {
     every server: Text { result.reported_at(server) is none }
   }
@@ -105,6 +107,10 @@ pub fn Balancer.resume(servers: [Text], tables: [Table], settings: Settings) -> 
   }
 
   Balancer { settings, tables, servers: without_history(servers) }
+}
+
+pub spec fn Balancer.has_exactly(self, servers: [Text]) -> Bool {
+  every server: Text { @servers.has(server) == servers.has(server) }
 }
 
 fn without_history(servers: [Text]) -> Map<Text, History?> {
@@ -124,7 +130,7 @@ pub fn Balancer.set_fleet(edit self, servers: [Text], groups: [Group], now: Mome
   claim every server in servers { @reported_at(server) == (old self).reported_at(server) }
 
   // Only a stale server can get a valid fleet refused.
-  claim if succeeds { fleet.is_valid(servers, groups) }
+  claim if succeeds { fleet.is_valid(servers, groups) and @has_exactly(servers) }
   claim if fails and fleet.is_valid(servers, groups) {
     fails :reaches_only_stale(_)
       and any group in groups { (old self).reaches_only_lapsed(group, now) }
@@ -216,6 +222,7 @@ pub fn Balancer.record(edit self, report: Report, now: Moment) fails ReportError
 
   claim succeeds == ((old @servers).has(report.server) and report.is_valid(now) and not is_old)
   claim @tables == old @tables and identical(@settings, old @settings)
+  claim @has_exactly((old @servers).keys())
   claim every server: Text {
     if succeeds and server == report.server {
       @reported_at(server) == report.ended_at
@@ -233,7 +240,7 @@ pub fn Balancer.record(edit self, report: Report, now: Moment) fails ReportError
 pub fn Balancer.rebalance(edit self, now: Moment) -> Round {
   claim result.tables == @tables and @tables.size == old @tables.size
   claim every at, table in @tables { (old self).allows_step((old @tables)[at], table, now) }
-  claim identical(@settings, old @settings)
+  claim identical(@settings, old @settings) and @has_exactly((old @servers).keys())
   claim every server: Text { @reported_at(server) == (old self).reported_at(server) }
 
   fresh = @fresh_servers(now)
