@@ -5,6 +5,7 @@
 - **Should a stale server lose weight?** The spec only says that it never gains. Here it keeps exactly what it has, so that an outage of the reporting doesn't move any traffic.
 - **Is a server that has never reported stale?** In a round it is. But it gets its share at the start and from `set_fleet`, or a group of new servers could have no table.
 - **How much does each group send?** The spec's reports don't say, so it's inferred from the servers' request counts and the weights.
+- **Should a server be named while its cost is only a guess?** At a steady rate, a server that its group overloads reports the same as one that's busy with background load. Here both are named, since a missed overload does more harm.
 
 ## Rules that must always hold
 1. Each group's weights are whole numbers, none negative, that add up to exactly the chosen total.
@@ -13,6 +14,8 @@
 4. A server whose report is stale never gains weight.
 5. Under steady load, the servers end up as evenly utilized as reach allows, and stay there.
 6. The servers that are named are the ones that limited reach keeps out of balance.
+7. An estimate that's called measured is near the truth, as far as noise allows.
+8. No call panics or hangs, whatever is reported.
 
 ## Other rules
 - A report that's exactly `stale_after` old is still fresh. If the clock is set back to before a server's last report, the server is stale, and its next report is accepted.
@@ -21,6 +24,8 @@
 - A weight can fall to zero, and rise again. A group with no sign of traffic keeps its weights.
 - A server is named by comparing where it would settle with and without the limits on reach. So one that's busy only with background load isn't named, and in a split fleet both sides are.
 - Stale servers, and the traffic that goes to them, are left out of that comparison.
+- A cost is measured once it's known to about a quarter. The balancer's own small moves don't count toward that, and it lapses after some 3,000 reports at a steady rate.
+- A server at 95% or more whose requests seem free may be pegged. It's named as if they caused 5% of its load, or had the fleet's mean cost if that's less. Its cost is learned again once it's below 90%.
 - A server that has handled no requests is supposed to have the fleet's mean cost per request.
 - `set_fleet` gives freed weight to the group's other servers in proportion to their weights, or evenly if those are all zero, as in a new group. So a server that joins a group normally starts at zero.
 - `set_fleet` skips servers whose reports are stale, and fails if that leaves weight with nowhere to go.

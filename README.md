@@ -57,19 +57,35 @@ This isn't a health check. A server that fails every request cheaply looks cool,
 
 ## What's proved
 
-These hold for every call that returns, whatever the reports say.
+These hold whatever the reports say.
 
+- No call panics, and every call ends. That doesn't cover running out of memory, or say how long a call takes, and it trusts the claims of Stet's standard library.
 - Each group's weights add up to exactly the total, and none is negative.
 - A group's table lists exactly the servers that it reaches, and any other server's weight is zero.
 - No weight moves more than the step limit in a round, and recording a report moves none.
 - A round doesn't change the weights of a server whose last report is stale, or that hasn't reported.
-- `set_fleet` adds no weight to a server whose last report is stale, and changes nothing if it fails.
+- `Balancer` and `resume` accept a fleet exactly when no name is repeated, and each group reaches at least one server and only listed ones. For `resume`, each table's weights also have to keep the rule above on totals.
+- `set_fleet` refuses the same fleets, and refuses a good one only if a group reaches nothing but stale servers. It changes nothing if it fails.
+- `set_fleet` adds no weight to a server whose last report is stale. It keeps the estimates of the servers that remain, and the inferred demands of the groups that remain.
+- `record` accepts a report exactly when it's for a listed server, its numbers are in range, it isn't dated after `now`, and it's newer than the server's last one, unless that one is itself after `now`.
+
+To prove in your own program that a call neither panics nor hangs, put `claim never panics` and `claim terminates` on the function that makes it. A `must` line there isn't enough, since it doesn't use this package's claims.
 
 ## What's only tested
 
-- That the weights move toward balance and settle. Simulated fleets are compared with a brute-force model of the best balance, also with noise, late reports and sudden changes.
-- That the right servers are named, against the same model. The names rest on the estimates, so they can change in the first rounds.
-- That the estimates approach the true cost and background. They suppose that utilization is linear in requests, and they need the request rate to vary.
-- That good fleets and reports are accepted and bad ones refused, and that extreme reports cause no panic.
+No proof says anything about the floating-point results, so a round that moved nothing would meet every claim.
 
-The settings' ranges are checked at run time, where the compiler can't prove them.
+- That the weights move `step_percent` of the way toward balance, and settle. Simulated fleets are compared with a brute-force model of the best balance, also with noise, late reports, an absurd report and sudden changes.
+- That the right servers are named, against the same model, and that the list of stale servers is right.
+- That the estimates approach the true cost and background, and that each group's demand is inferred and carried from round to round.
+- That an estimate which `is_measured` has 0.6 to 1.5 times the true cost, and a background within 0.15 of the truth, after every round of the tests' simulations.
+- That the estimates stay finite under extreme reports. Each round also checks every group's plan, and one that isn't finite moves nothing.
+
+The ranges in `Settings`, and that a `Table` has one weight for each server, are checked at run time where you build the value, unless the compiler can prove them there. A value that breaks them panics in your code.
+
+## Where the estimates can be wrong
+
+- They suppose that utilization is linear in requests, and they need the request rate to vary. A steady, noisy fleet balances, but its costs may never be measured.
+- `is_measured` is a statistical judgment. In longer simulations with up to 3% noise, at most 6 in 1,000 measured costs were outside the range above. It can be wrong more often with more noise, just after an overload, or after a false report.
+- The names rest on the estimates, so they can change in the first rounds. Until a server's rate has varied, all of its load is put down to requests, and one that's busy with background load can be named. Look at `is_measured` before you act on a name.
+- A server that's pegged at full utilization doesn't show how far over it is. It may not be named if the rest of the fleet has little room.
