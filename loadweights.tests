@@ -207,6 +207,14 @@ test "a stale server gets none of the weight that's freed, and none from a new g
   expect balancer.tables.map(table => table.weights) == [[0, 500, 500], [300, 700]]
 }
 
+test "a server that's been silent since a restart gets none of the weight that's freed" {
+  var balancer = one_group([300, 100, 600])
+  balancer.record(report("b", 90, 0.5), second(90))
+  expect balancer.rebalance(second(90)).stale == ["a", "c"]
+  balancer.set_fleet(["a", "b"], all_reach(["a", "b"]), second(90))
+  expect balancer.tables[0].weights == [300, 700]
+}
+
 test "a change that would put weight on a stale server is refused" {
   var balancer = one_group([300, 700, 0])
   for server in abc { balancer.record(report(server, 10, 0.5), second(10)) }
