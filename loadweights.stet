@@ -155,10 +155,18 @@ pub spec fn Balancer.reaches_only_lapsed(self, group: Group, now: Moment) -> Boo
   every server in group.reaches { @reported_at(server) is not none and @is_stale(server, now) }
 }
 
-// A server that hasn't reported yet isn't covered, since a group of new servers has no others.
+// A server without a report may gain as it joins the fleet, or if its group has no fresh server.
+pub spec fn Balancer.may_gain(self, server: Text, reaches: [Text], now: Moment) -> Bool {
+  if @reported_at(server) is not none {
+    not @is_stale(server, now)
+  } else {
+    not @servers.has(server) or every other in reaches { @is_stale(other, now) }
+  }
+}
+
 pub spec fn Balancer.adds_nothing_to_stale(self, after: Table, now: Moment) -> Bool {
   every i, server in after.servers {
-    if @reported_at(server) is not none and @is_stale(server, now) and after.weights[i] > 0 {
+    if not @may_gain(server, after.servers, now) and after.weights[i] > 0 {
       any before in @tables {
         before.group == after.group and after.weights[i] <= before.weight(server)
       }
