@@ -3,7 +3,7 @@
 ## Open questions
 - **What wins when a server goes out of reach?** It can't both get zero and keep to the step limit. Here `set_fleet` isn't a round, so the weight moves at once.
 - **Should a stale server lose weight?** The spec only says that it never gains. Here it keeps exactly what it has, so that an outage of the reporting doesn't move any traffic.
-- **Is a server that has never reported stale?** In a round it is. But it gets its share at the start and from `set_fleet`, or a group of new servers could have no table.
+- **Is a server that has never reported stale?** Here it is, and that includes every server after `resume`. But it gets its share at the start, and `set_fleet` may give it weight as it joins, or if its group has no fresh server. The alternative is to refuse a group of new servers, and most changes just after a restart.
 - **How much does each group send?** The spec's reports don't say, so it's inferred from the servers' request counts and the weights.
 - **Should a server be named while its cost is only a guess?** At a steady rate, a server that its group overloads reports the same as one that's busy with background load. Here both are named, since a missed overload does more harm.
 

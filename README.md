@@ -66,7 +66,8 @@ These hold whatever the reports say.
 - A round doesn't change the weights of a server whose last report is stale, or that hasn't reported.
 - `Balancer` and `resume` accept a fleet exactly when no name is repeated, and each group reaches at least one server and only listed ones. For `resume`, each table's weights also have to keep the rule above on totals.
 - `set_fleet` refuses the same fleets, and refuses a good one only if a group reaches nothing but stale servers. It changes nothing if it fails.
-- `set_fleet` adds no weight to a server whose last report is stale. It keeps the estimates of the servers that remain, and the inferred demands of the groups that remain.
+- `set_fleet` adds no weight to a server whose last report is stale. Nor does it to one that hasn't reported, unless that one is joining the fleet or the group has no fresh server.
+- `set_fleet` keeps the estimates of the servers that remain, and the inferred demands of the groups that remain.
 - `record` accepts a report exactly when it's for a listed server, its numbers are in range, it isn't dated after `now`, and it's newer than the server's last one, unless that one is itself after `now`.
 
 To prove in your own program that a call neither panics nor hangs, put `claim never panics` and `claim terminates` on the function that makes it. A `must` line there isn't enough, since it doesn't use this package's claims.

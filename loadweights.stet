@@ -186,7 +186,6 @@ fn Balancer.refitted_tables(self, groups: [Group], now: Moment) -> List<Table> {
     }
   }
 
-  lapsed = @lapsed_servers(now)
   var positions = Map<Text, Int>()
   for at, table in @tables {
     invariant every name, i in positions { 0 <= i < at and @tables[i].group == name }
@@ -203,24 +202,24 @@ fn Balancer.refitted_tables(self, groups: [Group], now: Moment) -> List<Table> {
 
     blank = Table { group: group.name, servers: [], weights: [] }
     before = if positions.get(group.name) is some(i) { @tables[i] } else { blank }
-    tables.push(before.refitted(group, @settings.total, lapsed))
+    tables.push(before.refitted(group, @settings.total, @barred_servers(group.reaches, now)))
   }
 
   tables
 }
 
-// The servers that have reported, but not lately.
-fn Balancer.lapsed_servers(self, now: Moment) -> Set<Text> {
-  claim every server: Text {
-    result.has(server) == (@reported_at(server) is not none and @is_stale(server, now))
+// Those of a group's servers that set_fleet mustn't add weight to.
+fn Balancer.barred_servers(self, reaches: [Text], now: Moment) -> Set<Text> {
+  claim every server in reaches { result.has(server) == not @may_gain(server, reaches, now) }
+
+  has_fresh = reaches.any(server => not @is_stale(server, now))
+  var barred = Set<Text>()
+  for server in reaches {
+    known = @servers.get(server) else continue
+    if @is_stale(server, now) and (has_fresh or known is not none) { barred.add(server) }
   }
 
-  var lapsed = Set<Text>()
-  for server, known in @servers {
-    if known is not none and @is_stale(server, now) { lapsed.add(server) }
-  }
-
-  lapsed
+  barred
 }
 
 // Learns from a report. No weight changes until the next round.

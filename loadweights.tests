@@ -204,7 +204,7 @@ test "a stale server gets none of the weight that's freed, and none from a new g
   balancer.record(report("b", 90, 0.5), second(90))
   groups = [Group { name: "new", reaches: abc }, Group { name: "all", reaches: ["a", "b"] }]
   balancer.set_fleet(abc, groups, second(90))
-  expect balancer.tables.map(table => table.weights) == [[0, 500, 500], [300, 700]]
+  expect balancer.tables.map(table => table.weights) == [[0, 1000, 0], [300, 700]]
 }
 
 test "a server that's been silent since a restart gets none of the weight that's freed" {
@@ -231,6 +231,16 @@ test "a group can move to servers that haven't reported yet" {
   var balancer = one_group([300, 100, 600])
   balancer.set_fleet(["x", "y"], all_reach(["x", "y"]), second(10))
   expect balancer.tables[0].weights == [500, 500]
+}
+
+test "a server without a report gains as it joins, or if its group has no fresh server" {
+  var balancer = one_group([300, 100, 600])
+  balancer.set_fleet(["a", "b"], all_reach(["a", "b"]), second(10))
+  expect balancer.tables[0].weights == [750, 250]
+
+  balancer.record(report("a", 10, 0.5), second(10))
+  balancer.set_fleet(abc, [Group { name: "new", reaches: abc }], second(10))
+  expect balancer.tables[0].weights == [500, 0, 500]
 }
 
 const large = Group { name: "large", reaches: ["a", "b"] }
