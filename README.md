@@ -63,9 +63,10 @@ These hold whatever the reports say.
 - Each group's weights add up to exactly the total, and none is negative.
 - A group's table lists exactly the servers that it reaches, and any other server's weight is zero.
 - No weight moves more than the step limit in a round, and recording a report moves none.
-- A round doesn't change the weights of a server whose last report is stale, or that hasn't reported.
+- A round doesn't change the weights of a server whose last report is stale, or that hasn't reported. It lists exactly those servers as `stale`.
 - `Balancer` and `resume` accept a fleet exactly when no name is repeated, and each group reaches at least one server and only listed ones. For `resume`, each table's weights also have to keep the rule above on totals.
 - `set_fleet` refuses the same fleets, and refuses a good one only if a group reaches nothing but stale servers. It changes nothing if it fails.
+- `set_fleet` takes no weight from a server that its group still reaches.
 - `set_fleet` adds no weight to a server whose last report is stale. Nor does it to one that hasn't reported, unless that one is joining the fleet or the group has no fresh server.
 - `set_fleet` keeps the estimates of the servers that remain, and the inferred demands of the groups that remain.
 - `record` accepts a report exactly when it's for a listed server, its numbers are in range, it isn't dated after `now`, and it's newer than the server's last one, unless that one is itself after `now`.
@@ -77,7 +78,7 @@ To prove in your own program that a call neither panics nor hangs, put `claim ne
 No proof says anything about the floating-point results, so a round that moved nothing would meet every claim.
 
 - That the weights move `step_percent` of the way toward balance, and settle. Simulated fleets are compared with a brute-force model of the best balance, also with noise, late reports, an absurd report and sudden changes.
-- That the right servers are named, against the same model, and that the list of stale servers is right.
+- That the right servers are named, against the same model.
 - That the estimates approach the true cost and background, and that each group's demand is inferred and carried from round to round.
 - That an estimate which `is_measured` has 0.6 to 1.5 times the true cost, and a background within 0.15 of the truth, after every round of the tests' simulations.
 - That the estimates stay finite under extreme reports. Each round also checks every group's plan, and one that isn't finite moves nothing.

@@ -67,6 +67,9 @@ pub type Balancer {
   demands: Map<Text, F64> = Map(),
 }
   claim every table in @tables { adds_up(table.weights, @settings.total) }
+  claim every at, table in @tables {
+    every i in 0..at { @tables[i].group != table.group }
+  }
 
 // Starts with each group's total split evenly over the servers that it reaches.
 pub fn Balancer.new(servers: [Text], groups: [Group], settings: Settings) -> Balancer
@@ -126,6 +129,11 @@ pub fn Balancer.set_fleet(edit self, servers: [Text], groups: [Group], now: Mome
     every table in @tables { (old self).adds_nothing_to_stale(table, now) }
   }
 
+  // Only the weight that's been freed moves.
+  claim if succeeds {
+    every table in @tables { (old self).takes_no_weight(table) }
+  }
+
   claim identical(@settings, old @settings)
   claim every server in servers { @reported_at(server) == (old self).reported_at(server) }
 
@@ -174,7 +182,15 @@ pub spec fn Balancer.adds_nothing_to_stale(self, after: Table, now: Moment) -> B
   }
 }
 
+// Each server that the group still reaches has at least the weight that it had.
+pub spec fn Balancer.takes_no_weight(self, after: Table) -> Bool {
+  every before in @tables {
+    if before.group == after.group { after.keeps_weights_of(before) }
+  }
+}
+
 fn Balancer.refitted_tables(self, groups: [Group], now: Moment) -> List<Table> {
+  proved require every group in groups { fleet.are_distinct(group.reaches) }
   claim if fails {
     fails :reaches_only_stale(_) and any group in groups { @reaches_only_lapsed(group, now) }
   }
@@ -186,9 +202,14 @@ fn Balancer.refitted_tables(self, groups: [Group], now: Moment) -> List<Table> {
     }
   }
 
+  claim if succeeds {
+    every table in result { @takes_no_weight(table) }
+  }
+
   var positions = Map<Text, Int>()
   for at, table in @tables {
     invariant every name, i in positions { 0 <= i < at and @tables[i].group == name }
+    invariant every i in 0..at { positions.get(@tables[i].group) == i }
 
     positions[table.group] = at
   }
@@ -196,6 +217,7 @@ fn Balancer.refitted_tables(self, groups: [Group], now: Moment) -> List<Table> {
   var tables = List<Table>()
   for at, group in groups {
     invariant follows_reach(tables, groups[..at])
+    invariant every table in tables { @takes_no_weight(table) }
     invariant every table in tables {
       adds_up(table.weights, @settings.total) and @adds_nothing_to_stale(table, now)
     }
@@ -249,6 +271,9 @@ pub fn Balancer.rebalance(edit self, now: Moment) -> Round {
   claim every at, table in @tables { (old self).allows_step((old @tables)[at], table, now) }
   claim identical(@settings, old @settings) and @has_exactly((old @servers).keys())
   claim every server: Text { @reported_at(server) == (old self).reported_at(server) }
+  claim every server: Text {
+    result.stale.has(server) == (@servers.has(server) and (old self).is_stale(server, now))
+  }
 
   fresh = @fresh_servers(now)
   snapshot = Snapshot(fresh, @tables, @demands, @settings.total)
@@ -283,7 +308,7 @@ pub spec fn Balancer.allows_step(self, before: Table, after: Table, now: Moment)
 }
 
 fn Balancer.fresh_servers(self, now: Moment) -> Map<Text, History> {
-  claim every server, _ in result { not @is_stale(server, now) }
+  claim every server: Text { result.has(server) == not @is_stale(server, now) }
 
   var fresh = Map<Text, History>()
   for server, known in @servers {

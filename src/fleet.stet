@@ -46,6 +46,10 @@ pub spec fn Table.is_for(self, group: Group) -> Bool {
   @group == group.name and @servers == group.reaches
 }
 
+pub spec fn Table.keeps_weights_of(self, before: Table) -> Bool {
+  every i, server in @servers { @weights[i] >= before.weight(server) }
+}
+
 pub fn groups_of(tables: [Table]) -> List<Group> {
   claim result.size == tables.size and every at, table in tables { table.is_for(result[at]) }
 
@@ -71,11 +75,13 @@ pub fn even_table(group: Group, total: Total) -> Table {
 pub fn Table.refitted(self, group: Group, total: Total, barred: Set<Text>) -> Table
     fails SetupError {
   proved require @weights.is_empty() or adds_up(@weights, total)
+  proved require are_distinct(group.reaches)
   claim if fails {
     fails :reaches_only_stale(_) and every server in group.reaches { barred.has(server) }
   }
 
   claim if succeeds { result.is_for(group) and adds_up(result.weights, total) }
+  claim if succeeds { result.keeps_weights_of(self) }
   claim if succeeds {
     every i, server in result.servers {
       if barred.has(server) { result.weights[i] <= @weight(server) }
@@ -94,14 +100,16 @@ pub fn Table.refitted(self, group: Group, total: Total, barred: Set<Text>) -> Ta
 }
 
 fn Table.weights_for(self, servers: [Text]) -> List<Int> {
+  proved require are_distinct(servers)
   proved require every weight in @weights { weight >= 0 }
   claim result.size == servers.size and result.sum() <= @weights.sum()
-  claim every i, weight in result { 0 <= weight <= @weight(servers[i]) }
+  claim every i, weight in result { weight >= 0 and weight == @weight(servers[i]) }
 
   var unclaimed = @by_server(), weights = List<Int>()
   for at, server in servers {
     invariant weights.size == at and weights.sum() + unclaimed.values().sum() <= @weights.sum()
     invariant every name, weight in unclaimed { 0 <= weight and weight == @weight(name) }
+    invariant every name in @servers { unclaimed.has(name) or servers[..at].has(name) }
 
     weights.push(unclaimed.swap_remove(server) else 0)
   }
@@ -112,6 +120,7 @@ fn Table.weights_for(self, servers: [Text]) -> List<Int> {
 fn Table.by_server(self) -> Map<Text, Int> {
   proved require every weight in @weights { weight >= 0 }
   claim result.values().sum() <= @weights.sum()
+  claim every name in @servers { result.has(name) }
   claim every name, weight in result { 0 <= weight and weight == @weight(name) }
 
   var weights = Map<Text, Int>()
@@ -135,7 +144,7 @@ spec fn is_valid_reach(reaches: [Text], servers: [Text]) -> Bool {
   reaches.size > 0 and are_distinct(reaches) and every server in reaches { servers.has(server) }
 }
 
-spec fn are_distinct(names: [Text]) -> Bool {
+pub spec fn are_distinct(names: [Text]) -> Bool {
   every at, name in names { not names[..at].has(name) }
 }
 
