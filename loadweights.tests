@@ -170,6 +170,19 @@ test "rounds without new reports don't overshoot" {
   expect balancer.tables[0].weights == [320, 480, 200]
 }
 
+test "a late report doesn't get the same imbalance corrected twice" {
+  var balancer = one_group([400, 400, 200])
+
+  // Both periods had ended before the first round.
+  for ended_at in [10, 20] {
+    now = second(ended_at + 15)
+    balancer.record(report("a", ended_at, 0.6), now)
+    balancer.record(report("b", ended_at, 0.4), now)
+    for _ in 0..50 { _ = balancer.rebalance(now) }
+    expect balancer.tables[0].weights == [320, 480, 200]
+  }
+}
+
 test "nothing moves without reports, or without requests" {
   var balancer = one_group([400, 400, 200])
   expect balancer.rebalance(second(10)).stale == abc
