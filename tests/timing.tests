@@ -1,0 +1,48 @@
+// Runs the balancer with reports that aren't in step with its rounds.
+import loadweights { Report, Settings }
+import ../demo/simulation { World, period, random_world }
+import ./model { best_utilizations, largest_gap }
+
+const settings = Settings { total: 10_000, step_limit: 500, stale_after: 10m }
+
+// In rounds: how often a server reports, how much a report covers, and how late it arrives.
+type Schedule { interval: Int, window: Int, delay: Int }
+
+// One report that covers consecutive ones.
+fn merged(parts: [Report]) -> Report {
+  Report {
+    ..parts[parts.size - 1],
+    period: period * parts.size,
+    requests: parts.sum(part => part.requests),
+    utilization: parts.sum(part => part.utilization) / F64(parts.size),
+  }
+}
+
+// The reports that arrive now, given what each server did in each round. The servers take turns.
+fn Schedule.arrivals(self, served: [List<Report>]) -> List<Report> {
+  end = served.size - @delay
+  if end < @window { return [] }
+
+  var due = List<Report>()
+  for server in 0..served[0].size {
+    if (end + server) % @interval != 0 { continue }
+    due.push(merged(served[end - @window..end].map(reports => reports[server])))
+  }
+
+  due
+}
+
+test "a fleet settles, however its fresh reports are timed" {
+  (interval, window) = each((1, 1), (6, 6), (1, 12), (6, 1))
+  schedule = Schedule { interval, window, delay: each(0, 5, 20) }
+  var world = random_world(u64(each(0..3)), 6, 4, each(3, 6))
+  best = best_utilizations(world)
+
+  var balancer = world.balancer(settings), served = List<List<Report>>()
+  for round in 0..200 {
+    served.push(world.serve(balancer.tables))
+    for report in schedule.arrivals(served) { balancer.record(report, world.now) }
+    tables = balancer.rebalance(world.now).tables
+    if round >= 150 { expect largest_gap(world.utilizations(tables), best) < 0.002 }
+  }
+}
