@@ -19,6 +19,7 @@
 
 ## Other rules
 - A report that's exactly `stale_after` old is still fresh. If the clock is set back to before a server's last report, the server is stale, and its next report is accepted.
+- Clients are supposed to use a table from the `now` that made it. A report is adjusted for the moves that came too late for it to show in full.
 - A utilization may be above 1, up to a million. A period has to be positive.
 - Names have to be unique. A group has to reach at least one server, and only listed ones. A server that no group reaches is allowed.
 - A weight can fall to zero, and rise again. A group with no sign of traffic keeps its weights.

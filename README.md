@@ -48,7 +48,7 @@ fn main() {
 | `total` | What each group's weights add up to, at most 2³² − 1. Balance is no finer than one unit, so allow 100 or more for each server that a group reaches. |
 | `step_limit` | The most that one weight moves in a round. |
 | `stale_after` | How long a report stays fresh. Date reports by your own clock, and not the server's. |
-| `step_percent` | How much of the way to balance a round goes. The default is 30. Lower it for late or noisy reports. |
+| `step_percent` | How much of the way to balance a round goes. The default is 30. Lower it for noisy reports, or if clients take several rounds to get their tables. |
 | `tolerance` | How far from balance limited reach has to keep a server for it to be named. The default is 0.02. |
 
 This isn't a health check. A server that fails every request cheaply looks cool, and one that goes silent keeps its weight, so remove broken servers with `set_fleet`.

@@ -32,7 +32,7 @@ pub data Settings {
   step_limit: Total,
   // A report that's older than this is stale.
   stale_after: Age,
-  // How much of the way to balance a round goes. Lower it if reports are late or noisy.
+  // How much of the way to balance a round goes. Lower it for noisy reports or slow clients.
   step_percent: Percent = 30,
   // A server is named if limited reach keeps its utilization further than this from balance.
   tolerance: Tolerance = 0.02,
@@ -285,7 +285,7 @@ pub fn Balancer.rebalance(edit self, now: Moment) -> Round {
     invariant every server, _ in fresh { @reported_at(server) is not none }
 
     edit history = @servers[fresh.key_at(at)] else never
-    history.anticipate(change)
+    history.anticipate(change, now)
   }
 
   limited = imbalances(snapshot, fresh.keys(), @settings.tolerance)

@@ -55,12 +55,22 @@ pub fn Report.validate(self, now: Moment) fails ReportError {
 
 fn Report.rate(self) -> F64 { F64(@requests) / @period.float_seconds() }
 
+// The part of the period that came before this moment, and so doesn't show a change made then.
+fn Report.part_before(self, moment: Moment) -> F64 {
+  (1.0 - (@ended_at - moment).float_seconds() / @period.float_seconds()).clamp(0.0, 1.0)
+}
+
+// A change that the balancer made to a server's rate.
+type Move { made_at: Moment, rate_change: F64 }
+
 pub type History {
   pub readonly reported_at: Moment,
   pub readonly estimator: Estimator,
-  // The last reported rate, plus what rounds have moved since. Without that, every round until the
-  // next report would correct the same imbalance again.
+  // The last reported rate, plus the moves that the report doesn't show. Without those, every round
+  // until a report showed them would correct the same imbalance again.
   pub readonly rate: F64,
+  // Those since the last report's period began.
+  moves: List<Move> = [],
 }
 
 pub fn History.new(first: Report) -> History {
@@ -78,13 +88,21 @@ pub fn History.add(edit self, report: Report, now: Moment) fails ReportError {
   if report.ended_at <= @reported_at <= now { fail :out_of_order }
 
   @reported_at = report.ended_at
-  @rate = report.rate()
-  @estimator.observe(@rate, report.utilization)
+  @moves.retain(move => move.made_at <= now and report.part_before(move.made_at) > 0.0)
+  unseen = @moves.sum(move => move.rate_change * report.part_before(move.made_at))
+  @rate = max(report.rate() + unseen, 0.0)
+
+  // The estimator judges the report by just the moves that it shows.
+  @estimator.steer(-unseen)
+  @estimator.observe(report.rate(), report.utilization)
+  @estimator.steer(unseen)
 }
 
 // The change comes from inferred demands, so it may take away more than the server had.
-pub fn History.anticipate(edit self, rate_change: F64) {
+pub fn History.anticipate(edit self, rate_change: F64, now: Moment) {
   rate = max(@rate + rate_change, 0.0)
+  if rate == @rate { return }
+  @moves.push(Move { made_at: now, rate_change: rate - @rate })
   @estimator.steer(rate - @rate)
   @rate = rate
 }
