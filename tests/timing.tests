@@ -46,3 +46,31 @@ test "a fleet settles, however its fresh reports are timed" {
     if round >= 150 { expect largest_gap(world.utilizations(tables), best) < 0.002 }
   }
 }
+
+// Scales the numbers in one report, and returns the worst imbalance from 300 to 500 rounds later.
+fn gap_after_false_report(seed: Int, delay: Int, count_factor: Int, load_factor: F64) -> F64 {
+  schedule = Schedule { interval: 1, window: 1, delay }
+  var world = random_world(u64(seed), 5, 4, 3)
+  best = best_utilizations(world)
+
+  var balancer = world.balancer(settings), served = List<List<Report>>(), worst = 0.0
+  for round in 0..560 {
+    served.push(world.serve(balancer.tables))
+    if round == 60 {
+      served[round][0].requests *= count_factor
+      served[round][0].utilization *= load_factor
+    }
+
+    for report in schedule.arrivals(served) { balancer.record(report, world.now) }
+    tables = balancer.rebalance(world.now).tables
+    if round >= 360 {
+      worst = max(worst, largest_gap(world.utilizations(tables), best))
+    }
+  }
+
+  worst
+}
+
+test "a report that counts its requests twice doesn't leave the fleet swinging" {
+  expect gap_after_false_report(22, 2, 2, 1.0) < 0.01
+}
