@@ -74,3 +74,8 @@ fn gap_after_false_report(seed: Int, delay: Int, count_factor: Int, load_factor:
 test "a report that counts its requests twice doesn't leave the fleet swinging" {
   expect gap_after_false_report(22, 2, 2, 1.0) < 0.01
 }
+
+test "nor does any other false count, whether reports are late or not" {
+  (count_factor, load_factor) = each((0, 1.0), (2, 1.1), (10, 1.5), (100, 1.0), (1_000_000, 50.0))
+  expect gap_after_false_report(each(0..4), each(0, 2, 5), count_factor, load_factor) < 0.01
+}
