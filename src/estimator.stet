@@ -47,6 +47,13 @@ pub const pegged_request_share = 0.05
 // A server that was pegged has been relieved once it's down to this.
 const relieved = 0.9
 
+// A cost is doubted afresh once this many reports have suggested over twice as much. Noise makes
+// about half of them do that, so each one that doesn't cancels several.
+const steep_reports_to_doubt = 16
+const steep_reports_canceled = 3
+
+type SteepCount = Int where 0 <= it < steep_reports_to_doubt
+
 pub type Estimator {
   // This is none until the server has handled a request.
   pub readonly cost: F64?,
@@ -63,6 +70,7 @@ pub type Estimator {
   // How far the balancer's own moves have taken the rate from the anchor's.
   steered_rate: F64 = 0.0,
   was_pegged: Bool = false,
+  steep_reports: SteepCount = 0,
 }
 
 pub fn Estimator.new(rate: F64, utilization: F64) -> Estimator {
@@ -118,7 +126,11 @@ pub fn Estimator.observe(edit self, rate: F64, utilization: F64) {
   if @cost is some(cost) {
     highest = highest_cost(@anchor_rate, @anchor_utilization)
     @cost = (cost + cost_change).clamp(min(cost, least_request_share * highest), highest)
-    if rate > 0.0 { @watch_for_relief(cost, highest_cost(rate, utilization)) }
+    if rate > 0.0 {
+      @watch_for_relief(cost, highest_cost(rate, utilization))
+      is_steep = error.abs() > resolution and error * distance > cost * square(distance)
+      @watch_for_underestimate(is_steep, highest_cost(rate, utilization))
+    }
   }
 }
 
@@ -128,6 +140,19 @@ fn Estimator.watch_for_relief(edit self, cost: F64, highest: F64) {
     @was_pegged = true
   } else if @was_pegged and @anchor_utilization < relieved {
     @was_pegged = false
+    @cost_variance = guess_variance(highest)
+  }
+}
+
+// One false count can leave a cost both far too low and all but certain. The balancer then
+// overshoots, in swings that grow too slowly to be a surprise, and would be learned as noise.
+fn Estimator.watch_for_underestimate(edit self, is_steep: Bool, highest: F64) {
+  if not is_steep {
+    @steep_reports = max(@steep_reports - steep_reports_canceled, 0)
+  } else if @steep_reports + 1 < steep_reports_to_doubt {
+    @steep_reports += 1
+  } else {
+    @steep_reports = 0
     @cost_variance = guess_variance(highest)
   }
 }
