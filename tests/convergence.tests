@@ -1,5 +1,5 @@
 // Runs the balancer in a closed loop with simulated servers.
-import loadweights { Balancer, Report, Settings, Table }
+import loadweights { Balancer, Report, Settings, Table, Total }
 import ../demo/simulation { Clients, Machine, World, random_world }
 import ./model { best_utilizations, largest_gap }
 
@@ -87,6 +87,22 @@ test "balance returns after an upset" {
 
   _ = world.run(edit balancer, 60)
   expect distance_from_best(world, balancer) < 0.002
+}
+
+// Makes the first server this many times slower for 50 rounds, and then as fast as it was.
+fn distance_after_slowdown(seed: Int, total: Total, slowdown: F64) -> F64 {
+  var world = random_world(u64(seed), 4, 1, 4)
+  var balancer = world.balancer(Settings { ..settings, total, step_limit: total / 20 })
+  _ = world.run(edit balancer, 50)
+  world.machines[0].cost *= slowdown
+  _ = world.run(edit balancer, 50)
+  world.machines[0].cost /= slowdown
+  _ = world.run(edit balancer, 150)
+  distance_from_best(world, balancer)
+}
+
+test "a server that lost all its weight while it was slow gets it back" {
+  expect distance_after_slowdown(1, 400, 300.0) < 0.02
 }
 
 test "balance returns after one absurd report" {
