@@ -105,6 +105,11 @@ test "a server that lost all its weight while it was slow gets it back" {
   expect distance_after_slowdown(1, 400, 300.0) < 0.02
 }
 
+test "balance returns after a slowdown of any size, whatever the total" {
+  total = each(400, 10_000, 1_000_000)
+  expect distance_after_slowdown(each(0..4), total, each(10.0, 1e3, 1e5)) < 0.02
+}
+
 test "balance returns after one absurd report" {
   var world = random_world(u64(each(0..3)), 4, 3, 4)
   var balancer = world.balancer(settings)
