@@ -216,8 +216,15 @@ pub fn Estimator.utilization_at(self, rate: F64) -> F64 {
 // The line can end up to `resolution` below zero, which means that there's no background load.
 pub fn Estimator.background(self) -> F64 { max(@utilization_at(0.0), 0.0) }
 
+// Whether requests have lately added so little that the reports wouldn't show a change of cost.
+pub fn Estimator.is_idle(self) -> Bool {
+  cost = @cost else return true
+  cost * @anchor_rate <= resolution
+}
+
 // Whether the rate has varied enough for the cost to be more than a guess.
 pub fn Estimator.is_cost_measured(self) -> Bool {
+  if @is_idle() { return false }
   @cost is some(cost) and square(@confidence) * @cost_variance < square(cost / 4.0)
 }
 

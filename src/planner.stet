@@ -8,8 +8,9 @@
 import ./leveling { Vessel, find_level }
 import ./traffic { Source, links_fit }
 
-// A server's utilization now, and what one more request per second would add to it.
-pub data Server { utilization: F64, cost: F64 }
+// A server's utilization now, and what one more request per second would add to it. No group adds
+// more than `max_gain` to its share.
+pub data Server { utilization: F64, cost: F64, max_gain: F64 = 1.0 }
 
 // A plan that stops short is continued in the next round.
 const max_passes = 100
@@ -51,7 +52,7 @@ pub fn plan(servers: [Server], sources: [Source], max_shift: F64, damping: F64) 
           base: utilizations[link.server] - shifts[at][i].ahead * full_load,
           width: 1.0 / (full_load + servers[link.server].cost * margins[at]),
           least: -min(link.share, max_shift),
-          most: max_shift,
+          most: min(servers[link.server].max_gain, max_shift),
         })
       }
 

@@ -53,15 +53,23 @@ pub fn Snapshot.new(
   typical = typical_cost(fresh)
   in_reach = traffic.demand_in_reach(sources, fresh.size)
   servers = List.filled_by(fresh.size, at => {
-    history = fresh.value_at(at)
-    Server {
-      utilization: history.estimator.utilization_at(history.rate),
-      cost: planning_cost(history, typical, in_reach[at] / F64(total)),
-    }
+    planned_server(fresh.value_at(at), typical, in_reach[at], total)
   })
 
   likely_servers = List.filled_by(fresh.size, at => likely_server(servers[at], fresh.value_at(at)))
   Snapshot { servers, likely_servers, sources, total }
+}
+
+fn planned_server(history: History, typical: F64, demand_in_reach: F64, total: Total) -> Server {
+  cost = planning_cost(history, typical, demand_in_reach / F64(total))
+
+  // An idle server may be as slow as it last was, so one unit of weight is risked to find out.
+  is_on_trial = history.estimator.is_idle() and history.estimator.cost is some(last) and cost < last
+  Server {
+    utilization: history.estimator.utilization_at(history.rate),
+    cost,
+    max_gain: if is_on_trial { 1.0 / F64(total) } else { 1.0 },
+  }
 }
 
 // The first guess at a cost can be far too high, if the server has few requests and much background

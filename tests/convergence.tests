@@ -110,6 +110,15 @@ test "balance returns after a slowdown of any size, whatever the total" {
   expect distance_after_slowdown(each(0..4), total, each(10.0, 1e3, 1e5)) < 0.02
 }
 
+test "a server that stays too slow is only tried now and then, with one unit of weight" {
+  var world = random_world(u64(each(0..4)), 4, 1, 4)
+  var balancer = world.balancer(Settings { ..settings, total: 400, step_limit: 20 })
+  world.machines[0].cost *= 1e4
+  _ = world.run(edit balancer, 50)
+  weights = List.filled_by(500, _ => world.run(edit balancer, 1).tables[0].weight("s0"))
+  expect weights.max() == 1 and weights.sum() < 50
+}
+
 test "balance returns after one absurd report" {
   var world = random_world(u64(each(0..3)), 4, 3, 4)
   var balancer = world.balancer(settings)
