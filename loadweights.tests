@@ -256,6 +256,15 @@ test "a server without a report gains as it joins, or if its group has no fresh 
   expect balancer.tables[0].weights == [500, 0, 500]
 }
 
+test "a round doesn't add to a server that set_fleet has just made the busiest" {
+  free = Group { name: "free", reaches: ["a", "b"] }
+  var balancer = Balancer(["a", "b"], [free, Group { name: "tied", reaches: ["a"] }], settings)
+  balancer.record(report("a", 10, 0.9, 9000), second(10))
+  balancer.record(report("b", 10, 0.4, 4000), second(10))
+  balancer.set_fleet(["a", "b"], [free, Group { name: "tied", reaches: ["b"] }], second(10))
+  expect balancer.rebalance(second(10)).tables[0].weights == [550, 450]
+}
+
 const large = Group { name: "large", reaches: ["a", "b"] }
 const small = Group { name: "small", reaches: ["b", "c"] }
 
