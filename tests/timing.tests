@@ -79,3 +79,30 @@ test "nor does any other false count, whether reports are late or not" {
   (count_factor, load_factor) = each((0, 1.0), (2, 1.1), (10, 1.5), (100, 1.0), (1_000_000, 50.0))
   expect gap_after_false_report(each(0..4), each(0, 2, 5), count_factor, load_factor) < 0.01
 }
+
+test "rounds balance a changed fleet before any report shows the change" {
+  var world = random_world(u64(each(0..10)), 6, 3, 3)
+
+  // No report could tell the demands of two groups with the same reach apart.
+  for at, edit clients in world.clients {
+    clients.reaches = List.filled_by(3, i => "s{(2 * at + i) % 6}")
+  }
+
+  var balancer = world.balancer(settings)
+
+  // Traffic that rises and falls shows each cost.
+  for round in 0..20 {
+    for edit clients in world.clients {
+      clients.demand *= if round % 2 == 0 { 0.5 } else { 2.0 }
+    }
+
+    _ = world.run(edit balancer, 1)
+  }
+
+  names = world.server_names()
+  for edit clients in world.clients { clients.reaches = world.rng.sample(names, each(1, 3)) }
+  world.clients.reverse()
+  balancer.set_fleet(world.server_names(), world.groups(), world.now)
+  for _ in 0..60 { _ = balancer.rebalance(world.now) }
+  expect largest_gap(world.utilizations(balancer.tables), best_utilizations(world)) < 0.01
+}
