@@ -31,4 +31,5 @@
 - A server that has handled no requests is supposed to have the fleet's mean cost per request.
 - `set_fleet` gives freed weight to the group's other servers in proportion to their weights, or evenly if those are all zero, as in a new group. So a server that joins a group normally starts at zero.
 - `set_fleet` skips servers whose reports are stale, and fails if that leaves weight with nowhere to go.
+- Rounds allow at once for the traffic that `set_fleet` moves. A group that joins or leaves only counts once reports show it, since its clients may just have changed groups.
 - `resume` keeps only the weights. The estimates start afresh.

@@ -145,19 +145,53 @@ pub fn Balancer.set_fleet(edit self, servers: [Text], groups: [Group], now: Mome
   }
 
   // What's been learned is kept.
-  claim every server in servers { identical(@history(server), (old self).history(server)) }
+  claim every server in servers { identical(@estimate(server), (old self).estimate(server)) }
   claim every group in groups {
     identical(@demands.get(group.name), (old @demands).get(group.name))
   }
 
   fleet.validate(servers, groups)
-  @tables = @refitted_tables(groups, now)
+  tables = @refitted_tables(groups, now)
+  fresh = @fresh_servers(now)
+  snapshot = Snapshot(fresh, @tables, @demands, @settings.total)
+  @anticipate(fresh, snapshot.rate_changes(fresh, successors(@tables, tables)), now)
+
+  @tables = tables
   @servers = Map.of(servers, server => (server, @servers.get(server) else none))
   names = Set.of(groups.map(group => group.name))
   @demands.retain((name, _) => names.has(name))
 }
 
-spec fn Balancer.history(self, server: Text) -> History? { @servers.get(server) else none }
+// The new table for each old one. A group that has left keeps its own, since its clients may just
+// have joined another group.
+fn successors(before: [Table], after: [Table]) -> List<Table> {
+  claim result.size == before.size
+
+  by_group = Map.of(after, table => (table.group, table))
+  before.map(table => by_group.get(table.group) else table)
+}
+
+// Notes how much each fresh server's rate is about to change.
+fn Balancer.anticipate(edit self, fresh: Map<Text, History>, rate_changes: [F64], now: Moment) {
+  proved require rate_changes.size == fresh.size
+  proved require every server, _ in fresh { @reported_at(server) is not none }
+  claim @knows_the_same_as(old self)
+
+  for at, change in rate_changes {
+    invariant @knows_the_same_as(old self)
+
+    edit history = @servers[fresh.key_at(at)] else never
+    history.anticipate(change, now)
+  }
+}
+
+spec fn Balancer.knows_the_same_as(self, other: Balancer) -> Bool {
+  every server: Text {
+    @servers.has(server) == other.servers.has(server)
+      and @reported_at(server) == other.reported_at(server)
+      and identical(@estimate(server), other.estimate(server))
+  }
+}
 
 pub spec fn Balancer.reaches_only_lapsed(self, group: Group, now: Moment) -> Bool {
   every server in group.reaches { @reported_at(server) is not none and @is_stale(server, now) }
@@ -281,12 +315,7 @@ pub fn Balancer.rebalance(edit self, now: Moment) -> Round {
   @tables = List.filled_by(@tables.size, at => stepped(@tables[at], plan[at], fresh, @settings))
 
   for at, table in @tables { @demands[table.group] = snapshot.sources[at].demand }
-  for at, change in snapshot.rate_changes(fresh, @tables) {
-    invariant every server, _ in fresh { @reported_at(server) is not none }
-
-    edit history = @servers[fresh.key_at(at)] else never
-    history.anticipate(change, now)
-  }
+  @anticipate(fresh, snapshot.rate_changes(fresh, @tables), now)
 
   limited = imbalances(snapshot, fresh.keys(), @settings.tolerance)
   Round {

@@ -154,15 +154,15 @@ fn round_together(numbers: [F64]) -> List<Change> {
 
 // How much each fresh server's rate will change when the groups switch to new tables.
 pub fn Snapshot.rate_changes(self, fresh: Map<Text, History>, tables: [Table]) -> List<F64> {
-  proved require @is_of(fresh, tables)
+  proved require @likely_servers.size == fresh.size, @sources.size == tables.size
   claim result.size == fresh.size
 
-  var changes = List.filled(@servers.size, 0.0)
-  for at, source in @sources {
-    for i, link in links_of(tables[at], fresh, @total) {
-      changes[link.server] += source.demand * (link.share - source.links[i].share)
-    }
-  }
+  switched = List.filled_by(tables.size, at => Source {
+    demand: @sources[at].demand,
+    links: links_of(tables[at], fresh, @total),
+  })
 
-  changes
+  before = traffic.arrivals(@sources, fresh.size)
+  after = traffic.arrivals(switched, fresh.size)
+  List.filled_by(fresh.size, at => after[at] - before[at])
 }
