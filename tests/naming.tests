@@ -123,6 +123,24 @@ test "so is one that was measured before it was pegged" {
   expect world.run_waves(edit balancer, 100).all(round => names(round.overloaded) == ["c"])
 }
 
+test "a pegged server is named though the rest of the fleet is at 80%" {
+  var world = World { ..tied_to(Machine { name: "c", cost: 0.001 }, 0.0), ceiling: 1.0 }
+  world.clients[0].demand = 1500.0
+  var balancer = world.balancer(settings)
+  for round in 0..100 {
+    world.clients[1].demand = [1020.0, 1180.0, 1100.0][round % 3]
+    expect names(world.run(edit balancer, 1).overloaded) == ["c"]
+  }
+}
+
+test "a nearly full server isn't named for requests that are measured to be cheap" {
+  var world = tied_to(Machine { name: "c", cost: 0.0001, background: 0.96 }, 100.0)
+  var balancer = world.balancer(settings)
+  rounds = world.run_waves(edit balancer, 100)
+  expect balancer.estimate("c")?.is_measured == true
+  expect rounds[100..].all(round => round.overloaded.is_empty())
+}
+
 test "the servers that are named are those that the model finds" {
   var world = random_world(u64(each(0..15)), 6, each(2, 4, 8), each(1, 2, 3))
   var balancer = world.balancer(settings)
