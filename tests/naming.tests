@@ -141,6 +141,29 @@ test "a nearly full server isn't named for requests that are measured to be chea
   expect rounds[100..].all(round => round.overloaded.is_empty())
 }
 
+test "a full server is named if full reach would relieve it, and otherwise only if pegged" {
+  cost = each(0.0003, 0.001, 0.004)
+  (background, load) = each((0.0, 1.1), (0.5, 0.6), (0.5, 0.47), (0.96, 0.012), (1.5, 0.012))
+  var world = tied_to(Machine { name: "c", cost, background }, 0.0)
+  world.ceiling = if background < 1.0 { 1.0 } else { F64.infinity() }
+  world.clients[0].demand = each(400.0, 1200.0, 1600.0)
+  level = common_level(world.machines, world.clients[0].demand + load / cost)
+  relief = min(background + load, world.ceiling) - max(level, background)
+
+  // The load swings by enough to measure its cost, but a pegged server stays pegged.
+  var balancer = world.balancer(settings)
+  for round in 0..150 {
+    world.clients[1].demand = (load + [-0.01, 0.01, 0.0][round % 3]) / cost
+    _ = world.run(edit balancer, 1)
+  }
+
+  is_named = names(world.run(edit balancer, 1).overloaded).has("c")
+  is_pegged = background + load > world.ceiling
+
+  // A pegged server doesn't show that it's too far over for even the whole fleet to relieve it.
+  if relief > 0.02 { expect is_named } else if not is_pegged { expect not is_named }
+}
+
 test "the servers that are named are those that the model finds" {
   var world = random_world(u64(each(0..15)), 6, each(2, 4, 8), each(1, 2, 3))
   var balancer = world.balancer(settings)
