@@ -27,7 +27,7 @@
 - A server is named by comparing where it would settle with and without the limits on reach. So one that's busy only with background load isn't named, and in a split fleet both sides are.
 - Stale servers, and the traffic that goes to them, are left out of that comparison.
 - A cost is measured once it's known to about a quarter. The balancer's own small moves don't count toward that, and it lapses after some 3,000 reports at a steady rate, or while requests add no more than 0.002 to the utilization.
-- A server at 95% or more whose requests seem free may be pegged. It's named as if they caused 5% of its load, or had the fleet's mean cost if that's less. Its cost is learned again once it's below 90%.
+- A server at 95% or more whose cost isn't measured may be pegged. It's named as if its requests had at least the fleet's mean cost, or caused all of its load if that's less. If they seemed free, its cost is learned again once it's below 90%.
 - A server that has handled no requests is supposed to have the fleet's mean cost per request.
 - `set_fleet` gives freed weight to the group's other servers in proportion to their weights, or evenly if those are all zero, as in a new group. So a server that joins a group normally starts at zero.
 - `set_fleet` skips servers whose reports are stale, and fails if that leaves weight with nowhere to go.

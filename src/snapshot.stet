@@ -56,7 +56,8 @@ pub fn Snapshot.new(
     planned_server(fresh.value_at(at), typical, in_reach[at], total)
   })
 
-  likely_servers = List.filled_by(fresh.size, at => likely_server(servers[at], fresh.value_at(at)))
+  likely_servers =
+    List.filled_by(fresh.size, at => likely_server(servers[at], fresh.value_at(at), typical))
   Snapshot { servers, likely_servers, sources, total }
 }
 
@@ -87,12 +88,18 @@ fn cautious_cost(history: History, typical: F64) -> F64? {
   max(try history.estimator.cost, min(try history.cost_if_pegged(), typical))
 }
 
-// A cautious cost would blame limited reach for what's really background load, so only a server
-// that may be pegged is named by it.
-fn likely_server(planned: Server, history: History) -> Server {
-  if planned.utilization >= nearly_full { return planned }
+// A cautious cost would blame limited reach for what's really background load, so a server is named
+// by its fitted one. But one that may be pegged hides its cost, and is supposed to be typical.
+fn likely_server(planned: Server, history: History, typical: F64) -> Server {
   fitted = history.estimator.cost else return planned
-  Server { ..planned, cost: min(planned.cost, fitted) }
+  may_be_pegged = planned.utilization >= nearly_full and not history.estimator.is_cost_measured()
+  cost = if may_be_pegged {
+    max(planned.cost, min(typical, planned.utilization / history.rate))
+  } else {
+    min(planned.cost, fitted)
+  }
+
+  Server { ..planned, cost }
 }
 
 fn links_of(table: Table, fresh: Map<Text, History>, total: Total) -> List<Link> {
