@@ -111,6 +111,23 @@ test "a server that was full but not pegged stays measured as its load falls" {
   }
 }
 
+test "a cost that seemed free at 95% or more is learned again below 90%" {
+  (full, later) = (each(0.94, 0.96), each(0.89, 0.91))
+  var estimator = Estimator(300.0, full)
+  estimator.watch(0.0, full, 50)
+
+  // The load falls too slowly to be a surprise.
+  for n in 1..=300 { estimator.observe(300.0, max(full - 0.0003 * F64(n), later)) }
+  is_doubted = estimator.cost_variance > square(0.001)
+  expect is_doubted == (full >= 0.95 and later < 0.9)
+}
+
+test "requests never cost more than the whole utilization" {
+  var estimator = Estimator(100.0, 0.8)
+  estimator.observe(100.0, 0.1)
+  expect estimator.is_near(0.001, 0.0, 0.002)
+}
+
 test "the cost stays positive and finite, whatever is reported" (picks: List<(u8, u8)>) {
   rates = [0.0, 1e-12, 1.0, 300.0, 301.0, 1e25]
   utilizations = [0.0, 1e-300, 0.3, 1.0, 1e6]

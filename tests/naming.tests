@@ -133,6 +133,14 @@ test "a pegged server is named though the rest of the fleet is at 80%" {
   }
 }
 
+test "a fast server that's pegged isn't blamed for more than its whole load" {
+  var world = World { ..tied_to(Machine { name: "c", cost: 0.0001 }, 10_000.0), ceiling: 1.0 }
+  for edit machine in world.machines { machine.background = 0.0 }
+  var balancer = world.balancer(settings)
+  named = world.run(edit balancer, 1).overloaded[0]
+  expect (named.with_full_reach - common_level(world.machines, 10_800.0)).abs() < 0.001
+}
+
 test "a nearly full server isn't named for requests that are measured to be cheap" {
   var world = tied_to(Machine { name: "c", cost: 0.0001, background: 0.96 }, 100.0)
   var balancer = world.balancer(settings)
