@@ -178,6 +178,7 @@ fn Balancer.anticipate(edit self, fresh: Map<Text, History>, rate_changes: [F64]
   claim @knows_the_same_as(old self)
 
   for at, change in rate_changes {
+    // Only an importer's proof needs this (test/importer.sh).
     invariant @knows_the_same_as(old self)
 
     edit history = @servers[fresh.key_at(at)] else never

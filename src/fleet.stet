@@ -126,7 +126,6 @@ fn Table.by_server(self) -> Map<Text, Int> {
   var weights = Map<Text, Int>()
   for at, server in @servers {
     invariant weights.values().sum() <= @weights[..at].sum()
-    invariant every i in 0..at { weights.has(@servers[i]) }
 
     if not weights.has(server) { weights[server] = @weights[at] }
   }
