@@ -7,6 +7,7 @@
 - **Should a server that's too slow for one unit of weight be tried again?** Only requests can show that it has recovered, so here each group gives it one unit now and then, which overloads it for that round. The alternative is to leave it idle until `set_fleet` removes it and adds it again.
 - **How much does each group send?** The spec's reports don't say, so it's inferred from the servers' request counts and the weights.
 - **Should a server be named while its cost is only a guess?** At a steady rate, a server that its group overloads reports the same as one that's busy with background load. Here both are named, since a missed overload does more harm.
+- **Should one unusual report be enough to measure a cost?** Here it is, so a false count can leave a wrong cost marked as measured, though the fleet balances. The alternative is to wait for a second one, and measure fewer costs.
 
 ## Rules that must always hold
 1. Each group's weights are whole numbers, none negative, that add up to exactly the chosen total.
@@ -19,7 +20,7 @@
 8. No call panics or hangs, whatever is reported.
 
 ## Other rules
-- A report that's exactly `stale_after` old is still fresh. If the clock is set back to before a server's last report, the server is stale, and its next report is accepted.
+- A report that's exactly `stale_after` old is still fresh. If the clock is set back to before a server's last report, the server is stale until the clock catches up, and its next report is accepted.
 - Clients are supposed to use a table from the `now` that made it. A report is adjusted for the moves that came too late for it to show in full.
 - A utilization may be above 1, up to a million. A period has to be positive.
 - Names have to be unique. A group has to reach at least one server, and only listed ones. A server that no group reaches is allowed.

@@ -47,7 +47,7 @@ fn main() {
 |-|-|
 | `total` | What each group's weights add up to, at most 2³² − 1. Balance is no finer than one unit, so allow 100 or more for each server that a group reaches. |
 | `step_limit` | The most that one weight moves in a round. |
-| `stale_after` | How long a report stays fresh. Date reports by your own clock, and not the server's. |
+| `stale_after` | How long a report stays fresh. Date reports by your own clock, and not the server's, and by when the period ended, not when they arrived. |
 | `step_percent` | How much of the way to balance a round goes. The default is 30. Lower it for noisy reports, or if clients take several rounds to get their tables. |
 | `tolerance` | How far from balance limited reach has to keep a server for it to be named. The default is 0.02. |
 
@@ -77,7 +77,7 @@ To prove in your own program that a call neither panics nor hangs, put `claim ne
 
 No proof says anything about the floating-point results, so a round that moved nothing would meet every claim.
 
-- That the weights move `step_percent` of the way toward balance, and settle. Simulated fleets are compared with a brute-force model of the best balance, also with noise, late reports, an absurd report and sudden changes.
+- That the weights move `step_percent` of the way toward balance, and settle. Simulated fleets are compared with a brute-force model of the best balance, also with noise, late or overlapping reports, a false report, a slowdown that ends and a change of reach. A settled weight can still flicker by one unit.
 - That the right servers are named, against the same model.
 - That the estimates approach the true cost and background, and that each group's demand is inferred and carried from round to round.
 - That an estimate which `is_measured` has 0.6 to 1.5 times the true cost, and a background within 0.15 of the truth, after every round of the tests' simulations.
@@ -88,6 +88,7 @@ The ranges in `Settings`, and that a `Table` has one weight for each server, are
 ## Where the estimates can be wrong
 
 - They suppose that utilization is linear in requests, and they need the request rate to vary. A steady, noisy fleet balances, but its costs may never be measured.
-- `is_measured` is a statistical judgment. In longer simulations with up to 3% noise, at most 6 in 1,000 measured costs were outside the range above. It can be wrong more often with more noise, just after an overload, or after a false report.
+- `is_measured` is a statistical judgment. In longer simulations with up to 3% noise, at most 6 in 1,000 measured costs were outside the range above. It can be wrong more often with more noise, or just after an overload. One false count of requests can leave it wrong for as long as the rate stays steady, and counts that vary without changing the load make it too low.
 - The names rest on the estimates, so they can change in the first rounds. Until a server's rate has varied, all of its load is put down to requests, and one that's busy with background load can be named. Look at `is_measured` before you act on a name.
-- A server that's pegged at full utilization doesn't show how far over it is. It may not be named if the rest of the fleet has little room.
+- A server that's pegged at full utilization doesn't show how far over it is. It's supposed to have the fleet's mean cost, so a much slower one may not be named. The level that the others are compared with is then a guess too.
+- A utilization has to be the mean over its report's period. A smoothed one, such as a load average, lags behind the weights, and can keep them swinging unless you lower `step_percent`.
