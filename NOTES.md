@@ -1,32 +1,47 @@
 # Notes
 
 ## Open questions
-- **What wins when a server goes out of reach?** It can't both get zero and keep to the step limit. Here `set_fleet` isn't a round, so the weight moves at once.
-- **Should a stale server lose weight?** The spec only says that it never gains. Here it keeps exactly what it has, so that an outage of the reporting doesn't move any traffic.
-- **Is a server that has never reported stale?** Here it is, and that includes every server after `resume`. But it gets its share at the start, and `set_fleet` may give it weight as it joins, or if its group has no fresh server. The alternative is to refuse a group of new servers, and most changes just after a restart.
-- **Should a server that's too slow for one unit of weight be tried again?** Only requests can show that it has recovered, so here each group gives it one unit now and then, which overloads it for that round. The alternative is to leave it idle until `set_fleet` removes it and adds it again.
-- **How much does each group send?** The spec's reports don't say, so it's inferred from the servers' request counts and the weights.
-- **Should a server be named while its cost is only a guess?** At a steady rate, a server that its group overloads reports the same as one that's busy with background load. Here both are named, since a missed overload does more harm.
-- **Should one unusual report be enough to measure a cost?** Here it is, so a false count can leave a wrong cost marked as measured, though the fleet balances. The alternative is to wait for a second one, and measure fewer costs.
+- **May `set_fleet` give weight to a server that hasn't reported, if its group's fresh servers are all draining or failing?** Here it may not, since the group does have a fresh server, so the change is refused until a report comes. The alternative is to treat the group as if it had no fresh server.
+- **Should a fall wait if the healthy servers are too busy for it?** Here only the step limit holds it back, as the ticket says. So it can overload them, and can put weight on one that was left idle for being too slow. The alternative is a drain that may never finish.
 
 ## Rules that must always hold
 1. Each group's weights are whole numbers, none negative, that add up to exactly the chosen total.
 2. A server that a group can't reach gets zero from that group.
 3. No weight moves more than the step limit in a round.
 4. A server whose report is stale never gains weight.
-5. Under steady load, the servers end up as evenly utilized as reach allows, and stay there.
-6. The servers that are named are the ones that limited reach keeps out of balance.
-7. An estimate that's called measured is near the truth, as far as noise allows.
-8. No call panics or hangs, whatever is reported.
+5. A draining or failing server never gains weight, by any call.
+6. Under steady load, a drain finishes wherever a group keeps a healthy server, which is one that's fresh, and neither draining nor failing.
+7. Under steady load, the healthy servers end up as evenly utilized as reach allows, and stay there.
+8. The servers that are named are the healthy ones that limited reach keeps out of balance.
+9. An estimate that's called measured is near the truth, as far as noise allows.
+10. No call panics or hangs, whatever is reported.
+
+## Draining and failing
+- `drain` and `restore` refuse an unlisted server, may be repeated, and move no weight. A restored server regains weight through ordinary rounds.
+- A report's count of failed requests is zero by default, and is refused if it's negative or above its requests. The failure limit is a whole percentage from 0 to 100, and 10 by default.
+- A server starts failing with a report in which at least five requests, and more than the limit, failed. It stops with its third report in a row in which no more than the limit failed, and one with no requests counts. Draining, restoring and going stale don't end it.
+- Reports that leave a server failing keep it fresh, but leave its estimate as it was, or absent.
+- In each round and group, a draining server's weight falls toward zero. A failing one's falls toward a trickle, which is a twentieth of the group's even share over all that it reaches, rounded up. If it has less, it keeps that.
+- If fewer than half of a group's servers that aren't draining are healthy, its failing servers keep their weights, unless they're draining.
+- Falls aren't damped, and happen to stale servers too. They're as large as the step limit allows, both for the servers that lose and for the healthy ones, which alone gain. If those can't take it all, draining servers go first, and ties go in the table's order. The freed weight goes where balance needs it.
+- A round lists, in the fleet's order, the failing servers, the drained ones (draining, with no weight in any group), and the stuck groups (with weight on a draining server, and no healthy one in reach).
+- Healthy servers are named by where they'll settle once the falls are over, leaving out the traffic that stays on unhealthy servers.
+- `set_fleet` gives no weight to a draining or failing server, and is refused if that leaves weight with nowhere to go. A server that remains keeps both states, and all else that's been learned, apart from the traffic that the change moves. Removal or `resume` forgets both states.
 
 ## Other rules
+- `set_fleet` isn't a round, so a server that goes out of reach loses its weight at once.
+- A stale server that's neither draining nor failing keeps exactly what it has, so that an outage of the reporting doesn't move any traffic.
+- A server that has never reported is stale, and that includes every server after `resume`. But it gets its share at the start, and `set_fleet` may give it weight as it joins, or if its group has no fresh server.
+- A server that's too slow for one unit of weight is given one by each group now and then, since only requests can show that it has recovered.
+- What each group sends is inferred from the weights and the request counts of all the fresh servers, healthy or not. A count includes the requests that failed.
+- A server can be named while its cost is only a guess, and one unusual report can be enough to measure a cost.
+- A report over the failure limit restarts a failing server's count of good reports, even if fewer than five requests failed. A gap between reports doesn't.
 - A report that's exactly `stale_after` old is still fresh. If the clock is set back to before a server's last report, the server is stale until the clock catches up, and its next report is accepted.
 - Clients are supposed to use a table from the `now` that made it. A report is adjusted for the moves that came too late for it to show in full.
 - A utilization may be above 1, up to a million. A period has to be positive.
 - Names have to be unique. A group has to reach at least one server, and only listed ones. A server that no group reaches is allowed.
-- A weight can fall to zero, and rise again. A group with no sign of traffic keeps its weights.
+- A weight can fall to zero, and rise again. A group with no sign of traffic keeps its weights, apart from falls, which its healthy servers share evenly.
 - A server is named by comparing where it would settle with and without the limits on reach. So one that's busy only with background load isn't named, and in a split fleet both sides are.
-- Stale servers, and the traffic that goes to them, are left out of that comparison.
 - A cost is measured once it's known to about a quarter. The balancer's own small moves don't count toward that, and it lapses after some 3,000 reports at a steady rate, or while requests add no more than 0.002 to the utilization.
 - A server at 95% or more whose cost isn't measured may be pegged. It's named as if its requests had at least the fleet's mean cost, or caused all of its load if that's less. If they seemed free, its cost is learned again once it's below 90%.
 - A server that has handled no requests is supposed to have the fleet's mean cost per request.
