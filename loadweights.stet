@@ -10,8 +10,8 @@ must terminate
 
 import ./src/bottlenecks
 import ./src/fleet
-import ./src/reports { History }
-import ./src/snapshot { Snapshot, fresh_count }
+import ./src/reports { History, Load }
+import ./src/snapshot { Snapshot, count_among, inferred_sources, rate_changes, typical_cost }
 import ./src/weights { Change, adds_up }
 
 pub type Group = fleet.Group
@@ -153,8 +153,9 @@ pub fn Balancer.set_fleet(edit self, servers: [Text], groups: [Group], now: Mome
   fleet.validate(servers, groups)
   tables = @refitted_tables(groups, now)
   fresh = @fresh_servers(now)
-  snapshot = Snapshot(fresh, @tables, @demands, @settings.total)
-  @anticipate(fresh, snapshot.rate_changes(fresh, successors(@tables, tables)), now)
+  inferred = inferred_sources(fresh, @tables, @demands, @settings.total)
+  changes = rate_changes(fresh, inferred, successors(@tables, tables), @settings.total)
+  @anticipate(fresh, changes, now)
 
   @tables = tables
   @servers = Map.of(servers, server => (server, @servers.get(server) else none))
@@ -172,12 +173,12 @@ fn successors(before: [Table], after: [Table]) -> List<Table> {
 }
 
 // Notes how much each fresh server's rate is about to change.
-fn Balancer.anticipate(edit self, fresh: Map<Text, History>, rate_changes: [F64], now: Moment) {
-  proved require rate_changes.size == fresh.size
+fn Balancer.anticipate(edit self, fresh: Map<Text, History>, changes: [F64], now: Moment) {
+  proved require changes.size == fresh.size
   proved require every server, _ in fresh { @reported_at(server) is not none }
   claim @knows_the_same_as(old self)
 
-  for at, change in rate_changes {
+  for at, change in changes {
     // Only an importer's proof needs this (test/importer.sh).
     invariant @knows_the_same_as(old self)
 
@@ -311,14 +312,16 @@ pub fn Balancer.rebalance(edit self, now: Moment) -> Round {
   }
 
   fresh = @fresh_servers(now)
-  snapshot = Snapshot(fresh, @tables, @demands, @settings.total)
+  loads = Map.of_pairs(fresh.map((server, history) => (server, history.load())))
+  inferred = inferred_sources(fresh, @tables, @demands, @settings.total)
+  snapshot = Snapshot(loads, typical_cost(fresh), inferred, @tables, @settings.total)
   plan = snapshot.plan(@settings.step_percent, @settings.step_limit)
-  @tables = List.filled_by(@tables.size, at => stepped(@tables[at], plan[at], fresh, @settings))
+  @tables = List.filled_by(@tables.size, at => stepped(@tables[at], plan[at], loads, @settings))
 
-  for at, table in @tables { @demands[table.group] = snapshot.sources[at].demand }
-  @anticipate(fresh, snapshot.rate_changes(fresh, @tables), now)
+  for at, table in @tables { @demands[table.group] = inferred[at].demand }
+  @anticipate(fresh, rate_changes(fresh, inferred, @tables, @settings.total), now)
 
-  limited = imbalances(snapshot, fresh.keys(), @settings.tolerance)
+  limited = imbalances(snapshot, loads.keys(), @settings.tolerance)
   Round {
     tables: @tables,
     stale: @servers.keys().filter(server => not fresh.has(server)),
@@ -348,29 +351,24 @@ fn Balancer.fresh_servers(self, now: Moment) -> Map<Text, History> {
   fresh
 }
 
-// `changes` has an entry for each of the table's fresh servers.
-fn stepped(
-  table: Table,
-  changes: [Change],
-  fresh: Map<Text, History>,
-  settings: Settings,
-) -> Table {
+// `changes` has an entry for each of the table's servers that has a load.
+fn stepped(table: Table, changes: [Change], loads: Map<Text, Load>, settings: Settings) -> Table {
   proved require adds_up(table.weights, settings.total)
-  proved require changes.size == fresh_count(table.servers, fresh)
+  proved require changes.size == count_among(table.servers, loads)
   claim result.group == table.group and result.servers == table.servers
   claim adds_up(result.weights, settings.total)
   claim every i, server in table.servers {
     -settings.step_limit <= result.weights[i] - table.weights[i] <= settings.step_limit
-      and (fresh.has(server) or result.weights[i] == table.weights[i])
+      and (loads.has(server) or result.weights[i] == table.weights[i])
   }
 
   var wanted = List.filled(table.servers.size, Change(0)), next = 0
   for at, server in table.servers {
-    invariant next == fresh_count(table.servers[..at], fresh)
+    invariant next == count_among(table.servers[..at], loads)
     invariant wanted.size == table.servers.size
-    invariant every i, change in wanted { change == 0 or fresh.has(table.servers[i]) }
+    invariant every i, change in wanted { change == 0 or loads.has(table.servers[i]) }
 
-    if not fresh.has(server) { continue }
+    if not loads.has(server) { continue }
     wanted[at] = changes[next]
     next += 1
   }

@@ -65,7 +65,7 @@ type Move { made_at: Moment, rate_change: F64 }
 
 pub type History {
   pub readonly reported_at: Moment,
-  pub readonly estimator: Estimator,
+  estimator: Estimator,
   // The last reported rate, plus the moves that the report doesn't show. Without those, every round
   // until a report showed them would correct the same imbalance again.
   pub readonly rate: F64,
@@ -107,9 +107,14 @@ pub fn History.anticipate(edit self, rate_change: F64, now: Moment) {
   @rate = rate
 }
 
+// What a round needs to know of a server to balance it.
+pub data Load { rate: F64, estimator: Estimator }
+
+pub fn History.load(self) -> Load { Load { rate: @rate, estimator: @estimator } }
+
 // A server that's pegged at its maximum seems to handle extra requests for free. So this raises a
 // cost that's next to nothing to what it might be on such a server.
-pub fn History.cost_if_pegged(self) -> F64? {
+pub fn Load.cost_if_pegged(self) -> F64? {
   cost = try @estimator.cost
   if @rate == 0.0 { return cost }
   max(cost, pegged_request_share * @estimator.utilization_at(@rate) / @rate)

@@ -3,7 +3,7 @@
 import ./estimator { nearly_full }
 import ./fleet { Table }
 import ./planner { Server, has_one_per_link }
-import ./reports { History }
+import ./reports { History, Load }
 import ./traffic { Link, Source, links_fit }
 import ./weights { Change, Percent, Total, max_total }
 
@@ -14,7 +14,7 @@ const least_change = 0.75
 const gap_worth_trying = 0.01
 
 pub type Snapshot {
-  // The fresh servers in order, with costs that are safe to plan with.
+  // The servers that are being balanced, in order, with costs that are safe to plan with.
   servers: List<Server>,
   // The same, with the costs that they're named by.
   pub readonly likely_servers: List<Server>,
@@ -24,24 +24,25 @@ pub type Snapshot {
 }
   claim @likely_servers.size == @servers.size and links_fit(@sources, @servers.size)
 
-// There's a server for each fresh one, and a link for each place where a table lists one.
-pub spec fn Snapshot.is_of(self, fresh: Map<Text, History>, tables: [Table]) -> Bool {
-  @likely_servers.size == fresh.size
+// There's a server for each of these, and a link for each place where a table lists one.
+pub spec fn Snapshot.is_of(self, loads: Map<Text, Load>, tables: [Table]) -> Bool {
+  @likely_servers.size == loads.size
     and @sources.size == tables.size
-    and every at, source in @sources { source.links.size == fresh_count(tables[at].servers, fresh) }
+    and every at, source in @sources { source.links.size == count_among(tables[at].servers, loads) }
 }
 
-pub spec fn fresh_count(servers: [Text], fresh: Map<Text, History>) -> Int {
-  servers.count(server => fresh.has(server))
+pub spec fn count_among<T>(servers: [Text], chosen: Map<Text, T>) -> Int {
+  servers.count(server => chosen.has(server))
 }
 
-pub fn Snapshot.new(
+// A source for each table, linked to its fresh servers, with the demand that their rates suggest.
+pub fn inferred_sources(
   fresh: Map<Text, History>,
   tables: [Table],
   last_demands: Map<Text, F64>,
   total: Total,
-) -> Snapshot {
-  claim result.is_of(fresh, tables)
+) -> List<Source> {
+  claim result.size == tables.size and links_fit(result, fresh.size)
 
   var sources = tables.map(table => Source {
     demand: last_demands.get(table.group) else 0.0,
@@ -49,25 +50,57 @@ pub fn Snapshot.new(
   })
 
   traffic.fit_demands(edit sources, fresh.map((_, history) => history.rate))
+  sources
+}
 
-  typical = typical_cost(fresh)
-  in_reach = traffic.demand_in_reach(sources, fresh.size)
-  servers = List.filled_by(fresh.size, at => {
-    planned_server(fresh.value_at(at), typical, in_reach[at], total)
+// The same demands, sent by these tables to these servers.
+fn relinked<T>(
+  sources: [Source],
+  tables: [Table],
+  servers: Map<Text, T>,
+  total: Total,
+) -> List<Source> {
+  proved require sources.size == tables.size
+  claim result.size == tables.size and links_fit(result, servers.size)
+  claim every at, source in result {
+    source.links.size == count_among(tables[at].servers, servers)
+  }
+
+  List.filled_by(tables.size, at => Source {
+    demand: sources[at].demand,
+    links: links_of(tables[at], servers, total),
+  })
+}
+
+// `typical` is the cost that's supposed where a server's own isn't known.
+pub fn Snapshot.new(
+  loads: Map<Text, Load>,
+  typical: F64,
+  inferred: [Source],
+  tables: [Table],
+  total: Total,
+) -> Snapshot {
+  proved require inferred.size == tables.size
+  claim result.is_of(loads, tables)
+
+  sources = relinked(inferred, tables, loads, total)
+  in_reach = traffic.demand_in_reach(sources, loads.size)
+  servers = List.filled_by(loads.size, at => {
+    planned_server(loads.value_at(at), typical, in_reach[at], total)
   })
 
   likely_servers =
-    List.filled_by(fresh.size, at => likely_server(servers[at], fresh.value_at(at), typical))
+    List.filled_by(loads.size, at => likely_server(servers[at], loads.value_at(at), typical))
   Snapshot { servers, likely_servers, sources, total }
 }
 
-fn planned_server(history: History, typical: F64, demand_in_reach: F64, total: Total) -> Server {
-  cost = planning_cost(history, typical, demand_in_reach / F64(total))
+fn planned_server(load: Load, typical: F64, demand_in_reach: F64, total: Total) -> Server {
+  cost = planning_cost(load, typical, demand_in_reach / F64(total))
 
   // An idle server may be as slow as it last was, so one unit of weight is risked to find out.
-  is_on_trial = history.estimator.is_idle() and history.estimator.cost is some(last) and cost < last
+  is_on_trial = load.estimator.is_idle() and load.estimator.cost is some(last) and cost < last
   Server {
-    utilization: history.estimator.utilization_at(history.rate),
+    utilization: load.estimator.utilization_at(load.rate),
     cost,
     max_gain: if is_on_trial { 1.0 / F64(total) } else { 1.0 },
   }
@@ -76,25 +109,25 @@ fn planned_server(history: History, typical: F64, demand_in_reach: F64, total: T
 // The first guess at a cost can be far too high, if the server has few requests and much background
 // load. Its weights would then never move a whole unit, and nothing would correct the guess. So a
 // guess that's above the typical cost is believed only as far as lets them move.
-fn planning_cost(history: History, typical: F64, rate_per_weight: F64) -> F64 {
-  cost = cautious_cost(history, typical) else return typical
-  if history.estimator.is_cost_measured() or rate_per_weight == 0.0 { return cost }
+fn planning_cost(load: Load, typical: F64, rate_per_weight: F64) -> F64 {
+  cost = cautious_cost(load, typical) else return typical
+  if load.estimator.is_cost_measured() or rate_per_weight == 0.0 { return cost }
   min(cost, max(typical, gap_worth_trying / rate_per_weight))
 }
 
 // A cost that's too low makes steps too large. But a server that has only a few requests isn't
 // pegged by them, so its cost isn't raised above the typical one.
-fn cautious_cost(history: History, typical: F64) -> F64? {
-  max(try history.estimator.cost, min(try history.cost_if_pegged(), typical))
+fn cautious_cost(load: Load, typical: F64) -> F64? {
+  max(try load.estimator.cost, min(try load.cost_if_pegged(), typical))
 }
 
 // A cautious cost would blame limited reach for what's really background load, so a server is named
 // by its fitted one. But one that may be pegged hides its cost, and is supposed to be typical.
-fn likely_server(planned: Server, history: History, typical: F64) -> Server {
-  fitted = history.estimator.cost else return planned
-  may_be_pegged = planned.utilization >= nearly_full and not history.estimator.is_cost_measured()
+fn likely_server(planned: Server, load: Load, typical: F64) -> Server {
+  fitted = load.estimator.cost else return planned
+  may_be_pegged = planned.utilization >= nearly_full and not load.estimator.is_cost_measured()
   cost = if may_be_pegged {
-    max(planned.cost, min(typical, planned.utilization / history.rate))
+    max(planned.cost, min(typical, planned.utilization / load.rate))
   } else {
     min(planned.cost, fitted)
   }
@@ -102,13 +135,13 @@ fn likely_server(planned: Server, history: History, typical: F64) -> Server {
   Server { ..planned, cost }
 }
 
-fn links_of(table: Table, fresh: Map<Text, History>, total: Total) -> List<Link> {
-  claim result.size == fresh_count(table.servers, fresh)
-  claim every link in result { link.server < fresh.size }
+fn links_of<T>(table: Table, servers: Map<Text, T>, total: Total) -> List<Link> {
+  claim result.size == count_among(table.servers, servers)
+  claim every link in result { link.server < servers.size }
 
   var links = List<Link>()
   for at, name in table.servers {
-    server = fresh.position(name) else continue
+    server = servers.position(name) else continue
     links.push(Link { server, share: F64(table.weights[at]) / F64(total) })
   }
 
@@ -116,10 +149,10 @@ fn links_of(table: Table, fresh: Map<Text, History>, total: Total) -> List<Link>
 }
 
 // The mean cost of the requests that are being handled.
-fn typical_cost(fresh: Map<Text, History>) -> F64 {
+pub fn typical_cost(fresh: Map<Text, History>) -> F64 {
   var load = 0.0, rate = 0.0
   for _, history in fresh {
-    cost = history.cost_if_pegged() else continue
+    cost = history.load().cost_if_pegged() else continue
     load += cost * history.rate
     rate += history.rate
   }
@@ -128,7 +161,7 @@ fn typical_cost(fresh: Map<Text, History>) -> F64 {
   if rate > 0.0 { load / rate } else { 1.0 }
 }
 
-// For each table, the undamped change of weight for each of its fresh servers.
+// For each table, the undamped change of weight for each of its links.
 pub fn Snapshot.plan(self, percent: Percent, step_limit: Total) -> List<List<Change>> {
   claim has_one_per_link(result, @sources)
 
@@ -160,16 +193,16 @@ fn round_together(numbers: [F64]) -> List<Change> {
 }
 
 // How much each fresh server's rate will change when the groups switch to new tables.
-pub fn Snapshot.rate_changes(self, fresh: Map<Text, History>, tables: [Table]) -> List<F64> {
-  proved require @likely_servers.size == fresh.size, @sources.size == tables.size
+pub fn rate_changes(
+  fresh: Map<Text, History>,
+  inferred: [Source],
+  tables: [Table],
+  total: Total,
+) -> List<F64> {
+  proved require links_fit(inferred, fresh.size), inferred.size == tables.size
   claim result.size == fresh.size
 
-  switched = List.filled_by(tables.size, at => Source {
-    demand: @sources[at].demand,
-    links: links_of(tables[at], fresh, @total),
-  })
-
-  before = traffic.arrivals(@sources, fresh.size)
-  after = traffic.arrivals(switched, fresh.size)
+  before = traffic.arrivals(inferred, fresh.size)
+  after = traffic.arrivals(relinked(inferred, tables, fresh, total), fresh.size)
   List.filled_by(fresh.size, at => after[at] - before[at])
 }
