@@ -20,6 +20,7 @@ pub type SetupError = fleet.SetupError
 pub type Report = reports.Report
 pub type ReportError = reports.ReportError
 pub type Estimate = reports.Estimate
+pub type FailureLimit = reports.FailureLimit
 pub type Total = weights.Total
 pub type Percent = weights.Percent
 pub type Age = Duration where it >= 0s
@@ -36,6 +37,8 @@ pub data Settings {
   step_percent: Percent = 30,
   // A server is named if limited reach keeps its utilization further than this from balance.
   tolerance: Tolerance = 0.02,
+  // The percentage of its requests that a server may fail.
+  failure_limit: FailureLimit = 10,
 }
 
 // A server that limited reach keeps out of balance.
@@ -55,6 +58,8 @@ pub data Round {
   overloaded: List<Imbalance>,
   // The servers that too little traffic can reach.
   underloaded: List<Imbalance>,
+  // The servers that have failed too many requests, and haven't yet shown that they've recovered.
+  failing: List<Text> = [],
 }
 
 pub type Balancer {
@@ -296,9 +301,30 @@ pub fn Balancer.record(edit self, report: Report, now: Moment) fails ReportError
     }
   }
 
+  claim every server: Text {
+    if succeeds and server == report.server {
+      report.takes_probation(
+        (old self).probation(server),
+        @probation(server),
+        @settings.failure_limit,
+      )
+    } else {
+      @probation(server) == (old self).probation(server)
+    }
+  }
+
+  claim if @is_failing(report.server) {
+    identical(@estimate(report.server), (old self).estimate(report.server))
+  }
+
   report.validate(now)
+  limit = @settings.failure_limit
   edit known = @servers.get(report.server) else fail :unknown_server
-  if edit known is some(history) { history.add(report, now) } else { known = History(report) }
+  if edit known is some(history) {
+    history.add(report, limit, now)
+  } else {
+    known = History(report, limit)
+  }
 }
 
 // Runs one round, which moves every group's weights a damped step toward balance.
@@ -312,21 +338,22 @@ pub fn Balancer.rebalance(edit self, now: Moment) -> Round {
   }
 
   fresh = @fresh_servers(now)
-  loads = Map.of_pairs(fresh.map((server, history) => (server, history.load())))
+  healthy = @healthy_loads(now)
   inferred = inferred_sources(fresh, @tables, @demands, @settings.total)
-  snapshot = Snapshot(loads, typical_cost(fresh), inferred, @tables, @settings.total)
+  snapshot = Snapshot(healthy, typical_cost(fresh), inferred, @tables, @settings.total)
   plan = snapshot.plan(@settings.step_percent, @settings.step_limit)
-  @tables = List.filled_by(@tables.size, at => stepped(@tables[at], plan[at], loads, @settings))
+  @tables = List.filled_by(@tables.size, at => stepped(@tables[at], plan[at], healthy, @settings))
 
   for at, table in @tables { @demands[table.group] = inferred[at].demand }
   @anticipate(fresh, rate_changes(fresh, inferred, @tables, @settings.total), now)
 
-  limited = imbalances(snapshot, loads.keys(), @settings.tolerance)
+  limited = imbalances(snapshot, healthy.keys(), @settings.tolerance)
   Round {
     tables: @tables,
     stale: @servers.keys().filter(server => not fresh.has(server)),
     overloaded: limited.filter(server => server.within_reach > server.with_full_reach),
     underloaded: limited.filter(server => server.within_reach < server.with_full_reach),
+    failing: @servers.keys().filter(server => @is_failing(server)),
   }
 }
 
@@ -336,7 +363,7 @@ pub spec fn Balancer.allows_step(self, before: Table, after: Table, now: Moment)
     and after.servers == before.servers
     and every i, server in before.servers {
       -@settings.step_limit <= after.weights[i] - before.weights[i] <= @settings.step_limit
-        and if @is_stale(server, now) { after.weights[i] == before.weights[i] }
+        and if not @is_healthy(server, now) { after.weights[i] == before.weights[i] }
     }
 }
 
@@ -351,24 +378,37 @@ fn Balancer.fresh_servers(self, now: Moment) -> Map<Text, History> {
   fresh
 }
 
-// `changes` has an entry for each of the table's servers that has a load.
-fn stepped(table: Table, changes: [Change], loads: Map<Text, Load>, settings: Settings) -> Table {
+fn Balancer.healthy_loads(self, now: Moment) -> Map<Text, Load> {
+  claim every server: Text { result.has(server) == @is_healthy(server, now) }
+
+  var healthy = Map<Text, Load>()
+  for server, known in @servers {
+    if known is some(history) and @is_healthy(server, now) {
+      healthy[server] = history.load() else never
+    }
+  }
+
+  healthy
+}
+
+// `changes` has an entry for each of the table's healthy servers.
+fn stepped(table: Table, changes: [Change], healthy: Map<Text, Load>, settings: Settings) -> Table {
   proved require adds_up(table.weights, settings.total)
-  proved require changes.size == count_among(table.servers, loads)
+  proved require changes.size == count_among(table.servers, healthy)
   claim result.group == table.group and result.servers == table.servers
   claim adds_up(result.weights, settings.total)
   claim every i, server in table.servers {
     -settings.step_limit <= result.weights[i] - table.weights[i] <= settings.step_limit
-      and (loads.has(server) or result.weights[i] == table.weights[i])
+      and (healthy.has(server) or result.weights[i] == table.weights[i])
   }
 
   var wanted = List.filled(table.servers.size, Change(0)), next = 0
   for at, server in table.servers {
-    invariant next == count_among(table.servers[..at], loads)
+    invariant next == count_among(table.servers[..at], healthy)
     invariant wanted.size == table.servers.size
-    invariant every i, change in wanted { change == 0 or loads.has(table.servers[i]) }
+    invariant every i, change in wanted { change == 0 or healthy.has(table.servers[i]) }
 
-    if not loads.has(server) { continue }
+    if not healthy.has(server) { continue }
     wanted[at] = changes[next]
     next += 1
   }
@@ -404,9 +444,25 @@ pub fn Balancer.is_stale(self, server: Str, now: Moment) -> Bool {
   not at.is_within_last(@settings.stale_after, now)
 }
 
-// Returns none if the server hasn't reported.
+pub fn Balancer.is_failing(self, server: Str) -> Bool {
+  claim result == (@probation(server) > 0)
+
+  @servers.get(server) is some(some(history)) and history.is_failing()
+}
+
+// How many more good reports in a row the server needs to stop failing.
+pub spec fn Balancer.probation(self, server: Str) -> Int {
+  if @servers.get(server) is some(some(history)) { history.probation } else { 0 }
+}
+
+// Only a healthy server can gain weight in a round.
+pub fn Balancer.is_healthy(self, server: Str, now: Moment) -> Bool {
+  not @is_stale(server, now) and not @is_failing(server)
+}
+
+// Returns none if the server hasn't reported, or has been failing since its first report.
 pub fn Balancer.estimate(self, server: Str) -> Estimate? {
-  (try @servers.get(server)).map(history => history.estimate())
+  (try (try @servers.get(server))).estimate()
 }
 
 // Each group has a table that lists exactly the servers that it reaches.

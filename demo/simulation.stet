@@ -5,7 +5,15 @@ import random
 
 pub const period = 10s
 
-pub data Machine { name: Text, cost: F64, background: F64 = 0.0, is_silent: Bool = false }
+pub data Machine {
+  name: Text,
+  cost: F64,
+  background: F64 = 0.0,
+  is_silent: Bool = false,
+  // It fails every request, at a twentieth of the cost.
+  is_broken: Bool = false,
+}
+
 pub data Clients { name: Text, demand: F64, reaches: List<Text> }
 
 pub data World {
@@ -41,7 +49,9 @@ fn World.rates(self, tables: [Table]) -> List<F64> {
   rates.values()
 }
 
-fn Machine.utilization(self, rate: F64) -> F64 { @background + @cost * rate }
+fn Machine.utilization(self, rate: F64) -> F64 {
+  @background + rate * if @is_broken { @cost / 20.0 } else { @cost }
+}
 
 pub fn World.utilizations(self, tables: [Table]) -> List<F64> {
   rates = @rates(tables)
@@ -64,6 +74,7 @@ pub fn World.serve(edit self, tables: [Table]) -> List<Report> {
       period,
       requests,
       utilization,
+      failed: if @machines[at].is_broken { requests } else { 0 },
     })
   }
 

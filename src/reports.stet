@@ -4,16 +4,27 @@ import ./estimator { Estimator, pegged_request_share }
 // This is far beyond any real reading, and keeps the estimator's squares finite.
 const max_utilization = 1e6
 
+// Fewer failures than this don't start a server failing, since they may be chance.
+const least_failures = 5
+const good_reports_to_recover = 3
+
+pub type FailureLimit = Int where 0 <= it <= 100
+
+// How many more good reports in a row a server needs. It's zero unless the server is failing.
+pub type Probation = Int where 0 <= it <= good_reports_to_recover
+
 // What one server did in one period.
 pub data Report {
   server: Text,
   // When the period ended, by the same clock as the `now` that the balancer is given.
   ended_at: Moment,
   period: Duration,
-  // How many of the groups' requests it handled.
+  // How many of the groups' requests it handled, including those that failed.
   requests: Int,
   // Its mean over the period, from all causes. 1.0 is fully busy, and more than that is allowed.
   utilization: F64,
+  // How many of its requests failed.
+  failed: Int = 0,
 }
 
 pub table ReportError | message: Str {
@@ -23,6 +34,7 @@ pub table ReportError | message: Str {
   bad_utilization     | "the report's utilization isn't a number from 0 to a million"
   in_the_future       | "the report's period hasn't ended yet"
   out_of_order        | "the report is no newer than the server's last one"
+  bad_failed          | "the report's count of failures is negative, or above its requests"
 }
 
 ReportError is Shown {
@@ -39,7 +51,7 @@ pub data Estimate {
 }
 
 pub spec fn Report.is_valid(self, now: Moment) -> Bool {
-  @period > 0s and @requests >= 0 and 0.0 <= @utilization <= 1e6 and @ended_at <= now
+  @period > 0s and 0 <= @failed <= @requests and 0.0 <= @utilization <= 1e6 and @ended_at <= now
 }
 
 pub fn Report.validate(self, now: Moment) fails ReportError {
@@ -47,6 +59,7 @@ pub fn Report.validate(self, now: Moment) fails ReportError {
 
   if @period <= 0s { fail :bad_period }
   if @requests < 0 { fail :bad_requests }
+  if not (0 <= @failed <= @requests) { fail :bad_failed }
   if not (0.0 <= @utilization <= max_utilization) { fail :bad_utilization }
 
   // It would pass for fresh later on, when its server may long have been silent.
@@ -60,29 +73,57 @@ fn Report.part_before(self, moment: Moment) -> F64 {
   (1.0 - (@ended_at - moment).float_seconds() / @period.float_seconds()).clamp(0.0, 1.0)
 }
 
+fn Report.probation_after(self, before: Probation, limit: FailureLimit) -> Probation {
+  claim @takes_probation(before, result, limit)
+
+  is_good = 100 * i128(@failed) <= i128(limit) * i128(@requests)
+  if is_good { return max(before - 1, 0) }
+  if before > 0 or @failed >= least_failures { good_reports_to_recover } else { 0 }
+}
+
+// The rule for starting and stopping failing, by how many good reports a server still needs.
+pub spec fn Report.takes_probation(self, before: Int, after: Int, limit: Int) -> Bool {
+  is_over_limit = @failed * 100 > @requests * limit
+  if before == 0 {
+    after == if is_over_limit and @failed >= 5 { 3 } else { 0 }
+  } else {
+    after == if is_over_limit { 3 } else { before - 1 }
+  }
+}
+
 // A change that the balancer made to a server's rate.
 type Move { made_at: Moment, rate_change: F64 }
 
 pub type History {
   pub readonly reported_at: Moment,
-  estimator: Estimator,
+  pub readonly probation: Probation,
+  // This is none if the server has been failing since its first report.
+  estimator: Estimator?,
   // The last reported rate, plus the moves that the report doesn't show. Without those, every round
   // until a report showed them would correct the same imbalance again.
   pub readonly rate: F64,
   // Those since the last report's period began.
   moves: List<Move> = [],
 }
+  claim @estimator is not none or @probation > 0
 
-pub fn History.new(first: Report) -> History {
-  claim result.reported_at == first.ended_at
+pub fn History.new(first: Report, limit: FailureLimit) -> History {
+  claim result.reported_at == first.ended_at and first.takes_probation(0, result.probation, limit)
+  claim (result.estimate() is none) == result.is_failing()
 
   rate = first.rate()
-  History { reported_at: first.ended_at, estimator: Estimator(rate, first.utilization), rate }
+  probation = first.probation_after(0, limit)
+  estimator = if probation > 0 { none } else { Estimator(rate, first.utilization) }
+  History { reported_at: first.ended_at, probation, estimator, rate }
 }
 
-pub fn History.add(edit self, report: Report, now: Moment) fails ReportError {
+pub fn History.is_failing(self) -> Bool { @probation > 0 }
+
+pub fn History.add(edit self, report: Report, limit: FailureLimit, now: Moment) fails ReportError {
   claim fails == (report.ended_at <= old @reported_at <= now)
   claim if succeeds { @reported_at == report.ended_at } else { identical(self, old self) }
+  claim if succeeds { report.takes_probation(old @probation, @probation, limit) }
+  claim if @is_failing() { identical(@estimate(), (old self).estimate()) }
 
   // If the last report is after now, the clock was set back, and that mustn't lock the server out.
   if report.ended_at <= @reported_at <= now { fail :out_of_order }
@@ -92,10 +133,19 @@ pub fn History.add(edit self, report: Report, now: Moment) fails ReportError {
   unseen = @moves.sum(move => move.rate_change * report.part_before(move.made_at))
   @rate = max(report.rate() + unseen, 0.0)
 
+  // A request that fails can be far cheaper than one that's served, so it says nothing of the cost.
+  @probation = report.probation_after(@probation, limit)
+  if @probation > 0 { return }
+
   // The estimator judges the report by just the moves that it shows.
-  @estimator.steer(-unseen)
-  @estimator.observe(report.rate(), report.utilization)
-  @estimator.steer(unseen)
+  if edit @estimator is some(estimator) {
+    estimator.steer(-unseen)
+    estimator.observe(report.rate(), report.utilization)
+  } else {
+    @estimator = Estimator(report.rate(), report.utilization)
+  }
+
+  if edit @estimator is some(estimator) { estimator.steer(unseen) }
 }
 
 // The change comes from inferred demands, so it may take away more than the server had.
@@ -103,14 +153,18 @@ pub fn History.anticipate(edit self, rate_change: F64, now: Moment) {
   rate = max(@rate + rate_change, 0.0)
   if rate == @rate { return }
   @moves.push(Move { made_at: now, rate_change: rate - @rate })
-  @estimator.steer(rate - @rate)
+  if edit @estimator is some(estimator) { estimator.steer(rate - @rate) }
   @rate = rate
 }
 
 // What a round needs to know of a server to balance it.
 pub data Load { rate: F64, estimator: Estimator }
 
-pub fn History.load(self) -> Load { Load { rate: @rate, estimator: @estimator } }
+pub fn History.load(self) -> Load? {
+  claim result is not none or @is_failing()
+
+  Load { rate: @rate, estimator: try @estimator }
+}
 
 // A server that's pegged at its maximum seems to handle extra requests for free. So this raises a
 // cost that's next to nothing to what it might be on such a server.
@@ -120,10 +174,11 @@ pub fn Load.cost_if_pegged(self) -> F64? {
   max(cost, pegged_request_share * @estimator.utilization_at(@rate) / @rate)
 }
 
-pub fn History.estimate(self) -> Estimate {
+pub fn History.estimate(self) -> Estimate? {
+  estimator = try @estimator
   Estimate {
-    cost_per_request: @estimator.cost,
-    background: @estimator.background(),
-    is_measured: @estimator.is_cost_measured(),
+    cost_per_request: estimator.cost,
+    background: estimator.background(),
+    is_measured: estimator.is_cost_measured(),
   }
 }

@@ -152,7 +152,8 @@ fn links_of<T>(table: Table, servers: Map<Text, T>, total: Total) -> List<Link> 
 pub fn typical_cost(fresh: Map<Text, History>) -> F64 {
   var load = 0.0, rate = 0.0
   for _, history in fresh {
-    cost = history.load().cost_if_pegged() else continue
+    known = history.load() else continue
+    cost = known.cost_if_pegged() else continue
     load += cost * history.rate
     rate += history.rate
   }

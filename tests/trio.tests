@@ -1,0 +1,32 @@
+// One group that sends 900 requests a second to three equal servers, after five rounds.
+import loadweights { Balancer, Report, Round, Settings }
+import ../demo/simulation { Clients, Machine, World, period }
+
+pub const settings = Settings { total: 900, step_limit: 50, stale_after: 30s }
+pub const abc: List<Text> = ["a", "b", "c"]
+
+pub data Trio { world: World, balancer: Balancer }
+
+pub fn Trio.new(
+  chosen: Settings = settings,
+  clients: [Clients] = [Clients { name: "all", demand: 900.0, reaches: abc }],
+) -> Trio {
+  world = World { machines: abc.map(name => Machine { name, cost: 0.001 }), clients }
+  var trio = Trio { world, balancer: world.balancer(chosen) }
+  _ = trio.run(5)
+  trio
+}
+
+pub fn Trio.run(edit self, rounds: Int = 1) -> Round { @world.run(edit @balancer, rounds) }
+
+// The first group's weights after each of the next rounds.
+pub fn Trio.next_weights(edit self, rounds: Int) -> List<List<Int>> {
+  List.filled_by(rounds, _ => @run().tables[0].weights)
+}
+
+// Lets a period pass, in which only this server reports.
+pub fn Trio.report(edit self, server: Str, failed: Int, requests: Int) {
+  @world.now += period
+  report = Report { server, ended_at: @world.now, period, requests, utilization: 0.3, failed }
+  @balancer.record(report, @world.now)
+}
