@@ -17,6 +17,7 @@ import ./src/weights { Change, adds_up }
 pub type Group = fleet.Group
 pub type Table = fleet.Table
 pub type SetupError = fleet.SetupError
+pub type UnknownServer = fleet.UnknownServer
 pub type Report = reports.Report
 pub type ReportError = reports.ReportError
 pub type Estimate = reports.Estimate
@@ -70,7 +71,9 @@ pub type Balancer {
   servers: Map<Text, History?>,
   // Each group's requests per second, as inferred in the last round.
   demands: Map<Text, F64> = Map(),
+  draining: Set<Text> = Set(),
 }
+  claim every server in @draining { @servers.has(server) }
   claim every table in @tables { adds_up(table.weights, @settings.total) }
   claim every at, table in @tables {
     every i in 0..at { @tables[i].group != table.group }
@@ -86,7 +89,9 @@ pub fn Balancer.new(servers: [Text], groups: [Group], settings: Settings) -> Bal
 
   claim if succeeds { result.has_exactly(servers) }
   claim if succeeds {
-    every server: Text { result.reported_at(server) is none }
+    every server: Text {
+      result.reported_at(server) is none and not result.is_withdrawn(server)
+    }
   }
 
   fleet.validate(servers, groups)
@@ -106,7 +111,9 @@ pub fn Balancer.resume(servers: [Text], tables: [Table], settings: Settings) -> 
 
   claim if succeeds { result.has_exactly(servers) }
   claim if succeeds {
-    every server: Text { result.reported_at(server) is none }
+    every server: Text {
+      result.reported_at(server) is none and not result.is_withdrawn(server)
+    }
   }
 
   fleet.validate(servers, fleet.groups_of(tables))
@@ -131,7 +138,7 @@ pub fn Balancer.set_fleet(edit self, servers: [Text], groups: [Group], now: Mome
     fails SetupError {
   claim if succeeds { follows_reach(@tables, groups) } else { identical(self, old self) }
   claim if succeeds {
-    every table in @tables { (old self).adds_nothing_to_stale(table, now) }
+    every table in @tables { (old self).adds_nothing_to_barred(table, now) }
   }
 
   // Only the weight that's been freed moves.
@@ -142,15 +149,20 @@ pub fn Balancer.set_fleet(edit self, servers: [Text], groups: [Group], now: Mome
   claim identical(@settings, old @settings)
   claim every server in servers { @reported_at(server) == (old self).reported_at(server) }
 
-  // Only a stale server can get a valid fleet refused.
+  // A valid fleet is only refused if some group has no server that may gain.
   claim if succeeds { fleet.is_valid(servers, groups) and @has_exactly(servers) }
   claim if fails and fleet.is_valid(servers, groups) {
-    fails :reaches_only_stale(_)
-      and any group in groups { (old self).reaches_only_lapsed(group, now) }
+    (fails :reaches_only_stale(_) or fails :reaches_only_unhealthy(_))
+      and any group in groups { (old self).reaches_only_barred(group, now) }
   }
 
   // What's been learned is kept.
   claim every server in servers { identical(@estimate(server), (old self).estimate(server)) }
+  claim every server in servers {
+    @is_draining(server) == (old self).is_draining(server)
+      and @probation(server) == (old self).probation(server)
+  }
+
   claim every group in groups {
     identical(@demands.get(group.name), (old @demands).get(group.name))
   }
@@ -166,6 +178,7 @@ pub fn Balancer.set_fleet(edit self, servers: [Text], groups: [Group], now: Mome
   @servers = Map.of(servers, server => (server, @servers.get(server) else none))
   names = Set.of(groups.map(group => group.name))
   @demands.retain((name, _) => names.has(name))
+  @draining.retain(server => @servers.has(server))
 }
 
 // The new table for each old one. A group that has left keeps its own, since its clients may just
@@ -192,28 +205,32 @@ fn Balancer.anticipate(edit self, fresh: Map<Text, History>, changes: [F64], now
   }
 }
 
-spec fn Balancer.knows_the_same_as(self, other: Balancer) -> Bool {
+pub spec fn Balancer.knows_the_same_as(self, other: Balancer) -> Bool {
   every server: Text {
     @servers.has(server) == other.servers.has(server)
       and @reported_at(server) == other.reported_at(server)
       and identical(@estimate(server), other.estimate(server))
+      and @is_draining(server) == other.is_draining(server)
+      and @probation(server) == other.probation(server)
   }
 }
 
-pub spec fn Balancer.reaches_only_lapsed(self, group: Group, now: Moment) -> Bool {
-  every server in group.reaches { @reported_at(server) is not none and @is_stale(server, now) }
+pub spec fn Balancer.reaches_only_barred(self, group: Group, now: Moment) -> Bool {
+  every server in group.reaches { not @may_gain(server, group.reaches, now) }
 }
 
 // A server without a report may gain as it joins the fleet, or if its group has no fresh server.
 pub spec fn Balancer.may_gain(self, server: Text, reaches: [Text], now: Moment) -> Bool {
-  if @reported_at(server) is not none {
+  if @is_draining(server) or @is_failing(server) {
+    false
+  } else if @reported_at(server) is not none {
     not @is_stale(server, now)
   } else {
     not @servers.has(server) or every other in reaches { @is_stale(other, now) }
   }
 }
 
-pub spec fn Balancer.adds_nothing_to_stale(self, after: Table, now: Moment) -> Bool {
+pub spec fn Balancer.adds_nothing_to_barred(self, after: Table, now: Moment) -> Bool {
   every i, server in after.servers {
     if not @may_gain(server, after.servers, now) and after.weights[i] > 0 {
       any before in @tables {
@@ -233,13 +250,14 @@ pub spec fn Balancer.takes_no_weight(self, after: Table) -> Bool {
 fn Balancer.refitted_tables(self, groups: [Group], now: Moment) -> List<Table> {
   proved require every group in groups { fleet.are_distinct(group.reaches) }
   claim if fails {
-    fails :reaches_only_stale(_) and any group in groups { @reaches_only_lapsed(group, now) }
+    (fails :reaches_only_stale(_) or fails :reaches_only_unhealthy(_))
+      and any group in groups { @reaches_only_barred(group, now) }
   }
 
   claim if succeeds { follows_reach(result, groups) }
   claim if succeeds {
     every table in result {
-      adds_up(table.weights, @settings.total) and @adds_nothing_to_stale(table, now)
+      adds_up(table.weights, @settings.total) and @adds_nothing_to_barred(table, now)
     }
   }
 
@@ -260,12 +278,17 @@ fn Balancer.refitted_tables(self, groups: [Group], now: Moment) -> List<Table> {
     invariant follows_reach(tables, groups[..at])
     invariant every table in tables { @takes_no_weight(table) }
     invariant every table in tables {
-      adds_up(table.weights, @settings.total) and @adds_nothing_to_stale(table, now)
+      adds_up(table.weights, @settings.total) and @adds_nothing_to_barred(table, now)
     }
 
     blank = Table { group: group.name, servers: [], weights: [] }
     before = if positions.get(group.name) is some(i) { @tables[i] } else { blank }
-    tables.push(before.refitted(group, @settings.total, @barred_servers(group.reaches, now)))
+    table = before.refitted(group, @settings.total, @barred_servers(group.reaches, now)) catch e {
+      if group.reaches.all(server => @is_stale(server, now)) { fail e }
+      fail SetupError.reaches_only_unhealthy(group.name)
+    }
+
+    tables.push(table)
   }
 
   tables
@@ -279,10 +302,35 @@ fn Balancer.barred_servers(self, reaches: [Text], now: Moment) -> Set<Text> {
   var barred = Set<Text>()
   for server in reaches {
     known = @servers.get(server) else continue
-    if @is_stale(server, now) and (has_fresh or known is not none) { barred.add(server) }
+    is_silent = @is_stale(server, now) and (has_fresh or known is not none)
+    if is_silent or @is_withdrawn(server) { barred.add(server) }
   }
 
   barred
+}
+
+// Starts to take a server out of service. No weight changes until the next round.
+pub fn Balancer.drain(edit self, server: Str) fails UnknownServer {
+  claim succeeds == (old @servers).has(server)
+  claim identical(self, Balancer { ..old self, draining: @draining })
+  claim every other: Text {
+    @is_draining(other) == ((old self).is_draining(other) or (succeeds and other == server))
+  }
+
+  if not @servers.has(server) { fail UnknownServer { name: server } }
+  @draining.add(server)
+}
+
+// Ends a drain. The server regains its weight through ordinary rounds, once it's healthy.
+pub fn Balancer.restore(edit self, server: Str) fails UnknownServer {
+  claim succeeds == (old @servers).has(server)
+  claim identical(self, Balancer { ..old self, draining: @draining })
+  claim every other: Text {
+    @is_draining(other) == ((old self).is_draining(other) and other != server)
+  }
+
+  if not @servers.has(server) { fail UnknownServer { name: server } }
+  @draining.swap_remove(server)
 }
 
 // Learns from a report. No weight changes until the next round.
@@ -292,6 +340,7 @@ pub fn Balancer.record(edit self, report: Report, now: Moment) fails ReportError
 
   claim succeeds == ((old @servers).has(report.server) and report.is_valid(now) and not is_old)
   claim @tables == old @tables and identical(@settings, old @settings)
+  claim identical(@draining, old @draining)
   claim @has_exactly((old @servers).keys())
   claim every server: Text {
     if succeeds and server == report.server {
@@ -332,7 +381,7 @@ pub fn Balancer.rebalance(edit self, now: Moment) -> Round {
   claim result.tables == @tables and @tables.size == old @tables.size
   claim every at, table in @tables { (old self).allows_step((old @tables)[at], table, now) }
   claim identical(@settings, old @settings) and @has_exactly((old @servers).keys())
-  claim every server: Text { @reported_at(server) == (old self).reported_at(server) }
+  claim @knows_the_same_as(old self)
   claim every server: Text {
     result.stale.has(server) == (@servers.has(server) and (old self).is_stale(server, now))
   }
@@ -444,6 +493,8 @@ pub fn Balancer.is_stale(self, server: Str, now: Moment) -> Bool {
   not at.is_within_last(@settings.stale_after, now)
 }
 
+pub fn Balancer.is_draining(self, server: Str) -> Bool { @draining.has(server) }
+
 pub fn Balancer.is_failing(self, server: Str) -> Bool {
   claim result == (@probation(server) > 0)
 
@@ -455,9 +506,14 @@ pub spec fn Balancer.probation(self, server: Str) -> Int {
   if @servers.get(server) is some(some(history)) { history.probation } else { 0 }
 }
 
+// Whether the server is being taken out of service, by hand or for failing.
+pub fn Balancer.is_withdrawn(self, server: Str) -> Bool {
+  @is_draining(server) or @is_failing(server)
+}
+
 // Only a healthy server can gain weight in a round.
 pub fn Balancer.is_healthy(self, server: Str, now: Moment) -> Bool {
-  not @is_stale(server, now) and not @is_failing(server)
+  not @is_stale(server, now) and not @is_withdrawn(server)
 }
 
 // Returns none if the server hasn't reported, or has been failing since its first report.

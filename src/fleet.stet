@@ -17,6 +17,7 @@ pub type SetupError =
   | reaches_twice(Text, Text)
   | bad_weights(Text)
   | reaches_only_stale(Text)
+  | reaches_only_unhealthy(Text)
 
 SetupError is Shown {
   fn text(self) -> Text {
@@ -28,8 +29,15 @@ SetupError is Shown {
       :reaches_twice(group, server) => "group {group} lists {server} twice"
       :bad_weights(group) => "group {group} has a negative weight, or the wrong total"
       :reaches_only_stale(group) => "group {group} has weight to place, and only stale servers"
+      :reaches_only_unhealthy(group) => "group {group} has weight to place, and no healthy server"
     }
   }
+}
+
+pub data UnknownServer { name: Text }
+
+UnknownServer is Shown {
+  fn text(self) -> Text { "no server is named {@name}" }
 }
 
 // Returns zero for a server that the group can't reach.

@@ -70,3 +70,20 @@ test "a server that fails from its first report is fresh, and has no estimate un
   _ = trio.run()
   expect trio.balancer.estimate("c")?.cost_per_request is some(cost) and (cost - 0.001).abs() < 1e-9
 }
+
+test "draining and restoring don't end failing" {
+  var trio = Trio()
+  trio.report("c", 5, 5)
+  trio.balancer.drain("c")
+  expect trio.run().failing == ["c"]
+  trio.balancer.restore("c")
+  expect trio.run().failing == ["c"]
+}
+
+test "a change of fleet gives a failing server nothing, and is refused if nobody else is left" {
+  var trio = Trio()
+  trio.report("c", 5, 5)
+  trio.keep(["a", "c"])
+  expect trio.balancer.tables[0].weights == [600, 300]
+  expect trio.keep(["c"]) fails :reaches_only_unhealthy("all")
+}

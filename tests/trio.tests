@@ -1,5 +1,5 @@
 // One group that sends 900 requests a second to three equal servers, after five rounds.
-import loadweights { Balancer, Report, Round, Settings }
+import loadweights { Balancer, Group, Report, Round, Settings }
 import ../demo/simulation { Clients, Machine, World, period }
 
 pub const settings = Settings { total: 900, step_limit: 50, stale_after: 30s }
@@ -22,6 +22,11 @@ pub fn Trio.run(edit self, rounds: Int = 1) -> Round { @world.run(edit @balancer
 // The first group's weights after each of the next rounds.
 pub fn Trio.next_weights(edit self, rounds: Int) -> List<List<Int>> {
   List.filled_by(rounds, _ => @run().tables[0].weights)
+}
+
+// Leaves just these servers, which the one group all reaches.
+pub fn Trio.keep(edit self, servers: [Text]) {
+  @balancer.set_fleet(servers, [Group { name: "all", reaches: servers }], @world.now)
 }
 
 // Lets a period pass, in which only this server reports.

@@ -1,0 +1,64 @@
+// Servers that are drained by hand.
+import loadweights { Balancer, Group, UnknownServer }
+import ./trio { Trio, abc, settings }
+
+test "draining and restoring may be repeated, and move no weight" {
+  var trio = Trio()
+  before = copy trio.balancer
+  for _ in 0..2 {
+    trio.balancer.drain("c")
+    expect trio.balancer.is_draining("c") and trio.balancer.tables == before.tables
+  }
+
+  for _ in 0..2 {
+    trio.balancer.restore("c")
+    expect trio.balancer == before
+  }
+}
+
+test "an unlisted server is neither drained nor restored" {
+  var trio = Trio()
+  expect trio.balancer.drain("z") fails UnknownServer { name: "z" }
+  expect trio.balancer.restore("z") fails UnknownServer { name: "z" }
+  expect UnknownServer { name: "z" }.text() == "no server is named z"
+}
+
+test "a change of fleet gives a draining server nothing, and is refused if nobody else is left" {
+  var trio = Trio()
+  trio.balancer.drain("c")
+  trio.keep(["a", "c"])
+  expect trio.balancer.tables[0].weights == [600, 300]
+
+  before = copy trio.balancer
+  expect trio.keep(["c"]) fails :reaches_only_unhealthy("all")
+  expect trio.balancer == before
+  expect trio.balancer.drain("b") fails UnknownServer { name: "b" }
+}
+
+test "nor does a new group give it any, even before any report" {
+  var balancer = Trio().world.balancer(settings)
+  balancer.drain("c")
+  balancer.set_fleet(abc, [Group { name: "new", reaches: abc }], Moment.epoch())
+  expect balancer.tables[0].weights == [450, 450, 0]
+}
+
+test "a server that has never reported doesn't gain just because the fresh one is draining" {
+  var trio = Trio()
+  trio.balancer = trio.world.balancer(settings)
+  trio.report("c", 0, 3000)
+  trio.balancer.drain("c")
+  expect trio.keep(["a", "c"]) fails :reaches_only_unhealthy("all")
+}
+
+test "a server that remains keeps both states, and removal or resuming forgets them" {
+  var trio = Trio()
+  trio.report("c", 5, 5)
+  trio.balancer.drain("c")
+  trio.keep(["c", "b"])
+  expect trio.balancer.is_draining("c") and trio.balancer.is_failing("c")
+  expect not Balancer.resume(abc, trio.balancer.tables, settings).is_withdrawn("c")
+
+  trio.keep(["b"])
+  trio.keep(abc)
+  expect not trio.balancer.is_withdrawn("c")
+}
