@@ -9,6 +9,7 @@ must not panic
 must terminate
 
 import ./src/bottlenecks
+import ./src/falls { Condition }
 import ./src/fleet
 import ./src/reports { History, Load }
 import ./src/snapshot { Snapshot, count_among, inferred_sources, rate_changes, typical_cost }
@@ -53,7 +54,7 @@ pub data Imbalance {
 
 pub data Round {
   tables: List<Table>,
-  // The servers without a fresh report, whose weights were left as they were.
+  // The servers without a fresh report, whose weights only change if they're draining or failing.
   stale: List<Text>,
   // The servers whose groups have nowhere cooler to go.
   overloaded: List<Imbalance>,
@@ -376,7 +377,8 @@ pub fn Balancer.record(edit self, report: Report, now: Moment) fails ReportError
   }
 }
 
-// Runs one round, which moves every group's weights a damped step toward balance.
+// Runs one round, which takes weight from draining and failing servers, and then moves every
+// group's weights a damped step toward balance.
 pub fn Balancer.rebalance(edit self, now: Moment) -> Round {
   claim result.tables == @tables and @tables.size == old @tables.size
   claim every at, table in @tables { (old self).allows_step((old @tables)[at], table, now) }
@@ -390,8 +392,14 @@ pub fn Balancer.rebalance(edit self, now: Moment) -> Round {
   healthy = @healthy_loads(now)
   inferred = inferred_sources(fresh, @tables, @demands, @settings.total)
   snapshot = Snapshot(healthy, typical_cost(fresh), inferred, @tables, @settings.total)
+  start = @tables.map(table => table.weights)
+  if @servers.any((server, _) => @is_withdrawn(server)) { @tables = @after_falls(now) }
+
   plan = snapshot.plan(@settings.step_percent, @settings.step_limit)
-  @tables = List.filled_by(@tables.size, at => stepped(@tables[at], plan[at], healthy, @settings))
+  @tables = List.filled_by(
+    @tables.size,
+    at => stepped(start[at], @tables[at], plan[at], healthy, @settings),
+  )
 
   for at, table in @tables { @demands[table.group] = inferred[at].demand }
   @anticipate(fresh, rate_changes(fresh, inferred, @tables, @settings.total), now)
@@ -412,8 +420,38 @@ pub spec fn Balancer.allows_step(self, before: Table, after: Table, now: Moment)
     and after.servers == before.servers
     and every i, server in before.servers {
       -@settings.step_limit <= after.weights[i] - before.weights[i] <= @settings.step_limit
-        and if not @is_healthy(server, now) { after.weights[i] == before.weights[i] }
+        and if @is_stale(server, now) and not @is_withdrawn(server) {
+          after.weights[i] == before.weights[i]
+        }
     }
+    and falls.are_as_due(
+      before.weights,
+      after.weights,
+      @conditions(before, now),
+      @settings.total,
+      @settings.step_limit,
+    )
+}
+
+fn Balancer.conditions(self, table: Table, now: Moment) -> List<Condition> {
+  table.servers.map(server => @condition(server, now))
+}
+
+fn Balancer.condition(self, server: Str, now: Moment) -> Condition {
+  if @is_draining(server) { return :draining }
+  if @is_failing(server) { return :failing }
+  if @is_stale(server, now) { :stale } else { :healthy }
+}
+
+fn Balancer.after_falls(self, now: Moment) -> List<Table> {
+  (total, limit) = (@settings.total, @settings.step_limit)
+  @tables.map(table => {
+    wanted = List.filled(table.weights.size, Change(0))
+    Table {
+      ..table,
+      weights: falls.applied(table.weights, @conditions(table, now), wanted, total, limit),
+    }
+  })
 }
 
 fn Balancer.fresh_servers(self, now: Moment) -> Map<Text, History> {
@@ -441,13 +479,19 @@ fn Balancer.healthy_loads(self, now: Moment) -> Map<Text, Load> {
 }
 
 // `changes` has an entry for each of the table's healthy servers.
-fn stepped(table: Table, changes: [Change], healthy: Map<Text, Load>, settings: Settings) -> Table {
+fn stepped(
+  start: [Int],
+  table: Table,
+  changes: [Change],
+  healthy: Map<Text, Load>,
+  settings: Settings,
+) -> Table {
   proved require adds_up(table.weights, settings.total)
   proved require changes.size == count_among(table.servers, healthy)
   claim result.group == table.group and result.servers == table.servers
   claim adds_up(result.weights, settings.total)
   claim every i, server in table.servers {
-    -settings.step_limit <= result.weights[i] - table.weights[i] <= settings.step_limit
+    table.weights[i] - settings.step_limit <= result.weights[i] <= start[i] + settings.step_limit
       and (healthy.has(server) or result.weights[i] == table.weights[i])
   }
 
@@ -464,7 +508,7 @@ fn stepped(table: Table, changes: [Change], healthy: Map<Text, Load>, settings: 
 
   Table {
     ..table,
-    weights: weights.step(table.weights, wanted, settings.step_percent, settings.step_limit),
+    weights: weights.step(start, table.weights, wanted, settings.step_percent, settings.step_limit),
   }
 }
 

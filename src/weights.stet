@@ -54,20 +54,51 @@ spec fn is_fair_share(share: Int, part: Int, amount: Int, whole: Int) -> Bool {
 }
 
 // Moves each weight by a percentage of the change that's wanted for it. The wanted changes needn't
-// cancel out: only as much is moved as one side can give and the other can take.
-pub fn step(weights: [Int], wanted: [Change], percent: Percent, limit: Total) -> List<Int> {
+// cancel out: only as much is moved as one side can give and the other can take. The limit counts
+// from `start`, which has the weights that the round began with.
+pub fn step(
+  start: [Int],
+  weights: [Int],
+  wanted: [Change],
+  percent: Percent,
+  limit: Total,
+) -> List<Int> {
   proved require wanted.size == weights.size, adds_up(weights, weights.sum())
   proved require weights.sum() <= max_total
+  proved require start.size == weights.size, are_weights(start)
+  proved require every i, weight in weights { weight - start[i] <= limit }
   claim result.size == weights.size and adds_up(result, weights.sum())
-  claim every i, weight in result { -limit <= weight - weights[i] <= limit }
+  claim every i, weight in result { weights[i] - limit <= weight <= start[i] + limit }
   claim every i, weight in result {
     min(wanted[i], 0) <= weight - weights[i] <= max(wanted[i], 0)
   }
 
-  can_gain = wanted.map(change => damped(change, percent, limit))
+  can_gain = List.filled_by(
+    weights.size,
+    i => min(damped(wanted[i], percent, limit), start[i] + limit - weights[i]),
+  )
   can_lose = List.filled_by(weights.size, i => min(damped(-wanted[i], percent, limit), weights[i]))
   moved = Int(min(wide_sum(can_gain), wide_sum(can_lose)))
   add(subtract(weights, split(moved, can_lose)), split(moved, can_gain))
+}
+
+// Takes the losses away, and gives all of that out again within each weight's limit. What's left
+// once the wanted gains are met is spread over the room that remains.
+pub fn hand_over(weights: [Int], losses: [Int], wanted: [Change], limits: [Int]) -> List<Int> {
+  proved require losses.size == weights.size,
+    wanted.size == weights.size,
+    limits.size == weights.size
+  proved require adds_up(weights, weights.sum()), weights.sum() <= max_total, are_weights(limits)
+  proved require every i, loss in losses { 0 <= loss <= weights[i] }
+  proved require losses.sum() <= limits.sum()
+  claim result.size == weights.size and adds_up(result, weights.sum())
+  claim every i, weight in result { 0 <= weight - (weights[i] - losses[i]) <= limits[i] }
+
+  freed = losses.sum()
+  asked = List.filled_by(weights.size, i => wanted[i].clamp(0, limits[i]))
+  granted = split(Int(min(i128(freed), wide_sum(asked))), asked)
+  spread = split(freed - granted.sum(), subtract(limits, granted))
+  add(subtract(weights, losses), add(granted, spread))
 }
 
 // Rounds up, or a small percentage would leave the weights short of their goal for good.

@@ -23,6 +23,47 @@ test "an unlisted server is neither drained nor restored" {
   expect UnknownServer { name: "z" }.text() == "no server is named z"
 }
 
+test "a draining server falls by the step limit, even if it has long been silent" {
+  var trio = Trio()
+  trio.world.machines[2].is_silent = each(false, true)
+  _ = trio.run(10)
+  trio.balancer.drain("c")
+  for expected in [250, 200, 150, 100, 50, 0] {
+    weights = trio.run().tables[0].weights
+    expect weights[2] == expected and (weights[0] - weights[1]).abs() <= 5
+  }
+
+  trio.balancer.restore("c")
+  trio.world.machines[2].is_silent = false
+  expect trio.run(30).tables[0].weights.all(weight => (weight - 300).abs() <= 5)
+}
+
+test "servers drain in the table's order if the healthy one can't take it all" {
+  var trio = Trio()
+  for server in ["c", "b"] { trio.balancer.drain(server) }
+  expect trio.run().tables[0].weights == [350, 250, 300]
+  expect trio.run(5).tables[0].weights == [600, 0, 300]
+  expect trio.run(6).tables[0].weights == [900, 0, 0]
+}
+
+test "a drain waits for a healthy server" {
+  var trio = Trio()
+  for edit machine in trio.world.machines[..2] { machine.is_silent = true }
+  expect trio.run(4).stale == ["a", "b"]
+  trio.balancer.drain("c")
+  expect trio.run().tables[0].weights == [300, 300, 300]
+
+  trio.world.machines[0].is_silent = false
+  expect trio.run().tables[0].weights == [350, 300, 250]
+}
+
+test "a group that sends nothing is drained too" {
+  var trio = Trio()
+  trio.world.clients[0].demand = 0.0
+  trio.balancer.drain("c")
+  expect trio.run(6).tables[0].weights == [450, 450, 0]
+}
+
 test "a change of fleet gives a draining server nothing, and is refused if nobody else is left" {
   var trio = Trio()
   trio.balancer.drain("c")
@@ -32,6 +73,7 @@ test "a change of fleet gives a draining server nothing, and is refused if nobod
   before = copy trio.balancer
   expect trio.keep(["c"]) fails :reaches_only_unhealthy("all")
   expect trio.balancer == before
+  expect trio.balancer.rebalance(trio.world.now).tables[0].weights == [650, 250]
   expect trio.balancer.drain("b") fails UnknownServer { name: "b" }
 }
 

@@ -87,3 +87,31 @@ test "a change of fleet gives a failing server nothing, and is refused if nobody
   expect trio.balancer.tables[0].weights == [600, 300]
   expect trio.keep(["c"]) fails :reaches_only_unhealthy("all")
 }
+
+test "a failing server falls to a trickle, and regains weight once it's mended" {
+  var trio = Trio()
+  learned = trio.balancer.estimate("c")
+  trio.world.machines[2].is_broken = true
+  for expected in [250, 200, 150, 100, 50, 15, 15, 15] {
+    round = trio.run()
+    expect round.failing == ["c"] and round.tables[0].weight("c") == expected
+    expect trio.balancer.estimate("c") == learned
+  }
+
+  trio.world.machines[2].is_broken = false
+  for _ in 0..2 { expect trio.run().tables[0].weight("c") == 15 }
+  recovered = trio.run()
+  expect recovered.failing.is_empty() and 15 < recovered.tables[0].weight("c") <= 65
+}
+
+test "failing servers keep their weights if the trouble is shared, unless they're draining" {
+  var trio = Trio()
+  for edit machine in trio.world.machines[1..] { machine.is_broken = true }
+  for _ in 0..5 {
+    round = trio.run()
+    expect round.failing == ["b", "c"] and round.tables[0].weights == [300, 300, 300]
+  }
+
+  trio.balancer.drain("b")
+  expect trio.run().tables[0].weights == [350, 250, 300]
+}

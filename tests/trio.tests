@@ -19,11 +19,6 @@ pub fn Trio.new(
 
 pub fn Trio.run(edit self, rounds: Int = 1) -> Round { @world.run(edit @balancer, rounds) }
 
-// The first group's weights after each of the next rounds.
-pub fn Trio.next_weights(edit self, rounds: Int) -> List<List<Int>> {
-  List.filled_by(rounds, _ => @run().tables[0].weights)
-}
-
 // Leaves just these servers, which the one group all reaches.
 pub fn Trio.keep(edit self, servers: [Text]) {
   @balancer.set_fleet(servers, [Group { name: "all", reaches: servers }], @world.now)
