@@ -391,9 +391,12 @@ pub fn Balancer.rebalance(edit self, now: Moment) -> Round {
   fresh = @fresh_servers(now)
   healthy = @healthy_loads(now)
   inferred = inferred_sources(fresh, @tables, @demands, @settings.total)
-  snapshot = Snapshot(healthy, typical_cost(fresh), inferred, @tables, @settings.total)
+  var snapshot = Snapshot(healthy, typical_cost(fresh), inferred, @tables, @settings.total)
   start = @tables.map(table => table.weights)
-  if @servers.any((server, _) => @is_withdrawn(server)) { @tables = @after_falls(now) }
+  if @servers.any((server, _) => @is_withdrawn(server)) {
+    @tables = @after_falls(snapshot, healthy, now)
+    snapshot.advance(healthy, @tables)
+  }
 
   plan = snapshot.plan(@settings.step_percent, @settings.step_limit)
   @tables = List.filled_by(
@@ -443,14 +446,23 @@ fn Balancer.condition(self, server: Str, now: Moment) -> Condition {
   if @is_stale(server, now) { :stale } else { :healthy }
 }
 
-fn Balancer.after_falls(self, now: Moment) -> List<Table> {
+fn Balancer.after_falls(
+  self,
+  snapshot: Snapshot,
+  healthy: Map<Text, Load>,
+  now: Moment,
+) -> List<Table> {
   (total, limit) = (@settings.total, @settings.step_limit)
-  @tables.map(table => {
-    wanted = List.filled(table.weights.size, Change(0))
-    Table {
-      ..table,
-      weights: falls.applied(table.weights, @conditions(table, now), wanted, total, limit),
-    }
+  conditions = @tables.map(table => @conditions(table, now))
+  freed = List.filled_by(
+    @tables.size,
+    at => falls.due(@tables[at].weights, conditions[at], total, limit).sum(),
+  )
+  gains = snapshot.place(freed, @settings.step_percent, limit)
+  List.filled_by(@tables.size, at => {
+    table = @tables[at]
+    wanted = for_each_server(table, gains[at], healthy)
+    Table { ..table, weights: falls.applied(table.weights, conditions[at], wanted, total, limit) }
   })
 }
 
@@ -495,6 +507,19 @@ fn stepped(
       and (healthy.has(server) or result.weights[i] == table.weights[i])
   }
 
+  wanted = for_each_server(table, changes, healthy)
+  Table {
+    ..table,
+    weights: weights.step(start, table.weights, wanted, settings.step_percent, settings.step_limit),
+  }
+}
+
+// Lines up the healthy servers' changes with the table, and gives the other servers none.
+fn for_each_server(table: Table, changes: [Change], healthy: Map<Text, Load>) -> List<Change> {
+  proved require changes.size == count_among(table.servers, healthy)
+  claim result.size == table.servers.size
+  claim every i, change in result { change == 0 or healthy.has(table.servers[i]) }
+
   var wanted = List.filled(table.servers.size, Change(0)), next = 0
   for at, server in table.servers {
     invariant next == count_among(table.servers[..at], healthy)
@@ -506,10 +531,7 @@ fn stepped(
     next += 1
   }
 
-  Table {
-    ..table,
-    weights: weights.step(start, table.weights, wanted, settings.step_percent, settings.step_limit),
-  }
+  wanted
 }
 
 fn imbalances(snapshot: Snapshot, names: [Text], tolerance: Tolerance) -> List<Imbalance> {

@@ -301,3 +301,20 @@ test "a change of fleet keeps what's been learned about what remains, and forget
   balancer.set_fleet(abc, [large, small], second(10))
   expect balancer.rounded_demands() == [("large", 900.0)] and balancer.estimate("c") is none
 }
+
+test "freed weight goes where balance needs it, and the damped step starts from there" {
+  (hot, cool, after) = each((0.44, 0.4, [405, 445, 150]), (0.4, 0.4, [425, 425, 150]))
+  var balancer = one_group([400, 400, 200])
+  balancer.record(report("a", 10, hot, 4000), second(10))
+  balancer.record(report("b", 10, cool, 4000), second(10))
+  balancer.drain("c")
+  expect balancer.rebalance(second(10)).tables[0].weights == after
+}
+
+test "healthy servers go on balancing while another falls" {
+  var balancer = one_group([490, 490, 20])
+  balancer.record(report("a", 10, 0.9), second(10))
+  balancer.record(report("b", 10, 0.1), second(10))
+  balancer.drain("c")
+  expect balancer.rebalance(second(10)).tables[0].weights == [460, 540, 0]
+}

@@ -12,6 +12,8 @@ import ./traffic { Source, links_fit }
 // more than `max_gain` to its share.
 pub data Server { utilization: F64, cost: F64, max_gain: F64 = 1.0 }
 
+pub fn Server.add_rate(edit self, rate: F64) { @utilization += @cost * rate }
+
 // A plan that stops short is continued in the next round.
 const max_passes = 100
 const precision = 1e-5
@@ -31,6 +33,35 @@ pub fn plan(servers: [Server], sources: [Source], max_shift: F64, damping: F64) 
   proved require links_fit(sources, servers.size)
   claim has_one_per_link(result, sources)
 
+  solve(servers, sources, List.filled(sources.size, 0.0), max_shift, max_shift, damping)
+}
+
+// Divides each source's freed share among its links. None of them loses, or gains over max_gain.
+pub fn place(
+  servers: [Server],
+  sources: [Source],
+  freed: [F64],
+  max_gain: F64,
+  damping: F64,
+) -> List<List<F64>> {
+  proved require links_fit(sources, servers.size), freed.size == sources.size
+  claim has_one_per_link(result, sources)
+
+  solve(servers, sources, freed, 0.0, max_gain, damping)
+}
+
+// Each source's changes add up to its freed share.
+fn solve(
+  servers: [Server],
+  sources: [Source],
+  freed: [F64],
+  max_loss: F64,
+  max_gain: F64,
+  damping: F64,
+) -> List<List<F64>> {
+  proved require links_fit(sources, servers.size), freed.size == sources.size
+  claim has_one_per_link(result, sources)
+
   in_reach = traffic.demand_in_reach(sources, servers.size)
   arrivals = traffic.arrivals(sources, servers.size)
   margins = sources.map(source => demand_margin(source, arrivals, damping))
@@ -44,6 +75,7 @@ pub fn plan(servers: [Server], sources: [Source], max_shift: F64, damping: F64) 
 
     for at, source in sources {
       if source.demand == 0.0 or source.links.is_empty() { continue }
+      if freed[at] == 0.0 and max_loss == 0.0 { continue }
 
       vessels.clear()
       for i, link in source.links {
@@ -51,12 +83,12 @@ pub fn plan(servers: [Server], sources: [Source], max_shift: F64, damping: F64) 
         vessels.push(Vessel {
           base: utilizations[link.server] - shifts[at][i].ahead * full_load,
           width: 1.0 / (full_load + servers[link.server].cost * margins[at]),
-          least: -min(link.share, max_shift),
-          most: min(servers[link.server].max_gain, max_shift),
+          least: -min(link.share, max_loss),
+          most: max(min(servers[link.server].max_gain, max_gain) - link.gained / damping, 0.0),
         })
       }
 
-      level = find_level(vessels, 0.0)
+      level = find_level(vessels, freed[at])
       for i, edit shift in shifts[at] {
         planned = vessels[i].amount(level)
         gap = (planned - shift.ahead) / vessels[i].width

@@ -43,3 +43,17 @@ test "a group that may be far larger than was inferred doesn't overshoot" {
   // If it sent all 1000 requests a second, a tenth of this would just close the gap.
   expect percentages(shifts)[0] == [-10.0, 10.0]
 }
+
+test "a freed share goes to the coolest server, and what that can't take to the next" {
+  thirds = Source { demand: 1000.0, links: [0, 1, 2].map(server => Link { server, share: 0.2 }) }
+  shifts =
+    place(servers_at([0.9, 0.1, 0.5]), [thirds, halves(500.0, 0, 1)], [0.15, 0.0], 0.1, damping)
+  expect percentages(shifts) == [[0.0, 10.0, 5.0], [0.0, 0.0]]
+}
+
+test "a group doesn't count on room that the falls have used" {
+  var small = halves(200.0, 1, 2)
+  small.links[1].gained = 0.005
+  shifts = plan(servers_at([0.9, 0.9, 0.1]), [halves(2000.0, 0, 1), small], 0.1, damping)
+  expect percentages(shifts)[1] == [-5.0, 5.0]
+}

@@ -172,13 +172,46 @@ pub fn Snapshot.plan(self, percent: Percent, step_limit: Total) -> List<List<Cha
   shifts.map(row => round_together(row.map(shift => shift * F64(@total))))
 }
 
+// For each table, how much of its freed weight each of its links should get.
+pub fn Snapshot.place(
+  self,
+  freed: [Int],
+  percent: Percent,
+  step_limit: Total,
+) -> List<List<Change>> {
+  proved require freed.size == @sources.size
+  claim has_one_per_link(result, @sources)
+
+  shares = freed.map(weight => F64(weight) / F64(@total))
+  max_gain = F64(step_limit) / F64(@total)
+  shifts = planner.place(@servers, @sources, shares, max_gain, F64(percent) / 100.0)
+  shifts.map(row => round_together(row.map(shift => shift * F64(@total)), threshold: 0.0))
+}
+
+// Moves on to the tables that a round's falls have left.
+pub fn Snapshot.advance(edit self, loads: Map<Text, Load>, tables: [Table]) {
+  proved require @is_of(loads, tables)
+  claim @is_of(loads, tables)
+
+  var sources = relinked(@sources, tables, loads, @total)
+  for at, edit source in sources {
+    for i, edit link in source.links {
+      link.gained = link.share - @sources[at].links[i].share
+      @servers[link.server].add_rate(source.demand * link.gained)
+      @likely_servers[link.server].add_rate(source.demand * link.gained)
+    }
+  }
+
+  @sources = sources
+}
+
 // Rounds by largest remainder, which keeps the sum. Nothing proves that the floats stay finite for
 // all reports, so a plan that has overflowed moves nothing.
-fn round_together(numbers: [F64]) -> List<Change> {
+fn round_together(numbers: [F64], threshold: F64 = least_change) -> List<Change> {
   claim result.size == numbers.size
 
   is_usable = numbers.all(number => number.abs() <= F64(max_total))
-  if not is_usable or numbers.all(number => number.abs() < least_change) {
+  if not is_usable or numbers.all(number => number.abs() < threshold) {
     return List.filled(numbers.size, 0)
   }
 

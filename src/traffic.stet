@@ -1,11 +1,12 @@
 // How the groups' requests flow to the servers. Servers report what they handled and not who sent
 // it, so each group's demand has to be inferred. Only fresh servers appear here, by number.
 
-// The part of a group's requests that goes to one server.
-pub data Link { server: Size, share: F64 }
+// The part of a group's requests that goes to one server, and how much of that was freed by this
+// round's falls.
+pub data Link { server: Size, share: F64, gained: F64 = 0.0 }
 
 // A group of clients, with its demand in requests per second. Its shares add up to less than 1 if
-// it also sends to stale servers.
+// it also sends to servers that are left out.
 pub data Source { demand: F64, links: List<Link> }
 
 // A fit that stops short is continued in the next round.
