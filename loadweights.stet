@@ -43,10 +43,10 @@ pub data Settings {
   failure_limit: FailureLimit = 10,
 }
 
-// A server that limited reach keeps out of balance.
+// A healthy server that limited reach keeps out of balance.
 pub data Imbalance {
   server: Text,
-  // The utilization that it's expected to settle at.
+  // The utilization that it's expected to settle at, once any falls are over.
   within_reach: F64,
   // Where it would settle if every group could reach every server.
   with_full_reach: F64,
@@ -394,8 +394,7 @@ pub fn Balancer.rebalance(edit self, now: Moment) -> Round {
   var snapshot = Snapshot(healthy, typical_cost(fresh), inferred, @tables, @settings.total)
   start = @tables.map(table => table.weights)
   if @servers.any((server, _) => @is_withdrawn(server)) {
-    @tables = @after_falls(snapshot, healthy, now)
-    snapshot.advance(healthy, @tables)
+    @tables = @after_falls(edit snapshot, healthy, now)
   }
 
   plan = snapshot.plan(@settings.step_percent, @settings.step_limit)
@@ -446,9 +445,10 @@ fn Balancer.condition(self, server: Str, now: Moment) -> Condition {
   if @is_stale(server, now) { :stale } else { :healthy }
 }
 
+// Returns the tables that this round's falls leave, and moves the snapshot on to them.
 fn Balancer.after_falls(
   self,
-  snapshot: Snapshot,
+  edit snapshot: Snapshot,
   healthy: Map<Text, Load>,
   now: Moment,
 ) -> List<Table> {
@@ -459,11 +459,18 @@ fn Balancer.after_falls(
     at => falls.due(@tables[at].weights, conditions[at], total, limit).sum(),
   )
   gains = snapshot.place(freed, @settings.step_percent, limit)
-  List.filled_by(@tables.size, at => {
+  tables = List.filled_by(@tables.size, at => {
     table = @tables[at]
     wanted = for_each_server(table, gains[at], healthy)
     Table { ..table, weights: falls.applied(table.weights, conditions[at], wanted, total, limit) }
   })
+
+  incoming = List.filled_by(
+    tables.size,
+    at => falls.remaining(tables[at].weights, conditions[at], total).sum(),
+  )
+  snapshot.advance(healthy, tables, incoming)
+  tables
 }
 
 fn Balancer.fresh_servers(self, now: Moment) -> Map<Text, History> {

@@ -1,4 +1,5 @@
-// Works out where the servers' utilizations would settle, with and without the limits on reach.
+// Works out where the servers' utilizations would settle once any falls are over, with and without
+// the limits on reach.
 //
 // The planner can't answer this, since it stops early: a server that it hasn't balanced yet would
 // look the same as one that it never will.
@@ -35,7 +36,7 @@ pub fn outlook(servers: [Server], sources: [Source]) -> Outlook {
   claim result.within_reach.size == servers.size and result.with_full_reach.size == servers.size
 
   arrivals = traffic.arrivals(sources, servers.size)
-  supplies = sources.map(source => source.demand * source.total_share())
+  supplies = sources.map(source => source.demand * (source.total_share() + source.incoming))
   everything = Region {
     servers: List.filled_by(servers.size, at => at),
     sources: List.filled_by(sources.size, at => at),

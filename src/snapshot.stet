@@ -188,13 +188,15 @@ pub fn Snapshot.place(
   shifts.map(row => round_together(row.map(shift => shift * F64(@total)), threshold: 0.0))
 }
 
-// Moves on to the tables that a round's falls have left.
-pub fn Snapshot.advance(edit self, loads: Map<Text, Load>, tables: [Table]) {
-  proved require @is_of(loads, tables)
+// Moves on to the tables that a round's falls have left. `incoming` has the weight that later
+// rounds will free in each.
+pub fn Snapshot.advance(edit self, loads: Map<Text, Load>, tables: [Table], incoming: [Int]) {
+  proved require @is_of(loads, tables), incoming.size == tables.size
   claim @is_of(loads, tables)
 
   var sources = relinked(@sources, tables, loads, @total)
   for at, edit source in sources {
+    source.incoming = F64(incoming[at]) / F64(@total)
     for i, edit link in source.links {
       link.gained = link.share - @sources[at].links[i].share
       @servers[link.server].add_rate(source.demand * link.gained)

@@ -6,8 +6,8 @@
 pub data Link { server: Size, share: F64, gained: F64 = 0.0 }
 
 // A group of clients, with its demand in requests per second. Its shares add up to less than 1 if
-// it also sends to servers that are left out.
-pub data Source { demand: F64, links: List<Link> }
+// it also sends to servers that are left out. `incoming` is the share that later falls will bring.
+pub data Source { demand: F64, links: List<Link>, incoming: F64 = 0.0 }
 
 // A fit that stops short is continued in the next round.
 const max_passes = 100

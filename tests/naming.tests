@@ -1,7 +1,8 @@
 // Which servers a round names as out of balance.
-import loadweights { Balancer, Imbalance, Round, Settings }
+import loadweights { Balancer, Imbalance, Round, Settings, Table }
 import ../demo/simulation { Clients, Machine, World, random_world }
 import ./model { best_utilizations, common_level }
+import ./trio { Trio }
 
 const settings = Settings { total: 10_000, step_limit: 500, stale_after: 60s }
 
@@ -49,6 +50,63 @@ test "a stale server, and the traffic that goes to it, are left out" {
   expect names(round.overloaded) == ["a"] and names(round.underloaded) == ["b"]
   expect (round.overloaded[0].within_reach - 0.8).abs() < 0.001
   expect (round.overloaded[0].with_full_reach - 0.5).abs() < 0.001
+}
+
+// One group sends 800 requests a second to a and c, and another sends 400 to b.
+fn split_trio() -> Trio {
+  clients = [
+    Clients { name: "large", demand: 800.0, reaches: ["a", "c"] },
+    Clients { name: "small", demand: 400.0, reaches: ["b"] },
+  ]
+
+  Trio(clients: clients)
+}
+
+// Each named server, with its two figures as percentages.
+fn figures(imbalances: [Imbalance]) -> List<(Text, F64, F64)> {
+  imbalances.map(named => {
+    (named.server, (100.0 * named.within_reach).round(), (100.0 * named.with_full_reach).round())
+  })
+}
+
+test "servers are named by where they'll settle once a drain is over" {
+  var trio = split_trio()
+  expect names_nobody(trio.run())
+  trio.world.machines[2].is_silent = each(false, true)
+  _ = trio.run(4)
+  trio.balancer.drain("c")
+  for _ in 0..12 {
+    round = trio.run()
+    expect figures(round.overloaded) == [("a", 80.0, 60.0)]
+    expect figures(round.underloaded) == [("b", 40.0, 60.0)]
+  }
+}
+
+test "a failing server's trickle is left out" {
+  var trio = split_trio()
+  trio.world.machines[2].is_broken = true
+
+  // The trickle is 23 of 900, which is 20 requests a second.
+  for _ in 0..12 {
+    round = trio.run()
+    expect figures(round.overloaded) == [("a", 78.0, 59.0)]
+    expect figures(round.underloaded) == [("b", 40.0, 59.0)]
+  }
+}
+
+test "so is the traffic of a group that has nowhere else to send it" {
+  var trio = split_trio()
+  trio.balancer.drain("b")
+  expect names_nobody(trio.run())
+}
+
+test "servers that have had no requests are supposed to be like the draining one" {
+  var trio = split_trio()
+  trio.world.clients[1].demand = 0.0
+  tables = [Table { ..trio.balancer.tables[0], weights: [0, 900] }, trio.balancer.tables[1]]
+  trio.balancer = Balancer.resume(trio.world.server_names(), tables, trio.balancer.settings)
+  trio.balancer.drain("c")
+  expect figures(trio.run().overloaded) == [("a", 80.0, 40.0)]
 }
 
 // One group shares a and b, and another is tied to c.
