@@ -62,6 +62,10 @@ pub data Round {
   underloaded: List<Imbalance>,
   // The servers that have failed too many requests, and haven't yet shown that they've recovered.
   failing: List<Text> = [],
+  // The draining servers that now have no weight in any group.
+  drained: List<Text> = [],
+  // The groups that have weight on a draining server, and reach no healthy one.
+  stuck: List<Text> = [],
 }
 
 pub type Balancer {
@@ -388,6 +392,15 @@ pub fn Balancer.rebalance(edit self, now: Moment) -> Round {
     result.stale.has(server) == (@servers.has(server) and (old self).is_stale(server, now))
   }
 
+  claim every server: Text { result.failing.has(server) == @is_failing(server) }
+  claim every server: Text {
+    result.drained.has(server) == (@is_draining(server) and not @has_weight(server))
+  }
+
+  claim every table in @tables { result.stuck.has(table.group) == @is_stuck(table, now) }
+  claim every named in result.overloaded { @is_healthy(named.server, now) }
+  claim every named in result.underloaded { @is_healthy(named.server, now) }
+
   fresh = @fresh_servers(now)
   healthy = @healthy_loads(now)
   inferred = inferred_sources(fresh, @tables, @demands, @settings.total)
@@ -413,7 +426,40 @@ pub fn Balancer.rebalance(edit self, now: Moment) -> Round {
     overloaded: limited.filter(server => server.within_reach > server.with_full_reach),
     underloaded: limited.filter(server => server.within_reach < server.with_full_reach),
     failing: @servers.keys().filter(server => @is_failing(server)),
+    drained: @drained_servers(),
+    stuck: @tables.filter_map(table => if @is_stuck(table, now) { table.group } else { none }),
   }
+}
+
+fn Balancer.drained_servers(self) -> List<Text> {
+  claim every server: Text {
+    result.has(server) == (@is_draining(server) and not @has_weight(server))
+  }
+
+  if @draining.is_empty() { return [] }
+  var in_use = Set<Str>()
+  for table in @tables {
+    for i, server in table.servers {
+      if table.weights[i] > 0 { in_use.add(server) }
+    }
+  }
+
+  @servers.keys().filter(server => @is_draining(server) and not in_use.has(server))
+}
+
+pub spec fn Balancer.has_weight(self, server: Text) -> Bool {
+  any table in @tables {
+    any i, name in table.servers { name == server and table.weights[i] > 0 }
+  }
+}
+
+fn Balancer.is_stuck(self, table: Table, now: Moment) -> Bool {
+  if table.servers.any(server => @is_healthy(server, now)) { return false }
+  for i, server in table.servers {
+    if @is_draining(server) and table.weights[i] > 0 { return true }
+  }
+
+  false
 }
 
 // What one round may do to a table.

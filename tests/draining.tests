@@ -1,5 +1,6 @@
 // Servers that are drained by hand.
 import loadweights { Balancer, Group, UnknownServer }
+import ../demo/simulation { Clients }
 import ./trio { Trio, abc, settings }
 
 test "draining and restoring may be repeated, and move no weight" {
@@ -29,8 +30,10 @@ test "a draining server falls by the step limit, even if it has long been silent
   _ = trio.run(10)
   trio.balancer.drain("c")
   for expected in [250, 200, 150, 100, 50, 0] {
-    weights = trio.run().tables[0].weights
+    round = trio.run()
+    weights = round.tables[0].weights
     expect weights[2] == expected and (weights[0] - weights[1]).abs() <= 5
+    expect round.drained == if expected == 0 { ["c"] } else { [] }
   }
 
   trio.balancer.restore("c")
@@ -42,19 +45,35 @@ test "servers drain in the table's order if the healthy one can't take it all" {
   var trio = Trio()
   for server in ["c", "b"] { trio.balancer.drain(server) }
   expect trio.run().tables[0].weights == [350, 250, 300]
-  expect trio.run(5).tables[0].weights == [600, 0, 300]
-  expect trio.run(6).tables[0].weights == [900, 0, 0]
+  sixth = trio.run(5)
+  expect sixth.tables[0].weights == [600, 0, 300] and sixth.drained == ["b"]
+  twelfth = trio.run(6)
+  expect twelfth.tables[0].weights == [900, 0, 0] and twelfth.drained == ["b", "c"]
 }
 
-test "a drain waits for a healthy server" {
+test "a group is stuck until it has a healthy server" {
   var trio = Trio()
   for edit machine in trio.world.machines[..2] { machine.is_silent = true }
   expect trio.run(4).stale == ["a", "b"]
   trio.balancer.drain("c")
-  expect trio.run().tables[0].weights == [300, 300, 300]
+  stuck = trio.run()
+  expect stuck.tables[0].weights == [300, 300, 300] and stuck.stuck == ["all"]
 
   trio.world.machines[0].is_silent = false
-  expect trio.run().tables[0].weights == [350, 300, 250]
+  freed = trio.run()
+  expect freed.tables[0].weights == [350, 300, 250] and freed.stuck.is_empty()
+}
+
+test "a server isn't drained while any group has weight on it" {
+  clients = [
+    Clients { name: "free", demand: 300.0, reaches: ["c", "a"] },
+    Clients { name: "tied", demand: 300.0, reaches: ["c"] },
+  ]
+
+  var trio = Trio(clients: clients)
+  for server in ["b", "c"] { trio.balancer.drain(server) }
+  round = trio.run(20)
+  expect round.tables[0].weight("c") == 0 and round.drained == ["b"] and round.stuck == ["tied"]
 }
 
 test "a group that sends nothing is drained too" {
