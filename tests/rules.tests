@@ -3,11 +3,11 @@
 import loadweights { Balancer, Group, Report, Settings }
 import random { Rng }
 
-const servers: List<Text> = ["a", "b", "c", "d", "e"]
+pub const servers: List<Text> = ["a", "b", "c", "d", "e"]
 
-fn pick<T: Copy>(edit rng: Rng, choices: [T]) -> T { choices[rng.below(choices.size)] }
+pub fn pick<T: Copy>(edit rng: Rng, choices: [T]) -> T { choices[rng.below(choices.size)] }
 
-fn random_groups(edit rng: Rng) -> List<Group> {
+pub fn random_groups(edit rng: Rng) -> List<Group> {
   count = rng.between(1, 4)
   List.filled_by(count, at => {
     reach = rng.between(1, servers.size)
@@ -15,7 +15,7 @@ fn random_groups(edit rng: Rng) -> List<Group> {
   })
 }
 
-fn wild_report(edit rng: Rng, server: Str, now: Moment) -> Report {
+pub fn wild_report(edit rng: Rng, server: Str, now: Moment) -> Report {
   Report {
     server,
     ended_at: now,

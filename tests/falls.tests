@@ -1,0 +1,136 @@
+// Drains, restores and fails servers at random, and compares each round with a plain model of the
+// rules that shares no code with the package.
+import loadweights { Balancer, Report, Round, Settings, Table }
+import random
+import ./rules { pick, random_groups, servers, wild_report }
+
+type Model {
+  settings: Settings,
+  now: Moment = Moment.epoch(),
+  heard_at: Map<Text, Moment> = Map(),
+  draining: Set<Text> = Set(),
+  // The good reports in a row of each server that's failing.
+  failing: Map<Text, Int> = Map(),
+}
+
+fn Model.record(edit self, report: Report) {
+  @heard_at[report.server] = @now
+  allowed = i128(report.requests) * i128(@settings.failure_limit) / 100
+  if i128(report.failed) > allowed {
+    if report.failed >= 5 or @failing.has(report.server) { @failing[report.server] = 0 }
+  } else if @failing.get(report.server) is some(good) {
+    @failing[report.server] = good + 1
+    @failing.retain((_, count) => count < 3)
+  }
+}
+
+fn Model.is_out(self, server: Str) -> Bool { @draining.has(server) or @failing.has(server) }
+
+fn Model.is_healthy(self, server: Str) -> Bool {
+  not @is_out(server) and @heard_at.get(server) is some(at) and @now - at <= @settings.stale_after
+}
+
+// The weight that a round should leave each server that isn't healthy.
+fn Model.fallen(self, table: Table) -> Map<Text, Int> {
+  (healthy, unhealthy) =
+    (table.servers.filter(s => @is_healthy(s)), table.servers.filter(s => not @is_healthy(s)))
+  (draining, staying) =
+    (table.servers.filter(s => @draining.has(s)), table.servers.filter(s => not @draining.has(s)))
+  trickle = @settings.total.ceil_div(table.servers.size).ceil_div(20)
+  var line = draining.map(server => (server, 0))
+  if healthy.size >= staying.size - healthy.size {
+    line += staying.filter(server => @failing.has(server)).map(server => (server, trickle))
+  }
+
+  var weights = Map.of(unhealthy, server => (server, table.weight(server)))
+  var room = healthy.size * @settings.step_limit
+  for (server, goal) in line {
+    fall = (weights[server] - goal).clamp(0, min(@settings.step_limit, room))
+    weights[server] -= fall
+    room -= fall
+  }
+
+  weights
+}
+
+fn Model.check(self, before: [Table], round: Round) {
+  var stuck = List<Text>()
+  for at, table in round.tables {
+    expect table.weights.sum() == @settings.total
+    for server, weight in @fallen(before[at]) { expect table.weight(server) == weight }
+    for i, weight in table.weights {
+      expect weight >= 0 and (weight - before[at].weights[i]).abs() <= @settings.step_limit
+    }
+
+    is_draining = @draining.any(server => table.weight(server) > 0)
+    if is_draining and not table.servers.any(server => @is_healthy(server)) {
+      stuck.push(table.group)
+    }
+  }
+
+  unused = servers.filter(server => round.tables.all(table => table.weight(server) == 0))
+  expect round.drained == unused.filter(server => @draining.has(server))
+  expect round.failing == servers.filter(server => @failing.has(server))
+  expect round.stuck == stuck
+  for named in round.overloaded + round.underloaded {
+    expect @is_healthy(named.server)
+    expect named.within_reach.is_finite() and named.with_full_reach.is_finite()
+  }
+}
+
+fn Model.check_change(self, before: [Table], after: [Table]) {
+  for table in after {
+    earlier = before.first_where(other => other.group == table.group)
+    for server in servers.filter(server => @is_out(server)) {
+      expect table.weight(server) <= (earlier.map(other => other.weight(server)) else 0)
+    }
+  }
+}
+
+test "rounds follow the model, whatever is drained or reported" (seed: u64) {
+  var rng = random.new(seed)
+  settings = Settings {
+    total: pick(edit rng, [1, 3, 100, 10_000, 0xffff_ffff]),
+    step_limit: pick(edit rng, [1, 7, 500, 0xffff_ffff]),
+    step_percent: pick(edit rng, [1, 30, 100]),
+    stale_after: 10s,
+    failure_limit: pick(edit rng, [0, 10, 100]),
+  }
+
+  var model = Model { settings }, balancer = Balancer(servers, random_groups(edit rng), settings)
+  for _ in 0..30 {
+    model.now += 10s
+    for server in servers {
+      if rng.chance(0.05) {
+        balancer.drain(server)
+        model.draining.add(server)
+      } else if rng.chance(0.15) {
+        balancer.restore(server)
+        model.draining.swap_remove(server)
+      }
+
+      if rng.chance(0.3) { continue }
+      var report = wild_report(edit rng, server, model.now)
+      if rng.chance(0.2) {
+        report.failed = min(pick(edit rng, [4, 5, 300, 301, Int.max_value()]), report.requests)
+      }
+
+      learned = balancer.estimate(server)
+      balancer.record(report, model.now)
+      model.record(report)
+      if model.failing.has(server) { expect balancer.estimate(server) == learned }
+    }
+
+    if rng.chance(0.2) {
+      before = copy balancer.tables
+      balancer.set_fleet(servers, random_groups(edit rng), model.now) catch _ {
+        expect balancer.tables == before
+      }
+
+      model.check_change(before, balancer.tables)
+    }
+
+    before = copy balancer.tables
+    model.check(before, balancer.rebalance(model.now))
+  }
+}
