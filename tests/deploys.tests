@@ -1,0 +1,118 @@
+// Takes servers out of simulated fleets and puts them back, and compares the balance with the best.
+import loadweights { Balancer, Settings, Table }
+import ../demo/simulation { Clients, World, random_world }
+import ./model { best_utilizations, common_level, largest_gap }
+
+const settings = Settings { total: 10_000, step_limit: 500, stale_after: 60s }
+
+// The world without its first servers, or the traffic that these tables leave on them.
+fn World.without_first(self, count: Int, tables: [Table]) -> World {
+  kept = @server_names()[count..]
+  clients = List.filled_by(tables.size, at => Clients {
+    name: tables[at].group,
+    demand: @clients[at].demand * F64(kept.sum(server => tables[at].weight(server)))
+      / F64(settings.total),
+    reaches: tables[at].servers.filter(server => kept.has(server)),
+  })
+
+  World {
+    machines: @machines[count..],
+    clients: clients.filter(group => not group.reaches.is_empty()),
+  }
+}
+
+// Traffic that rises and falls shows each cost, even where the weights can't move.
+fn World.measured_balancer(edit self) -> Balancer {
+  var balancer = @balancer(settings)
+  for round in 0..20 {
+    for edit clients in @clients {
+      clients.demand *= if round % 2 == 0 { 0.5 } else { 2.0 }
+    }
+
+    _ = @run(edit balancer, 1)
+  }
+
+  balancer
+}
+
+type Exit = drained | drained_and_silent | broken
+
+fn World.take_out(edit self, edit balancer: Balancer, at: Int, exit: Exit) {
+  if exit is not :broken { balancer.drain(@machines[at].name) }
+  @machines[at].is_silent = exit is :drained_and_silent
+  @machines[at].is_broken = exit is :broken
+}
+
+fn World.put_back(edit self, edit balancer: Balancer, at: Int) {
+  balancer.restore(@machines[at].name)
+  @machines[at].is_silent = false
+  @machines[at].is_broken = false
+}
+
+test "drains finish, the rest balance, and all balance again when the servers are back" {
+  var world = random_world(u64(each(0..5)), 6, each(2, 8), each(2, 3, 6))
+  var balancer = world.balancer(settings)
+  _ = world.run(edit balancer, 20)
+  world.take_out(edit balancer, 0, :drained)
+  world.take_out(edit balancer, 1, each(Exit.all))
+
+  round = world.run(edit balancer, 80)
+  for table in round.tables {
+    if table.servers.any(server => balancer.is_healthy(server, world.now)) {
+      expect table.servers.all(
+        server => not balancer.is_draining(server) or table.weight(server) == 0
+      )
+    }
+  }
+
+  best = best_utilizations(world.without_first(2, round.tables))
+  expect largest_gap(world.utilizations(round.tables)[2..], best) < 0.002
+
+  for at in 0..2 { world.put_back(edit balancer, at) }
+  tables = world.run(edit balancer, 80).tables
+  expect largest_gap(world.utilizations(tables), best_utilizations(world)) < 0.002
+}
+
+test "the healthy servers stay level throughout a drain, with noise or without" {
+  var world = random_world(u64(each(0..10)), 6, each(1, 4), 6)
+  var balancer = world.measured_balancer()
+  _ = world.run(edit balancer, 40)
+  world.noise = each(0.0, 0.03)
+  world.take_out(edit balancer, 0, each(Exit.all))
+  for _ in 0..15 {
+    tables = world.run(edit balancer, 1).tables
+    best = best_utilizations(world.without_first(1, tables))
+
+    // Placing freed weight isn't damped, so it follows the error in a reading, which is relative.
+    tolerance = if world.noise == 0.0 { 0.01 } else { 4.0 * world.noise * best[0] }
+    expect largest_gap(world.utilizations(tables)[1..], best) < tolerance
+  }
+}
+
+test "the first round of a fall names the servers that the model finds at its end" {
+  var world = random_world(u64(each(0..10)), 6, 3, 3)
+
+  // These reaches use every server, and let the reports tell the groups' demands apart.
+  for at, edit clients in world.clients {
+    clients.reaches = List.filled_by(3, i => "s{(2 * at + i) % 6}")
+  }
+
+  var balancer = world.measured_balancer()
+  world.take_out(edit balancer, 0, :drained)
+  world.take_out(edit balancer, 1, each(Exit.drained, Exit.broken))
+  first = world.run(edit balancer, 1)
+
+  rest = world.without_first(2, world.run(edit balancer, 50).tables)
+  level = common_level(rest.machines, rest.clients.sum(clients => clients.demand))
+  for at, settled in best_utilizations(rest) {
+    ideal = max(level, rest.machines[at].background)
+    name = rest.machines[at].name
+    if (first.overloaded + first.underloaded).first_where(named => named.server == name)
+        is some(named) {
+      expect (named.within_reach - settled).abs() < 0.01
+        and (named.with_full_reach - ideal).abs() < 0.01
+    } else {
+      expect (settled - ideal).abs() < settings.tolerance + 0.01
+    }
+  }
+}
