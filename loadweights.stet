@@ -161,7 +161,8 @@ pub fn Balancer.set_fleet(edit self, servers: [Text], groups: [Group], now: Mome
       and any group in groups { (old self).reaches_only_barred(group, now) }
   }
 
-  // What's been learned is kept.
+  // What's been learned is kept, apart from the traffic that the change moves.
+  claim every server in servers { @keeps_history_of(server, old self, now) }
   claim every server in servers { identical(@estimate(server), (old self).estimate(server)) }
   claim every server in servers {
     @is_draining(server) == (old self).is_draining(server)
@@ -198,8 +199,9 @@ fn successors(before: [Table], after: [Table]) -> List<Table> {
 // Notes how much each fresh server's rate is about to change.
 fn Balancer.anticipate(edit self, fresh: Map<Text, History>, changes: [F64], now: Moment) {
   proved require changes.size == fresh.size
-  proved require every server, _ in fresh { @reported_at(server) is not none }
+  proved require every server, _ in fresh { not @is_stale(server, now) }
   claim @knows_the_same_as(old self)
+  claim every server: Text { @keeps_history_of(server, old self, now) }
 
   for at, change in changes {
     // Only an importer's proof needs this (test/importer.sh).
@@ -209,6 +211,17 @@ fn Balancer.anticipate(edit self, fresh: Map<Text, History>, changes: [F64], now
     history.anticipate(change, now)
   }
 }
+
+// A stale server's history is untouched, and a fresh one's differs only by the traffic it now gets.
+pub spec fn Balancer.keeps_history_of(self, server: Text, before: Balancer, now: Moment) -> Bool {
+  if not before.is_stale(server, now) and before.history(server) is some(earlier) {
+    @history(server) is some(history) and history.differs_only_in_traffic(earlier)
+  } else {
+    identical(@history(server), before.history(server))
+  }
+}
+
+spec fn Balancer.history(self, server: Text) -> History? { @servers.get(server) else none }
 
 pub spec fn Balancer.knows_the_same_as(self, other: Balancer) -> Bool {
   every server: Text {

@@ -318,3 +318,27 @@ test "healthy servers go on balancing while another falls" {
   balancer.drain("c")
   expect balancer.rebalance(second(10)).tables[0].weights == [460, 540, 0]
 }
+
+test "a change of fleet alters a history only by the traffic that it moves" {
+  var balancer = large_and_small()
+  balancer.record(report("a", 20, 0.7, 4500), second(20))
+  balancer.record(Report { ..report("c", 20, 0.1, 500), failed: 500 }, second(20))
+  _ = balancer.rebalance(second(20))
+  before = copy balancer
+  balancer.set_fleet(abc, [large, small], second(25))
+  expect balancer == before
+
+  // The small group's 100 requests a second all go to b now.
+  moved = F64(balancer.tables[1].weight("c")) / 10.0
+  balancer.set_fleet(abc, [large, Group { ..small, reaches: ["b"] }], second(25))
+  expect balancer.servers["a"] == before.servers["a"]
+  for (server, change) in [("b", moved), ("c", -moved)] {
+    history = balancer.servers[server] else panic("it has reported")
+    earlier = before.servers[server] else panic("it has reported")
+    expect (history.rate - earlier.rate - change).abs() < 0.1
+
+    var expected = copy earlier
+    expected.anticipate(history.rate - earlier.rate, second(25))
+    expect history == expected
+  }
+}

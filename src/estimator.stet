@@ -100,6 +100,10 @@ fn Estimator.guess_first_cost(edit self, rate: F64, utilization: F64) {
 // Notes that the balancer has changed the server's rate.
 pub fn Estimator.steer(edit self, rate_change: F64) { @steered_rate += rate_change }
 
+pub spec fn Estimator.differs_only_in_steering(self, before: Estimator) -> Bool {
+  identical(self, Estimator { ..before, steered_rate: @steered_rate })
+}
+
 pub fn Estimator.observe(edit self, rate: F64, utilization: F64) {
   @guess_first_cost(rate, utilization)
   @anchor_variance += square(@background_drift) * @noise_variance

@@ -150,11 +150,26 @@ pub fn History.add(edit self, report: Report, limit: FailureLimit, now: Moment) 
 
 // The change comes from inferred demands, so it may take away more than the server had.
 pub fn History.anticipate(edit self, rate_change: F64, now: Moment) {
+  claim @differs_only_in_traffic(old self)
+
   rate = max(@rate + rate_change, 0.0)
   if rate == @rate { return }
   @moves.push(Move { made_at: now, rate_change: rate - @rate })
   if edit @estimator is some(estimator) { estimator.steer(rate - @rate) }
   @rate = rate
+}
+
+// All is as it was, but for one more move and its effect on the rate.
+pub spec fn History.differs_only_in_traffic(self, before: History) -> Bool {
+  identical(self, before)
+    or (identical(self, History { ..before, rate: @rate, moves: @moves, estimator: @estimator })
+      and @moves.size == before.moves.size + 1
+      and identical(@moves[..before.moves.size], before.moves[..])
+      and match (@estimator, before.estimator) {
+        (some(steered), some(earlier)) => steered.differs_only_in_steering(earlier)
+        (none, none) => true
+        else => false
+      })
 }
 
 // What a round needs to know of a server to balance it.
