@@ -418,16 +418,12 @@ pub fn Balancer.rebalance(edit self, now: Moment) -> Round {
   healthy = @healthy_loads(now)
   inferred = inferred_sources(fresh, @tables, @demands, @settings.total)
   var snapshot = Snapshot(healthy, typical_cost(fresh), inferred, @tables, @settings.total)
-  start = @tables.map(table => table.weights)
-  if @servers.any((server, _) => @is_withdrawn(server)) {
-    @tables = @after_falls(edit snapshot, healthy, now)
+  @tables = if @servers.any((server, _) => @is_withdrawn(server)) {
+    fallen = @after_falls(edit snapshot, healthy, now)
+    @after_step(fallen, snapshot, healthy)
+  } else {
+    @after_step(@tables, snapshot, healthy)
   }
-
-  plan = snapshot.plan(@settings.step_percent, @settings.step_limit)
-  @tables = List.filled_by(
-    @tables.size,
-    at => stepped(start[at], @tables[at], plan[at], healthy, @settings),
-  )
 
   for at, table in @tables { @demands[table.group] = inferred[at].demand }
   @anticipate(fresh, rate_changes(fresh, inferred, @tables, @settings.total), now)
@@ -532,6 +528,20 @@ fn Balancer.after_falls(
   tables
 }
 
+// Takes the damped step from the tables that the falls have left.
+fn Balancer.after_step(
+  self,
+  fallen: [Table],
+  snapshot: Snapshot,
+  healthy: Map<Text, Load>,
+) -> List<Table> {
+  plan = snapshot.plan(@settings.step_percent, @settings.step_limit)
+  List.filled_by(
+    fallen.size,
+    at => stepped(@tables[at].weights, fallen[at], plan[at], healthy, @settings),
+  )
+}
+
 fn Balancer.fresh_servers(self, now: Moment) -> Map<Text, History> {
   claim every server: Text { result.has(server) == not @is_stale(server, now) }
 
@@ -586,6 +596,7 @@ fn for_each_server(table: Table, changes: [Change], healthy: Map<Text, Load>) ->
   claim result.size == table.servers.size
   claim every i, change in result { change == 0 or healthy.has(table.servers[i]) }
 
+  if changes.size == table.servers.size { return copy changes }
   var wanted = List.filled(table.servers.size, Change(0)), next = 0
   for at, server in table.servers {
     invariant next == count_among(table.servers[..at], healthy)

@@ -84,8 +84,13 @@ fn solve(
           base: utilizations[link.server] - shifts[at][i].ahead * full_load,
           width: 1.0 / (full_load + servers[link.server].cost * margins[at]),
           least: -min(link.share, max_loss),
-          most: max(min(servers[link.server].max_gain, max_gain) - link.gained / damping, 0.0),
+          most: min(servers[link.server].max_gain, max_gain),
         })
+      }
+
+      for i, edit vessel in vessels {
+        gained = source.gained.get(i) else break
+        vessel.most = max(vessel.most - gained / damping, 0.0)
       }
 
       level = find_level(vessels, freed[at])

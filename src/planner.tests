@@ -52,8 +52,7 @@ test "a freed share goes to the coolest server, and what that can't take to the 
 }
 
 test "a group doesn't count on room that the falls have used" {
-  var small = halves(200.0, 1, 2)
-  small.links[1].gained = 0.005
+  small = Source { ..halves(200.0, 1, 2), gained: [0.0, 0.005] }
   shifts = plan(servers_at([0.9, 0.9, 0.1]), [halves(2000.0, 0, 1), small], 0.1, damping)
   expect percentages(shifts)[1] == [-5.0, 5.0]
 }

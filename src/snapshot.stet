@@ -197,10 +197,11 @@ pub fn Snapshot.advance(edit self, loads: Map<Text, Load>, tables: [Table], inco
   var sources = relinked(@sources, tables, loads, @total)
   for at, edit source in sources {
     source.incoming = F64(incoming[at]) / F64(@total)
-    for i, edit link in source.links {
-      link.gained = link.share - @sources[at].links[i].share
-      @servers[link.server].add_rate(source.demand * link.gained)
-      @likely_servers[link.server].add_rate(source.demand * link.gained)
+    for i, link in source.links {
+      gained = link.share - @sources[at].links[i].share
+      source.gained.push(gained)
+      @servers[link.server].add_rate(source.demand * gained)
+      @likely_servers[link.server].add_rate(source.demand * gained)
     }
   }
 

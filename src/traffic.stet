@@ -1,13 +1,20 @@
 // How the groups' requests flow to the servers. Servers report what they handled and not who sent
 // it, so each group's demand has to be inferred. Only fresh servers appear here, by number.
 
-// The part of a group's requests that goes to one server, and how much of that was freed by this
-// round's falls.
-pub data Link { server: Size, share: F64, gained: F64 = 0.0 }
+// The part of a group's requests that goes to one server.
+pub data Link { server: Size, share: F64 }
 
 // A group of clients, with its demand in requests per second. Its shares add up to less than 1 if
-// it also sends to servers that are left out. `incoming` is the share that later falls will bring.
-pub data Source { demand: F64, links: List<Link>, incoming: F64 = 0.0 }
+// it also sends to servers that are left out.
+pub data Source {
+  demand: F64,
+  links: List<Link>,
+  // The share that each link got from this round's falls, or empty if there were none. As a field
+  // of Link, this made every round a sixth slower.
+  gained: List<F64> = [],
+  // The share that later falls will bring.
+  incoming: F64 = 0.0,
+}
 
 // A fit that stops short is continued in the next round.
 const max_passes = 100
