@@ -13,7 +13,7 @@ import ./src/falls { Condition }
 import ./src/fleet
 import ./src/reports { History, Load }
 import ./src/snapshot { Snapshot, count_among, inferred_sources, rate_changes, typical_cost }
-import ./src/weights { Change, adds_up }
+import ./src/weights { Change, adds_up, wide_sum }
 
 pub type Group = fleet.Group
 pub type Table = fleet.Table
@@ -206,6 +206,13 @@ fn Balancer.anticipate(edit self, fresh: Map<Text, History>, changes: [F64], now
   for at, change in changes {
     // Only an importer's proof needs this (test/importer.sh).
     invariant @knows_the_same_as(old self)
+    invariant every server: Text {
+      if fresh.position(server) is some(i) and i < at {
+        @keeps_history_of(server, old self, now)
+      } else {
+        identical(@history(server), (old self).history(server))
+      }
+    }
 
     edit history = @servers[fresh.key_at(at)] else never
     history.anticipate(change, now)
@@ -420,9 +427,9 @@ pub fn Balancer.rebalance(edit self, now: Moment) -> Round {
   var snapshot = Snapshot(healthy, typical_cost(fresh), inferred, @tables, @settings.total)
   @tables = if @servers.any((server, _) => @is_withdrawn(server)) {
     fallen = @after_falls(edit snapshot, healthy, now)
-    @after_step(fallen, snapshot, healthy)
+    @after_step(fallen, snapshot, healthy, now)
   } else {
-    @after_step(@tables, snapshot, healthy)
+    @after_step(@tables, snapshot, healthy, now)
   }
 
   for at, table in @tables { @demands[table.group] = inferred[at].demand }
@@ -446,9 +453,20 @@ fn Balancer.drained_servers(self) -> List<Text> {
   }
 
   if @draining.is_empty() { return [] }
-  var in_use = Set<Str>()
-  for table in @tables {
+  var in_use = Set<Text>()
+  for at, table in @tables {
+    invariant every name: Text {
+      in_use.has(name) == any earlier in @tables[..at] { earlier.sends_to(name) }
+    }
+
+    spec known = in_use
     for i, server in table.servers {
+      invariant every name: Text {
+        in_use.has(name)
+          == (known.has(name)
+            or any j in 0..i { table.servers[j] == name and table.weights[j] > 0 })
+      }
+
       if table.weights[i] > 0 { in_use.add(server) }
     }
   }
@@ -457,12 +475,14 @@ fn Balancer.drained_servers(self) -> List<Text> {
 }
 
 pub spec fn Balancer.has_weight(self, server: Text) -> Bool {
-  any table in @tables {
-    any i, name in table.servers { name == server and table.weights[i] > 0 }
-  }
+  any table in @tables { table.sends_to(server) }
 }
 
 fn Balancer.is_stuck(self, table: Table, now: Moment) -> Bool {
+  claim result
+    == (@has_draining_weight(table)
+      and every server in table.servers { not @is_healthy(server, now) })
+
   if table.servers.any(server => @is_healthy(server, now)) { return false }
   for i, server in table.servers {
     if @is_draining(server) and table.weights[i] > 0 { return true }
@@ -471,12 +491,17 @@ fn Balancer.is_stuck(self, table: Table, now: Moment) -> Bool {
   false
 }
 
+pub spec fn Balancer.has_draining_weight(self, table: Table) -> Bool {
+  any i, server in table.servers { @is_draining(server) and table.weights[i] > 0 }
+}
+
 // What one round may do to a table.
 pub spec fn Balancer.allows_step(self, before: Table, after: Table, now: Moment) -> Bool {
   after.group == before.group
     and after.servers == before.servers
     and every i, server in before.servers {
       -@settings.step_limit <= after.weights[i] - before.weights[i] <= @settings.step_limit
+        and (@is_healthy(server, now) or after.weights[i] <= before.weights[i])
         and if @is_stale(server, now) and not @is_withdrawn(server) {
           after.weights[i] == before.weights[i]
         }
@@ -488,9 +513,26 @@ pub spec fn Balancer.allows_step(self, before: Table, after: Table, now: Moment)
       @settings.total,
       @settings.step_limit,
     )
+    and @advances_drains(before, after, now)
+}
+
+// If the group has a healthy server, its weight on draining ones falls until there's none.
+pub spec fn Balancer.advances_drains(self, before: Table, after: Table, now: Moment) -> Bool {
+  if @has_draining_weight(before) and any server in before.servers { @is_healthy(server, now) } {
+    any i, server in before.servers {
+      @is_draining(server) and after.weights.get(i) is some(weight) and weight < before.weights[i]
+    }
+  }
 }
 
 fn Balancer.conditions(self, table: Table, now: Moment) -> List<Condition> {
+  claim result.size == table.servers.size
+  claim every i, server in table.servers {
+    (result[i] is :healthy) == @is_healthy(server, now)
+      and (result[i] is :draining) == @is_draining(server)
+      and (result[i] is :failing) == (@is_failing(server) and not @is_draining(server))
+  }
+
   table.servers.map(server => @condition(server, now))
 }
 
@@ -500,6 +542,26 @@ fn Balancer.condition(self, server: Str, now: Moment) -> Condition {
   if @is_stale(server, now) { :stale } else { :healthy }
 }
 
+spec fn Balancer.are_fallen(self, tables: [Table], now: Moment) -> Bool {
+  tables.size == @tables.size and every at, table in tables { @is_fallen(@tables[at], table, now) }
+}
+
+spec fn Balancer.is_fallen(self, before: Table, after: Table, now: Moment) -> Bool {
+  after.group == before.group
+    and after.servers == before.servers
+    and falls.is_outcome(
+      before.weights,
+      after.weights,
+      @conditions(before, now),
+      @settings.total,
+      @settings.step_limit,
+    )
+}
+
+spec fn Balancer.are_healthy(self, servers: Map<Text, Load>, now: Moment) -> Bool {
+  every server: Text { servers.has(server) == @is_healthy(server, now) }
+}
+
 // Returns the tables that this round's falls leave, and moves the snapshot on to them.
 fn Balancer.after_falls(
   self,
@@ -507,11 +569,14 @@ fn Balancer.after_falls(
   healthy: Map<Text, Load>,
   now: Moment,
 ) -> List<Table> {
+  proved require snapshot.is_of(healthy, @tables), @are_healthy(healthy, now)
+  claim snapshot.is_of(healthy, result) and @are_fallen(result, now)
+
   (total, limit) = (@settings.total, @settings.step_limit)
   conditions = @tables.map(table => @conditions(table, now))
   freed = List.filled_by(
     @tables.size,
-    at => falls.due(@tables[at].weights, conditions[at], total, limit).sum(),
+    at => wide_sum(falls.due(@tables[at].weights, conditions[at], total, limit)),
   )
   gains = snapshot.place(freed, @settings.step_percent, limit)
   tables = List.filled_by(@tables.size, at => {
@@ -522,7 +587,7 @@ fn Balancer.after_falls(
 
   incoming = List.filled_by(
     tables.size,
-    at => falls.remaining(tables[at].weights, conditions[at], total).sum(),
+    at => wide_sum(falls.remaining(tables[at].weights, conditions[at], total)),
   )
   snapshot.advance(healthy, tables, incoming)
   tables
@@ -534,12 +599,18 @@ fn Balancer.after_step(
   fallen: [Table],
   snapshot: Snapshot,
   healthy: Map<Text, Load>,
+  now: Moment,
 ) -> List<Table> {
+  proved require snapshot.is_of(healthy, fallen),
+    @are_healthy(healthy, now),
+    @are_fallen(fallen, now)
+  claim result.size == @tables.size
+  claim every at, table in result {
+    adds_up(table.weights, @settings.total) and @allows_step(@tables[at], table, now)
+  }
+
   plan = snapshot.plan(@settings.step_percent, @settings.step_limit)
-  List.filled_by(
-    fallen.size,
-    at => stepped(@tables[at].weights, fallen[at], plan[at], healthy, @settings),
-  )
+  List.filled_by(fallen.size, at => @stepped(@tables[at], fallen[at], plan[at], healthy, now))
 }
 
 fn Balancer.fresh_servers(self, now: Moment) -> Map<Text, History> {
@@ -554,7 +625,7 @@ fn Balancer.fresh_servers(self, now: Moment) -> Map<Text, History> {
 }
 
 fn Balancer.healthy_loads(self, now: Moment) -> Map<Text, Load> {
-  claim every server: Text { result.has(server) == @is_healthy(server, now) }
+  claim @are_healthy(result, now)
 
   var healthy = Map<Text, Load>()
   for server, known in @servers {
@@ -567,27 +638,33 @@ fn Balancer.healthy_loads(self, now: Moment) -> Map<Text, Load> {
 }
 
 // `changes` has an entry for each of the table's healthy servers.
-fn stepped(
-  start: [Int],
-  table: Table,
+fn Balancer.stepped(
+  self,
+  before: Table,
+  fallen: Table,
   changes: [Change],
   healthy: Map<Text, Load>,
-  settings: Settings,
+  now: Moment,
 ) -> Table {
-  proved require adds_up(table.weights, settings.total)
-  proved require changes.size == count_among(table.servers, healthy)
-  claim result.group == table.group and result.servers == table.servers
-  claim adds_up(result.weights, settings.total)
-  claim every i, server in table.servers {
-    table.weights[i] - settings.step_limit <= result.weights[i] <= start[i] + settings.step_limit
-      and (healthy.has(server) or result.weights[i] == table.weights[i])
+  proved require adds_up(before.weights, @settings.total), @is_fallen(before, fallen, now)
+  proved require @are_healthy(healthy, now), changes.size == count_among(fallen.servers, healthy)
+  claim adds_up(result.weights, @settings.total) and @allows_step(before, result, now)
+
+  wanted = for_each_server(fallen, changes, healthy)
+  (percent, limit) = (@settings.step_percent, @settings.step_limit)
+  prove @advances_drains(before, fallen, now) by {
+    if @has_draining_weight(before) and any server in before.servers { @is_healthy(server, now) } {
+      falls.drain_advances(
+        before.weights,
+        fallen.weights,
+        @conditions(before, now),
+        @settings.total,
+        limit,
+      )
+    }
   }
 
-  wanted = for_each_server(table, changes, healthy)
-  Table {
-    ..table,
-    weights: weights.step(start, table.weights, wanted, settings.step_percent, settings.step_limit),
-  }
+  Table { ..fallen, weights: weights.step(before.weights, fallen.weights, wanted, percent, limit) }
 }
 
 // Lines up the healthy servers' changes with the table, and gives the other servers none.
@@ -613,6 +690,7 @@ fn for_each_server(table: Table, changes: [Change], healthy: Map<Text, Load>) ->
 
 fn imbalances(snapshot: Snapshot, names: [Text], tolerance: Tolerance) -> List<Imbalance> {
   proved require names.size == snapshot.likely_servers.size
+  claim every named in result { names.has(named.server) }
 
   outlook = bottlenecks.outlook(snapshot.likely_servers, snapshot.sources)
   servers = List.filled_by(names.size, at => Imbalance {

@@ -49,10 +49,47 @@ spec fn is_held_up(
     if condition is :healthy {
       after[i] == before[i] + limit
     } else {
-      is_behind = if condition == conditions[at] { i > at } else { conditions[at] is :draining }
-      if is_behind { after[i] == before[i] }
+      if is_behind(i, at, conditions) { after[i] == before[i] }
     }
   }
+}
+
+// Draining servers go first, and ties go in the table's order.
+spec fn is_behind(at: Int, other: Int, conditions: [Condition]) -> Bool {
+  if conditions.get(at) == conditions.get(other) {
+    at > other
+  } else {
+    conditions.get(other) == :draining
+  }
+}
+
+// The falls are as due, and each healthy server has gained no more than the limit from them.
+pub spec fn is_outcome(
+  before: [Int],
+  after: [Int],
+  conditions: [Condition],
+  total: Int,
+  limit: Int,
+) -> Bool {
+  are_as_due(before, after, conditions, total, limit)
+    and adds_up(after, total)
+    and every i, condition in conditions {
+      if condition is :healthy { 0 <= after[i] - before[i] <= limit }
+    }
+}
+
+// A drain can't stall while the group has a healthy server: if that one gains, some server loses.
+pub proof fn drain_advances(
+  before: [Int],
+  after: [Int],
+  conditions: [Condition],
+  total: Int,
+  limit: Int,
+) {
+  require are_as_due(before, after, conditions, total, limit), limit > 0
+  require adds_up(before, total), adds_up(after, total), conditions.has(:healthy)
+  require any i, condition in conditions { condition is :draining and before[i] > 0 }
+  claim any i, condition in conditions { condition is :draining and after[i] < before[i] }
 }
 
 // How much each server has to lose before the falls are over.
@@ -60,6 +97,11 @@ pub fn remaining(weights: [Int], conditions: [Condition], total: Total) -> List<
   proved require conditions.size == weights.size, adds_up(weights, total)
   claim result.size == weights.size
   claim every i, fall in result { 0 <= fall <= weights[i] }
+  claim if conditions.has(:healthy) {
+    every i, fall in result {
+      fall == weights[i] - goal(weights[i], conditions[i], conditions, total)
+    }
+  }
 
   healthy = conditions.count(condition => condition is :healthy)
   if healthy == 0 { return List.filled(weights.size, 0) }
@@ -78,6 +120,19 @@ pub fn remaining(weights: [Int], conditions: [Condition], total: Total) -> List<
 // How much each server loses in this round.
 pub fn due(weights: [Int], conditions: [Condition], total: Total, limit: Total) -> List<Int> {
   proved require conditions.size == weights.size, adds_up(weights, total)
+  spec full_room = gain_limits(conditions, limit).sum()
+
+  claim result.size == weights.size and 0 <= result.sum() <= min(total, full_room)
+
+  claim every i, fall in result {
+    most = min(weights[i] - goal(weights[i], conditions[i], conditions, total), limit)
+    0 <= fall <= most <= weights[i]
+      and if fall < most {
+        result.sum() == full_room and every j, other in result {
+          if is_behind(j, i, conditions) { other == 0 }
+        }
+      }
+  }
 
   left = remaining(weights, conditions, total)
   room = wide_sum(gain_limits(conditions, limit))
@@ -97,10 +152,7 @@ pub fn applied(
   proved require conditions.size == weights.size,
     wanted.size == weights.size,
     adds_up(weights, total)
-  claim adds_up(result, total) and are_as_due(weights, result, conditions, total, limit)
-  claim every i, condition in conditions {
-    if condition is :healthy { 0 <= result[i] - weights[i] <= limit }
-  }
+  claim is_outcome(weights, result, conditions, total, limit)
 
   hand_over(weights, due(weights, conditions, total, limit), wanted, gain_limits(conditions, limit))
 }
@@ -127,7 +179,15 @@ fn first_come(requests: [Int], room: i128) -> List<Int> {
   }
 
   var grants = List<Int>(), left = room
-  for request in requests {
+  for at, request in requests {
+    invariant grants.size == at and left >= 0 and grants.sum() + left == room
+    invariant every i, granted in grants { 0 <= granted <= requests[i] }
+    invariant every i, granted in grants {
+      if granted < requests[i] {
+        left == 0 and every j in i + 1..at { grants[j] == 0 }
+      }
+    }
+
     granted = min(i128(request), left)
     grants.push(Int(granted))
     left -= granted

@@ -54,6 +54,10 @@ pub spec fn Table.is_for(self, group: Group) -> Bool {
   @group == group.name and @servers == group.reaches
 }
 
+pub spec fn Table.sends_to(self, server: Text) -> Bool {
+  any i, name in @servers { name == server and @weights[i] > 0 }
+}
+
 pub spec fn Table.keeps_weights_of(self, before: Table) -> Bool {
   every i, server in @servers { @weights[i] >= before.weight(server) }
 }

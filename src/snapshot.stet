@@ -175,7 +175,7 @@ pub fn Snapshot.plan(self, percent: Percent, step_limit: Total) -> List<List<Cha
 // For each table, how much of its freed weight each of its links should get.
 pub fn Snapshot.place(
   self,
-  freed: [Int],
+  freed: [i128],
   percent: Percent,
   step_limit: Total,
 ) -> List<List<Change>> {
@@ -190,7 +190,7 @@ pub fn Snapshot.place(
 
 // Moves on to the tables that a round's falls have left. `incoming` has the weight that later
 // rounds will free in each.
-pub fn Snapshot.advance(edit self, loads: Map<Text, Load>, tables: [Table], incoming: [Int]) {
+pub fn Snapshot.advance(edit self, loads: Map<Text, Load>, tables: [Table], incoming: [i128]) {
   proved require @is_of(loads, tables), incoming.size == tables.size
   claim @is_of(loads, tables)
 

@@ -73,6 +73,11 @@ pub fn step(
     min(wanted[i], 0) <= weight - weights[i] <= max(wanted[i], 0)
   }
 
+  // Nothing is lost unless something can be gained.
+  claim if every i, weight in weights { wanted[i] == 0 or weight == start[i] + limit } {
+    result == weights
+  }
+
   can_gain = List.filled_by(
     weights.size,
     i => min(damped(wanted[i], percent, limit), start[i] + limit - weights[i]),
@@ -93,11 +98,15 @@ pub fn hand_over(weights: [Int], losses: [Int], wanted: [Change], limits: [Int])
   proved require losses.sum() <= limits.sum()
   claim result.size == weights.size and adds_up(result, weights.sum())
   claim every i, weight in result { 0 <= weight - (weights[i] - losses[i]) <= limits[i] }
+  claim if losses.sum() == limits.sum() {
+    every i, weight in result { weight == weights[i] - losses[i] + limits[i] }
+  }
 
-  freed = losses.sum()
+  freed = Int(wide_sum(losses))
   asked = List.filled_by(weights.size, i => wanted[i].clamp(0, limits[i]))
-  granted = split(Int(min(i128(freed), wide_sum(asked))), asked)
-  spread = split(freed - granted.sum(), subtract(limits, granted))
+  placed = Int(min(i128(freed), wide_sum(asked)))
+  granted = split(placed, asked)
+  spread = split(freed - placed, subtract(limits, granted))
   add(subtract(weights, losses), add(granted, spread))
 }
 

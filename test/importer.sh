@@ -27,6 +27,8 @@ pub fn tick(edit balancer: Balancer, servers: [Text], groups: [Group], report: R
 
   balancer.record(report, now)
   balancer.set_fleet(servers, groups, now)
+  balancer.drain(report.server)
+  balancer.restore(report.server)
   _ = balancer.rebalance(now)
   _ = balancer.estimate(report.server)
 }
