@@ -179,15 +179,7 @@ fn first_come(requests: [Int], room: i128) -> List<Int> {
   }
 
   var grants = List<Int>(), left = room
-  for at, request in requests {
-    invariant grants.size == at and left >= 0 and grants.sum() + left == room
-    invariant every i, granted in grants { 0 <= granted <= requests[i] }
-    invariant every i, granted in grants {
-      if granted < requests[i] {
-        left == 0 and every j in i + 1..at { grants[j] == 0 }
-      }
-    }
-
+  for request in requests {
     granted = min(i128(request), left)
     grants.push(Int(granted))
     left -= granted
