@@ -25,5 +25,10 @@ fn main() {
     named = round.overloaded.size + round.underloaded.size
     shape = "{servers} servers, {groups} groups that each reach {reach}"
     Console.print("{shape}: {per_round.ms()} ms a round, {named} named")
+
+    for at in 0..servers by 10 { balancer.drain("s{at}") }
+    drain_started = Clock.monotonic()
+    _ = world.run(edit balancer, 1)
+    Console.print("  {(Clock.monotonic() - drain_started).ms()} ms for a round that drains a tenth")
   }
 }
