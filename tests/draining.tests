@@ -76,6 +76,20 @@ test "a server isn't drained while any group has weight on it" {
   expect round.tables[0].weight("c") == 0 and round.drained == ["b"] and round.stuck == ["tied"]
 }
 
+test "a round's lists are in the fleet's order, whatever order things happened in" {
+  var trio = Trio()
+  groups = ["y", "x"].map(name => Group { name, reaches: ["a"] })
+  trio.balancer.set_fleet(["c", "a", "b"], groups, trio.world.now)
+  for server in ["b", "a", "c"] {
+    trio.balancer.drain(server)
+    trio.report(server, 5, 5)
+  }
+
+  round = trio.balancer.rebalance(trio.world.now)
+  expect round.failing == ["c", "a", "b"] and round.drained == ["c", "b"]
+  expect round.stuck == ["y", "x"]
+}
+
 test "a group that sends nothing is drained too" {
   var trio = Trio()
   trio.world.clients[0].demand = 0.0
