@@ -46,6 +46,6 @@
 - A server at 95% or more whose cost isn't measured may be pegged. It's named as if its requests had at least the fleet's mean cost, or caused all of its load if that's less. If they seemed free, its cost is learned again once it's below 90%.
 - A server that has handled no requests is supposed to have the fleet's mean cost per request.
 - `set_fleet` gives freed weight to the group's other servers in proportion to their weights, or evenly if those are all zero, as in a new group. So a server that joins a group normally starts at zero.
-- `set_fleet` skips servers whose reports are stale, and fails if that leaves weight with nowhere to go.
+- `set_fleet` also skips servers whose reports are stale. If weight has nowhere to go, it fails with `reaches_only_stale` when all of the group's servers are stale, and otherwise with `reaches_only_unhealthy`.
 - Rounds allow at once for the traffic that `set_fleet` moves. A group that joins or leaves only counts once reports show it, since its clients may just have changed groups.
 - `resume` keeps only the weights. The estimates start afresh.

@@ -2,7 +2,7 @@
 
 Adjusts the traffic weights that many clients use until unequal servers report equal utilization, even when each client reaches only some servers.
 
-You say which client groups reach which servers, and pass in the servers' load reports. The package estimates each server's cost per request and background load. Each round then moves every group's whole-number weights a damped step toward balance, and names the servers that limited reach keeps out of balance. It reads no clock and does no input or output.
+You say which client groups reach which servers, and pass in the servers' load reports. The package estimates each server's cost per request and background load. Each round then moves every group's whole-number weights a damped step toward balance, and names the servers that limited reach keeps out of balance. It also takes servers out of service gently, by hand or when they fail requests. It reads no clock and does no input or output.
 
 ## Using it
 
@@ -36,12 +36,14 @@ fn main() {
 | Call | What it does |
 |-|-|
 | `Balancer(servers, groups, settings)` | Starts with even weights. |
-| `Balancer.resume(servers, tables, settings)` | Starts from the tables in use, as after a restart. |
-| `record(report, now)` | Takes a report. It fails for one that's malformed, dated after `now`, or no newer than the server's last. |
-| `rebalance(now)` | Runs a round. Returns the `tables`, and the `stale`, `overloaded` and `underloaded` servers. |
+| `Balancer.resume(servers, tables, settings)` | Starts from the tables in use, as after a restart. It forgets which servers were draining or failing. |
+| `record(report, now)` | Takes a report, which may say how many of its requests `failed`. It fails for one that's malformed, dated after `now`, or no newer than the server's last. |
+| `rebalance(now)` | Runs a round. Returns the `tables`, the `stale`, `failing`, `drained`, `overloaded` and `underloaded` servers, and the `stuck` groups. |
+| `drain(server)`, `restore(server)` | Starts or ends a drain. Both fail for an unlisted server, may be repeated, and move no weight themselves. |
+| `is_draining(server)`, `is_failing(server)` | Says whether it's in that state. `is_withdrawn` is true for either, and `is_healthy(server, now)` if it's fresh and in neither. |
 | `table.weight(server)` | Looks up one weight, which is zero if the group can't reach the server. |
 | `estimate(server)` | Returns its cost per request and background load, and whether they're still a guess. |
-| `set_fleet(servers, groups, now)` | Changes the servers, groups or reach, and keeps what's been learned. |
+| `set_fleet(servers, groups, now)` | Changes the servers, groups or reach, and keeps what's been learned. A server that's removed loses its weight at once, and its states. |
 
 | Setting | Meaning |
 |-|-|
@@ -50,10 +52,35 @@ fn main() {
 | `stale_after` | How long a report stays fresh. Date reports by your own clock, and not the server's, and by when the period ended, not when they arrived. |
 | `step_percent` | How much of the way to balance a round goes. The default is 30. Lower it for noisy reports, or if clients take several rounds to get their tables. |
 | `tolerance` | How far from balance limited reach has to keep a server for it to be named. The default is 0.02. |
+| `failure_limit` | The whole percentage of its requests that a server may fail, from 0 to 100. The default is 10, and with 100 no server is ever failing. |
 
-This isn't a health check. A server that fails every request cheaply looks cool, and one that goes silent keeps its weight, so remove broken servers with `set_fleet`.
+`stet run demo/main.stet` shows a simulated fleet coming into balance. bench/main.stet times larger ones: a round took about 60 ms for 1,000 groups that each reach 50 servers, and about two seconds for 10,000 that each reach 100. A round with drains can take up to twice as long.
 
-`stet run demo/main.stet` shows a simulated fleet coming into balance. bench/main.stet times larger ones: a round took about 35 ms for 1,000 groups that each reach 50 servers, and about a second for 10,000 that each reach 100.
+## Taking servers out of service
+
+A server is *healthy* if it's fresh, and neither draining nor failing. Only healthy servers gain weight in a round, or are named as overloaded or underloaded. They're named by where they'll settle once the falls below are over.
+
+A draining server's weight falls to zero, as fast as the step limit allows for it and for the healthy servers. To deploy to one:
+
+```stet
+balancer.drain("old")
+
+// Each period, record the reports and send out the tables as usual.
+round = balancer.rebalance(now)
+for group in round.stuck { Log.line("{group} has no healthy server to move to") }
+if round.drained.has("old") {
+  // Once the clients have these tables and its last requests have ended, deploy to it.
+}
+
+// When it's serving again, later rounds give it its weight back.
+balancer.restore("old")
+```
+
+**Drain again after a restart.** `resume` doesn't know what was draining, so keep that list yourself, and call `drain` for each server before the first round or `set_fleet`. Do the same for a server that you remove and add again.
+
+A server starts *failing* with a report in which at least five requests, and more than `failure_limit`, failed. It stops with its third report in a row that's within the limit. Meanwhile its estimate is left alone, and its weight falls to a twentieth of an even share, so that it can show recovery. But if fewer than half of a group's servers that aren't draining are healthy, the trouble is probably shared, and its failing servers keep their weights.
+
+Count the failed requests in `requests` too. If your reports leave out `failed`, a server that fails cheaply looks cool, and draws traffic. One that goes silent keeps its weight until you drain or remove it.
 
 ## What's proved
 
@@ -62,23 +89,30 @@ These hold whatever the reports say.
 - No call panics, and every call ends. That doesn't cover running out of memory, or say how long a call takes, and it trusts the claims of Stet's standard library.
 - Each group's weights add up to exactly the total, and none is negative.
 - A group's table lists exactly the servers that it reaches, and any other server's weight is zero.
-- No weight moves more than the step limit in a round, and recording a report moves none.
-- A round doesn't change the weights of a server whose last report is stale, or that hasn't reported. It lists exactly those servers as `stale`.
+- No weight moves more than the step limit in a round, and recording a report, draining or restoring moves none.
+- A round adds no weight to a server whose last report is stale, or that hasn't reported, and takes none unless it's draining or failing. It lists exactly those servers as `stale`.
+- No call adds weight to a draining or failing server.
+- In a round, a draining server falls toward zero, and a failing one toward its trickle unless the trouble is shared. Each falls as far as the step limit allows, unless every healthy server in the group gains the whole limit. Then draining servers go first, and ties go in the table's order.
+- A group that reaches a healthy server has less weight on draining servers after each round, until it has none.
+- A round lists exactly the servers that are failing or drained, and says of each group whether it's stuck. It names only healthy servers as overloaded or underloaded.
+- A server starts and stops failing exactly as described above, and a report that leaves it failing doesn't change its estimate.
+- `drain` and `restore` accept exactly the listed servers, and change nothing but whether that server is draining. Rounds change neither state, and reports don't change what's draining.
 - `Balancer` and `resume` accept a fleet exactly when no name is repeated, and each group reaches at least one server and only listed ones. For `resume`, each table's weights also have to keep the rule above on totals.
-- `set_fleet` refuses the same fleets, and refuses a good one only if a group reaches nothing but stale servers. It changes nothing if it fails.
+- `set_fleet` refuses the same fleets, and refuses a good one only if a group reaches nothing but servers that it mustn't add weight to. It changes nothing if it fails.
 - `set_fleet` takes no weight from a server that its group still reaches.
 - `set_fleet` adds no weight to a server whose last report is stale. Nor does it to one that hasn't reported, unless that one is joining the fleet or the group has no fresh server.
-- `set_fleet` keeps the estimates of the servers that remain, and the inferred demands of the groups that remain.
+- `set_fleet` keeps the inferred demands of the groups that remain. For a server that remains, it keeps both states and all that's been learned, except that it may note one change in a fresh server's rate. That this is the traffic that it moved is only tested.
 - `record` accepts a report exactly when it's for a listed server, its numbers are in range, it isn't dated after `now`, and it's newer than the server's last one, unless that one is itself after `now`.
 
 To prove in your own program that a call neither panics nor hangs, put `claim never panics` and `claim terminates` on the function that makes it. A `must` line there isn't enough, since it doesn't use this package's claims.
 
 ## What's only tested
 
-No proof says anything about the floating-point results, so a round that moved nothing would meet every claim.
+No proof says anything about the floating-point results, so a round that moved nothing but the falls would meet every claim.
 
 - That the weights move `step_percent` of the way toward balance, and settle. Simulated fleets are compared with a brute-force model of the best balance, also with noise, late or overlapping reports, a false report, a slowdown that ends and a change of reach. A settled weight can still flicker by one unit.
-- That the right servers are named, against the same model.
+- That the weight which falls free goes where balance needs it, that the healthy servers end up balanced, and that a restored or mended server regains its share. Placing that weight isn't damped, so noisy reports shake a fleet about twice as much while a fall lasts.
+- That the right servers are named, against the same model, and that a round's lists are in the fleet's order.
 - That the estimates approach the true cost and background, and that each group's demand is inferred and carried from round to round.
 - That an estimate which `is_measured` has 0.6 to 1.5 times the true cost, and a background within 0.15 of the truth, after every round of the tests' simulations.
 - That the estimates stay finite under extreme reports. Each round also checks every group's plan, and one that isn't finite moves nothing.
@@ -91,4 +125,5 @@ The ranges in `Settings`, and that a `Table` has one weight for each server, are
 - `is_measured` is a statistical judgment. In longer simulations with up to 3% noise, at most 6 in 1,000 measured costs were outside the range above. It can be wrong more often with more noise, or just after an overload. One false count of requests can leave it wrong for as long as the rate stays steady, and counts that vary without changing the load make it too low.
 - The names rest on the estimates, so they can change in the first rounds. Until a server's rate has varied, all of its load is put down to requests, and one that's busy with background load can be named. Look at `is_measured` before you act on a name.
 - A server that's pegged at full utilization doesn't show how far over it is. It's supposed to have the fleet's mean cost, so a much slower one may not be named. The level that the others are compared with is then a guess too.
+- A group whose weight is all on stale servers shows no traffic. If they're drained, the first weight that's freed is shared evenly, and the names leave that group out until a report shows it.
 - A utilization has to be the mean over its report's period. A smoothed one, such as a load average, lags behind the weights, and can keep them swinging unless you lower `step_percent`.
