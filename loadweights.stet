@@ -161,6 +161,10 @@ pub fn Balancer.set_fleet(edit self, servers: [Text], groups: [Group], now: Mome
       and any group in groups { (old self).reaches_only_barred(group, now) }
   }
 
+  claim if fails :reaches_only_unhealthy(_) and fleet.is_valid(servers, groups) {
+    any group in groups { (old self).reaches_withdrawn(group) }
+  }
+
   // What's been learned is kept, apart from the traffic that the change moves.
   claim every server in servers { @keeps_history_of(server, old self, now) }
   claim every server in servers { identical(@estimate(server), (old self).estimate(server)) }
@@ -244,6 +248,10 @@ pub spec fn Balancer.reaches_only_barred(self, group: Group, now: Moment) -> Boo
   every server in group.reaches { not @may_gain(server, group.reaches, now) }
 }
 
+pub spec fn Balancer.reaches_withdrawn(self, group: Group) -> Bool {
+  any server in group.reaches { @is_withdrawn(server) }
+}
+
 // A server without a report may gain as it joins the fleet, or if its group has no fresh server.
 pub spec fn Balancer.may_gain(self, server: Text, reaches: [Text], now: Moment) -> Bool {
   if @is_draining(server) or @is_failing(server) {
@@ -277,6 +285,10 @@ fn Balancer.refitted_tables(self, groups: [Group], now: Moment) -> List<Table> {
   claim if fails {
     (fails :reaches_only_stale(_) or fails :reaches_only_unhealthy(_))
       and any group in groups { @reaches_only_barred(group, now) }
+  }
+
+  claim if fails :reaches_only_unhealthy(_) {
+    any group in groups { @reaches_withdrawn(group) }
   }
 
   claim if succeeds { follows_reach(result, groups) }
