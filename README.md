@@ -104,7 +104,7 @@ These hold whatever the reports say.
 - `set_fleet` keeps the inferred demands of the groups that remain. For a server that remains, it keeps both states and all that's been learned, except that it may note one change in a fresh server's rate. That this is the traffic that it moved is only tested.
 - `record` accepts a report exactly when it's for a listed server, its numbers are in range, it isn't dated after `now`, and it's newer than the server's last one, unless that one is itself after `now`.
 
-To prove in your own program that a call neither panics nor hangs, put `claim never panics` and `claim terminates` on the function that makes it. A `must` line there isn't enough, since it doesn't use this package's claims.
+To prove in your own program that a call neither panics nor hangs, put `claim never panics` and `claim terminates` on the function that makes it. A `must` line there isn't enough, since it doesn't use this package's claims. slow/importer.sh checks this. It takes minutes, so CI doesn't run it: run it after you prune or change the proofs.
 
 ## What's only tested
 

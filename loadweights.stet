@@ -208,7 +208,7 @@ fn Balancer.anticipate(edit self, fresh: Map<Text, History>, changes: [F64], now
   claim every server: Text { @keeps_history_of(server, old self, now) }
 
   for at, change in changes {
-    // Only an importer's proof needs this (test/importer.sh).
+    // Only an importer's proof needs this (slow/importer.sh).
     invariant @knows_the_same_as(old self)
     invariant every server: Text {
       if fresh.position(server) is some(i) and i < at {

@@ -60,7 +60,7 @@ fn Network.depths_from(self, start: Size, end: Size) -> List<Size?> {
   var depths: List<Size?> = List.filled(@node_count(), none), reached: List<Size> = [start]
   depths[start] = 0
   for depth in 1..@node_count() {
-    // Only an importer's proof needs this (test/importer.sh).
+    // Only an importer's proof needs this (slow/importer.sh).
     invariant every node in reached { node < depths.size }
 
     var next = List<Size>()
@@ -113,7 +113,7 @@ fn Network.find_path(
   // A step gives up an arc, enters a node or leaves one, and none of those is done twice.
   var path = List<Arc>(), node = start
   for _ in 0..@rooms.size + 2 * @node_count() {
-    // Only an importer's proof needs these (test/importer.sh).
+    // Only an importer's proof needs these (slow/importer.sh).
     invariant node < @node_count() and counts_fit(untried, @arcs)
     invariant all_fit(path, @arcs.size, @rooms.size)
 
