@@ -1,8 +1,8 @@
 # Notes
 
 ## Open questions
-- **May `set_fleet` give weight to a server that hasn't reported, if its group's fresh servers are all draining or failing?** Here it may not, since the group does have a fresh server, so the change is refused until a report comes. The alternative is to treat the group as if it had no fresh server.
-- **Should a fall wait if the healthy servers are too busy for it?** Here only the step limit holds it back, as the ticket says. So it can overload them, and can put weight on one that was left idle for being too slow. The alternative is a drain that may never finish.
+- **Should a failing server keep the least weight, if that's more than its trickle?** Here it falls to its trickle as before, since a fall isn't balancing. The alternative keeps more of its connections warm, and fails more requests.
+- **Should a stale server give up weight to raise another to the least weight?** Here it keeps what it has, as does a failing one whose trouble is shared, so the raise waits if no healthy server has weight to spare. The alternative lets an outage of the reporting move traffic.
 
 ## Rules that must always hold
 1. Each group's weights are whole numbers, none negative, that add up to exactly the chosen total.
@@ -11,10 +11,18 @@
 4. A server whose report is stale never gains weight.
 5. A draining or failing server never gains weight, by any call.
 6. Under steady load, a drain finishes wherever a group keeps a healthy server, which is one that's fresh, and neither draining nor failing.
-7. Under steady load, the healthy servers end up as evenly utilized as reach allows, and stay there.
+7. Under steady load, the healthy servers end up as evenly utilized as reach and the least weight allow, and stay there.
 8. The servers that are named are the healthy ones that limited reach keeps out of balance.
 9. An estimate that's called measured is near the truth, as far as noise allows.
 10. No call panics or hangs, whatever is reported.
+11. Balancing never takes a weight below the least weight, or lowers one that's already below it.
+
+## The least weight
+- It's a whole number from 0 to 2³² − 1, and 0 by default. In a group whose even share over all that it reaches is smaller, that share, rounded down, counts instead.
+- Rounds raise a healthy server's weight to it as fast as the step limit allows, without damping, even if the group shows no traffic. Rules 4 to 6 outrank it: no other server is raised, and a drain still ends at zero.
+- Raises follow a round's falls, and take from the healthy servers that then have more than the least weight, highest weights first. If those can't give enough, the lowest weights are raised first.
+- Balancing allows for the traffic that least weights carry. The names and their figures suppose no least weight.
+- Starting, `resume` and `set_fleet` take no notice of it, so they may leave a weight below it.
 
 ## Draining and failing
 - `drain` and `restore` refuse an unlisted server, may be repeated, and move no weight. A restored server regains weight through ordinary rounds.
@@ -31,8 +39,8 @@
 ## Other rules
 - `set_fleet` isn't a round, so a server that goes out of reach loses its weight at once.
 - A stale server that's neither draining nor failing keeps exactly what it has, so that an outage of the reporting doesn't move any traffic.
-- A server that has never reported is stale, and that includes every server after `resume`. But it gets its share at the start, and `set_fleet` may give it weight as it joins, or if its group has no fresh server.
-- A server that's too slow for one unit of weight is given one by each group now and then, since only requests can show that it has recovered.
+- A server that has never reported is stale, and that includes every server after `resume`. But it gets its share at the start, and `set_fleet` may give it weight as it joins, or if its group has no fresh server. A fresh one counts even if it's draining or failing.
+- With no least weight, a server that's too slow for one unit of weight is given one by each group now and then, since only requests can show that it has recovered.
 - What each group sends is inferred from the weights and the request counts of all the fresh servers, healthy or not. A count includes the requests that failed.
 - A server can be named while its cost is only a guess, and one unusual report can be enough to measure a cost.
 - A report over the failure limit restarts a failing server's count of good reports, even if fewer than five requests failed. A gap between reports doesn't.
@@ -40,7 +48,7 @@
 - Clients are supposed to use a table from the `now` that made it. A report is adjusted for the moves that came too late for it to show in full.
 - A utilization may be above 1, up to a million. A period has to be positive.
 - Names have to be unique. A group has to reach at least one server, and only listed ones. A server that no group reaches is allowed.
-- A weight can fall to zero, and rise again. A group with no sign of traffic keeps its weights, apart from falls, which its healthy servers share evenly.
+- With no least weight, balancing can take a weight to zero, and raise it again. A group with no sign of traffic keeps its weights, apart from raises to the least weight, and falls, which its healthy servers share evenly.
 - A server is named by comparing where it would settle with and without the limits on reach. So one that's busy only with background load isn't named, and in a split fleet both sides are.
 - A cost is measured once it's known to about a quarter. The balancer's own small moves don't count toward that, and it lapses after some 3,000 reports at a steady rate, or while requests add no more than 0.002 to the utilization.
 - A server at 95% or more whose cost isn't measured may be pegged. It's named as if its requests had at least the fleet's mean cost, or caused all of its load if that's less. If they seemed free, its cost is learned again once it's below 90%.
