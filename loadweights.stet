@@ -24,6 +24,7 @@ pub type ReportError = reports.ReportError
 pub type Estimate = reports.Estimate
 pub type FailureLimit = reports.FailureLimit
 pub type Total = weights.Total
+pub type Weight = weights.Weight
 pub type Percent = weights.Percent
 pub type Age = Duration where it >= 0s
 pub type Tolerance = F64 where it > 0.0
@@ -41,9 +42,11 @@ pub data Settings {
   tolerance: Tolerance = 0.02,
   // The percentage of its requests that a server may fail.
   failure_limit: FailureLimit = 10,
+  // What each group keeps on each healthy server that it reaches, or its even share if that's less.
+  least_weight: Weight = 0,
 }
 
-// A healthy server that limited reach keeps out of balance.
+// A healthy server that limited reach keeps out of balance. Both figures suppose no least weight.
 pub data Imbalance {
   server: Text,
   // The utilization that it's expected to settle at, once any falls are over.
@@ -436,7 +439,14 @@ pub fn Balancer.rebalance(edit self, now: Moment) -> Round {
   fresh = @fresh_servers(now)
   healthy = @healthy_loads(now)
   inferred = inferred_sources(fresh, @tables, @demands, @settings.total)
-  var snapshot = Snapshot(healthy, typical_cost(fresh), inferred, @tables, @settings.total)
+  var snapshot = Snapshot(
+    healthy,
+    typical_cost(fresh),
+    inferred,
+    @tables,
+    @settings.total,
+    @settings.least_weight,
+  )
   @tables = if @servers.any((server, _) => @is_withdrawn(server)) {
     fallen = @after_falls(edit snapshot, healthy, now)
     @after_step(fallen, snapshot, healthy, now)
@@ -676,7 +686,15 @@ fn Balancer.stepped(
     }
   }
 
-  Table { ..fallen, weights: weights.step(before.weights, fallen.weights, wanted, percent, limit) }
+  least = @least_in(before)
+  Table {
+    ..fallen,
+    weights: weights.step(before.weights, fallen.weights, wanted, percent, limit, least),
+  }
+}
+
+fn Balancer.least_in(self, table: Table) -> Weight {
+  fleet.least_in(table, @settings.least_weight, @settings.total)
 }
 
 // Lines up the healthy servers' changes with the table, and gives the other servers none.

@@ -1,5 +1,5 @@
 // Which client groups reach which servers, and the table of weights that each group uses.
-import ./weights { Total, add, adds_up, split, wide_sum }
+import ./weights { Total, Weight, add, adds_up, split, wide_sum }
 
 // Clients that reach the same servers and share one table of weights.
 pub data Group { name: Text, reaches: List<Text> }
@@ -72,6 +72,12 @@ pub fn Table.has_total(self, total: Total) -> Bool {
   claim result == adds_up(@weights, total)
 
   @weights.all(weight => 0 <= weight <= total) and wide_sum(@weights) == total
+}
+
+// The least weight that counts in this group, which has to leave as much for each of its servers.
+pub fn least_in(table: Table, least_weight: Weight, total: Total) -> Weight {
+  if table.servers.is_empty() { return least_weight }
+  min(least_weight, total / table.servers.size)
 }
 
 pub fn even_table(group: Group, total: Total) -> Table {

@@ -83,7 +83,7 @@ fn solve(
         vessels.push(Vessel {
           base: utilizations[link.server] - shifts[at][i].ahead * full_load,
           width: 1.0 / (full_load + servers[link.server].cost * margins[at]),
-          least: -min(link.share, max_loss),
+          least: -min(max(link.share - source.least_share, 0.0), max_loss),
           most: min(servers[link.server].max_gain, max_gain),
         })
       }

@@ -1,11 +1,11 @@
 // Turns named servers and whole-number weights into the numbers that a round is planned with, and
 // turns the plan back into whole numbers.
 import ./estimator { nearly_full }
-import ./fleet { Table }
+import ./fleet { Table, least_in }
 import ./planner { Server, has_one_per_link }
 import ./reports { History, Load }
 import ./traffic { Link, Source, links_fit }
-import ./weights { Change, Percent, Total, max_total }
+import ./weights { Change, Percent, Total, Weight, max_total }
 
 // This is more than a half, so that a weight whose ideal is between two numbers doesn't flicker.
 const least_change = 0.75
@@ -69,6 +69,7 @@ fn relinked<T>(
   List.filled_by(tables.size, at => Source {
     demand: sources[at].demand,
     links: links_of(tables[at], servers, total),
+    least_share: sources[at].least_share,
   })
 }
 
@@ -79,11 +80,16 @@ pub fn Snapshot.new(
   inferred: [Source],
   tables: [Table],
   total: Total,
+  least_weight: Weight,
 ) -> Snapshot {
   proved require inferred.size == tables.size
   claim result.is_of(loads, tables)
 
-  sources = relinked(inferred, tables, loads, total)
+  var sources = relinked(inferred, tables, loads, total)
+  for at, edit source in sources {
+    source.least_share = F64(least_in(tables[at], least_weight, total)) / F64(total)
+  }
+
   in_reach = traffic.demand_in_reach(sources, loads.size)
   servers = List.filled_by(loads.size, at => {
     planned_server(loads.value_at(at), typical, in_reach[at], total)

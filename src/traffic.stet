@@ -14,6 +14,8 @@ pub data Source {
   gained: List<F64> = [],
   // The share that later falls will bring.
   incoming: F64 = 0.0,
+  // Balancing takes no link's share below this.
+  least_share: F64 = 0.0,
 }
 
 // A fit that stops short is continued in the next round.

@@ -5,6 +5,7 @@
 pub const max_total = 0xffff_ffff
 
 pub type Total = Int where 1 <= it <= max_total
+pub type Weight = Int where 0 <= it <= max_total
 pub type Change = Int where -max_total <= it <= max_total
 pub type Percent = Int where 1 <= it <= 100
 
@@ -55,13 +56,15 @@ spec fn is_fair_share(share: Int, part: Int, amount: Int, whole: Int) -> Bool {
 
 // Moves each weight by a percentage of the change that's wanted for it. The wanted changes needn't
 // cancel out: only as much is moved as one side can give and the other can take. The limit counts
-// from `start`, which has the weights that the round began with.
+// from `start`, which has the weights that the round began with. Only what's above `least` is
+// given.
 pub fn step(
   start: [Int],
   weights: [Int],
   wanted: [Change],
   percent: Percent,
   limit: Total,
+  least: Weight,
 ) -> List<Int> {
   proved require wanted.size == weights.size, adds_up(weights, weights.sum())
   proved require weights.sum() <= max_total
@@ -69,6 +72,7 @@ pub fn step(
   proved require every i, weight in weights { weight - start[i] <= limit }
   claim result.size == weights.size and adds_up(result, weights.sum())
   claim every i, weight in result { weights[i] - limit <= weight <= start[i] + limit }
+  claim every i, weight in result { weight >= min(weights[i], least) }
   claim every i, weight in result {
     min(wanted[i], 0) <= weight - weights[i] <= max(wanted[i], 0)
   }
@@ -82,7 +86,10 @@ pub fn step(
     weights.size,
     i => min(damped(wanted[i], percent, limit), start[i] + limit - weights[i]),
   )
-  can_lose = List.filled_by(weights.size, i => min(damped(-wanted[i], percent, limit), weights[i]))
+  can_lose = List.filled_by(
+    weights.size,
+    i => min(damped(-wanted[i], percent, limit), max(weights[i] - least, 0)),
+  )
   moved = Int(min(wide_sum(can_gain), wide_sum(can_lose)))
   add(subtract(weights, split(moved, can_lose)), split(moved, can_gain))
 }

@@ -3,8 +3,14 @@ expect split(10, [3, 0, 2]) == [6, 0, 4]
 expect split(0, [0, 0]) == [0, 0]
 expect split(max_total, [max_total, max_total]) == [max_total / 2, max_total / 2 + 1]
 
-fn first_step(weights: [Int], wanted: [Change], percent: Percent, limit: Total) -> List<Int> {
-  step(weights, weights, wanted, percent, limit)
+fn first_step(
+  weights: [Int],
+  wanted: [Change],
+  percent: Percent,
+  limit: Total,
+  least: Weight = 0,
+) -> List<Int> {
+  step(weights, weights, wanted, percent, limit, least)
 }
 
 test "a step goes the given percentage of the way" {
@@ -23,12 +29,16 @@ test "a weight gives no more than it has" {
   expect first_step([3, 97], [-50, 50], 100, 100) == [0, 100]
 }
 
+test "a weight stops at the least weight, and one that's below it stays" {
+  expect first_step([13, 4, 83], [-9, -4, 13], 100, 100, least: 10) == [10, 4, 86]
+}
+
 test "nothing is gained unless another weight gives it up" {
   expect first_step([50, 50], [10, 0], 100, 100) == [50, 50]
 }
 
 test "what a weight has already gained in the round counts toward its limit" {
-  expect step([500, 300, 200], [500, 308, 192], [-200, 100, 0], 100, 10) == [498, 310, 192]
+  expect step([500, 300, 200], [500, 308, 192], [-200, 100, 0], 100, 10, 0) == [498, 310, 192]
 }
 
 test "freed weight goes where it's wanted, and the rest where there's room" {

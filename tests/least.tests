@@ -1,0 +1,88 @@
+// The least weight, in small fleets whose answers can be worked out by hand.
+import loadweights { Balancer, Settings, Table, Weight }
+import ../demo/simulation { Clients, Machine, World }
+import ./trio { Trio, abc, settings }
+
+// No round has run, and c has a background load of 0.9.
+fn hot_trio(
+  least_weight: Weight = 40,
+  clients: [Clients] = [Clients { name: "all", demand: 900.0, reaches: abc }],
+) -> Trio {
+  var world = World { machines: abc.map(name => Machine { name, cost: 0.001 }), clients }
+  world.machines[2].background = 0.9
+  Trio { world, balancer: world.balancer(Settings { ..settings, least_weight }) }
+}
+
+fn are_within(distance: Int, weights: [Int], expected: [Int]) -> Bool {
+  List.filled_by(expected.size, i => weights[i] - expected[i]).all(gap => gap.abs() <= distance)
+}
+
+expect settings.least_weight == 0
+
+expect [-1, 0, 0xffff_ffff, 0x1_0000_0000].map(number => Weight.of(number) is not none)
+  == [false, true, true, false]
+
+test "a hot server keeps the least weight, and nobody is named for it" {
+  (least, others) = each((40, 430), (0, 450))
+  var trio = hot_trio(least)
+  for _ in 0..99 { expect trio.run().tables[0].weight("c") >= least }
+  last = trio.run()
+  expect last.tables[0].weight("c") == least
+  expect are_within(5, last.tables[0].weights, [others, others, least])
+  expect last.overloaded.is_empty() and last.underloaded.is_empty()
+}
+
+test "a server that cools down rises from the least weight" {
+  var trio = hot_trio()
+  _ = trio.run(100)
+  trio.world.machines[2].background = 0.0
+  expect are_within(5, trio.run(100).tables[0].weights, [300, 300, 300])
+}
+
+test "another group makes up for the traffic that a least weight carries" {
+  (least, second) = each((40, [235, 665]), (0, [225, 675]))
+  clients = [
+    Clients { name: "first", demand: 450.0, reaches: ["a", "c"] },
+    Clients { name: "second", demand: 900.0, reaches: ["a", "b"] },
+  ]
+
+  var trio = hot_trio(least, clients)
+  tables = trio.run(100).tables
+  expect tables[0].weights == [900 - least, least] and are_within(3, tables[1].weights, second)
+}
+
+test "the names' figures suppose no least weight" {
+  var world = World {
+    machines: ["a", "b"].map(name => Machine { name, cost: 0.001 }),
+    clients: [
+      Clients { name: "free", demand: 450.0, reaches: ["a", "b"] },
+      Clients { name: "tied", demand: 900.0, reaches: ["b"] },
+    ],
+  }
+
+  var balancer = world.balancer(Settings { ..settings, least_weight: 40 })
+  round = world.run(edit balancer, 100)
+  expect round.tables[0].weights == [860, 40]
+  expect round.overloaded.map(named => named.server) == ["b"]
+  expect round.underloaded.map(named => named.server) == ["a"]
+  for (named, within_reach) in [(round.overloaded[0], 0.9), (round.underloaded[0], 0.45)] {
+    expect (named.within_reach - within_reach).abs() < 0.01
+    expect (named.with_full_reach - 0.675).abs() < 0.01
+  }
+}
+
+test "a least weight of an even share or more keeps the weights even" {
+  var trio = hot_trio(each(300, 301, 0xffff_ffff))
+  for _ in 0..100 { expect trio.run().tables[0].weights == [300, 300, 300] }
+}
+
+test "each group has its own even share, which is rounded down" {
+  clients = [
+    Clients { name: "wide", demand: 300.0, reaches: abc },
+    Clients { name: "narrow", demand: 300.0, reaches: ["a", "c"] },
+  ]
+
+  var trio = hot_trio(clients: clients)
+  trio.balancer = trio.world.balancer(Settings { ..settings, total: 1001, least_weight: 400 })
+  expect trio.run(50).tables.map(table => table.weights) == [[333, 335, 333], [601, 400]]
+}
