@@ -11,6 +11,7 @@ must terminate
 import ./src/bottlenecks
 import ./src/falls { Condition }
 import ./src/fleet
+import ./src/raises
 import ./src/reports { History, Load }
 import ./src/snapshot { Snapshot, count_among, inferred_sources, rate_changes, typical_cost }
 import ./src/weights { Change, adds_up, wide_sum }
@@ -416,8 +417,8 @@ pub fn Balancer.record(edit self, report: Report, now: Moment) fails ReportError
   }
 }
 
-// Runs one round, which takes weight from draining and failing servers, and then moves every
-// group's weights a damped step toward balance.
+// Runs one round, which takes weight from draining and failing servers, raises healthy ones to the
+// least weight, and then moves every group's weights a damped step toward balance.
 pub fn Balancer.rebalance(edit self, now: Moment) -> Round {
   claim result.tables == @tables and @tables.size == old @tables.size
   claim every at, table in @tables { (old self).allows_step((old @tables)[at], table, now) }
@@ -447,9 +448,9 @@ pub fn Balancer.rebalance(edit self, now: Moment) -> Round {
     @settings.total,
     @settings.least_weight,
   )
-  @tables = if @servers.any((server, _) => @is_withdrawn(server)) {
-    fallen = @after_falls(edit snapshot, healthy, now)
-    @after_step(fallen, snapshot, healthy, now)
+  @tables = if @servers.any((server, _) => @is_withdrawn(server)) or @has_low_weight() {
+    raised = @after_falls_and_raises(edit snapshot, healthy, now)
+    @after_step(raised, snapshot, healthy, now)
   } else {
     @after_step(@tables, snapshot, healthy, now)
   }
@@ -467,6 +468,13 @@ pub fn Balancer.rebalance(edit self, now: Moment) -> Round {
     drained: @drained_servers(),
     stuck: @tables.filter_map(table => if @is_stuck(table, now) { table.group } else { none }),
   }
+}
+
+fn Balancer.has_low_weight(self) -> Bool {
+  @tables.any(table => {
+    least = @least_in(table)
+    table.weights.any(weight => weight < least)
+  })
 }
 
 fn Balancer.drained_servers(self) -> List<Text> {
@@ -564,11 +572,12 @@ fn Balancer.condition(self, server: Str, now: Moment) -> Condition {
   if @is_stale(server, now) { :stale } else { :healthy }
 }
 
-spec fn Balancer.are_fallen(self, tables: [Table], now: Moment) -> Bool {
-  tables.size == @tables.size and every at, table in tables { @is_fallen(@tables[at], table, now) }
+spec fn Balancer.are_ready_to_step(self, tables: [Table], now: Moment) -> Bool {
+  tables.size == @tables.size
+    and every at, table in tables { @is_ready_to_step(@tables[at], table, now) }
 }
 
-spec fn Balancer.is_fallen(self, before: Table, after: Table, now: Moment) -> Bool {
+spec fn Balancer.is_ready_to_step(self, before: Table, after: Table, now: Moment) -> Bool {
   after.group == before.group
     and after.servers == before.servers
     and falls.is_outcome(
@@ -584,15 +593,15 @@ spec fn Balancer.are_healthy(self, servers: Map<Text, Load>, now: Moment) -> Boo
   every server: Text { servers.has(server) == @is_healthy(server, now) }
 }
 
-// Returns the tables that this round's falls leave, and moves the snapshot on to them.
-fn Balancer.after_falls(
+// Returns the tables that this round's falls and raises leave, and moves the snapshot on to them.
+fn Balancer.after_falls_and_raises(
   self,
   edit snapshot: Snapshot,
   healthy: Map<Text, Load>,
   now: Moment,
 ) -> List<Table> {
   proved require snapshot.is_of(healthy, @tables), @are_healthy(healthy, now)
-  claim snapshot.is_of(healthy, result) and @are_fallen(result, now)
+  claim snapshot.is_of(healthy, result) and @are_ready_to_step(result, now)
 
   (total, limit) = (@settings.total, @settings.step_limit)
   conditions = @tables.map(table => @conditions(table, now))
@@ -604,7 +613,9 @@ fn Balancer.after_falls(
   tables = List.filled_by(@tables.size, at => {
     table = @tables[at]
     wanted = for_each_server(table, gains[at], healthy)
-    Table { ..table, weights: falls.applied(table.weights, conditions[at], wanted, total, limit) }
+    fallen = falls.applied(table.weights, conditions[at], wanted, total, limit)
+    raised = raises.applied(table.weights, fallen, conditions[at], @least_in(table), total, limit)
+    Table { ..table, weights: raised }
   })
 
   incoming = List.filled_by(
@@ -615,24 +626,24 @@ fn Balancer.after_falls(
   tables
 }
 
-// Takes the damped step from the tables that the falls have left.
+// Takes the damped step from the tables that the falls and raises have left.
 fn Balancer.after_step(
   self,
-  fallen: [Table],
+  raised: [Table],
   snapshot: Snapshot,
   healthy: Map<Text, Load>,
   now: Moment,
 ) -> List<Table> {
-  proved require snapshot.is_of(healthy, fallen),
+  proved require snapshot.is_of(healthy, raised),
     @are_healthy(healthy, now),
-    @are_fallen(fallen, now)
+    @are_ready_to_step(raised, now)
   claim result.size == @tables.size
   claim every at, table in result {
     adds_up(table.weights, @settings.total) and @allows_step(@tables[at], table, now)
   }
 
   plan = snapshot.plan(@settings.step_percent, @settings.step_limit)
-  List.filled_by(fallen.size, at => @stepped(@tables[at], fallen[at], plan[at], healthy, now))
+  List.filled_by(raised.size, at => @stepped(@tables[at], raised[at], plan[at], healthy, now))
 }
 
 fn Balancer.fresh_servers(self, now: Moment) -> Map<Text, History> {
@@ -663,22 +674,22 @@ fn Balancer.healthy_loads(self, now: Moment) -> Map<Text, Load> {
 fn Balancer.stepped(
   self,
   before: Table,
-  fallen: Table,
+  raised: Table,
   changes: [Change],
   healthy: Map<Text, Load>,
   now: Moment,
 ) -> Table {
-  proved require adds_up(before.weights, @settings.total), @is_fallen(before, fallen, now)
-  proved require @are_healthy(healthy, now), changes.size == count_among(fallen.servers, healthy)
+  proved require adds_up(before.weights, @settings.total), @is_ready_to_step(before, raised, now)
+  proved require @are_healthy(healthy, now), changes.size == count_among(raised.servers, healthy)
   claim adds_up(result.weights, @settings.total) and @allows_step(before, result, now)
 
-  wanted = for_each_server(fallen, changes, healthy)
+  wanted = for_each_server(raised, changes, healthy)
   (percent, limit) = (@settings.step_percent, @settings.step_limit)
-  prove @advances_drains(before, fallen, now) by {
+  prove @advances_drains(before, raised, now) by {
     if @has_draining_weight(before) and any server in before.servers { @is_healthy(server, now) } {
       falls.drain_advances(
         before.weights,
-        fallen.weights,
+        raised.weights,
         @conditions(before, now),
         @settings.total,
         limit,
@@ -688,8 +699,8 @@ fn Balancer.stepped(
 
   least = @least_in(before)
   Table {
-    ..fallen,
-    weights: weights.step(before.weights, fallen.weights, wanted, percent, limit, least),
+    ..raised,
+    weights: weights.step(before.weights, raised.weights, wanted, percent, limit, least),
   }
 }
 

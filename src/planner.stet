@@ -90,7 +90,11 @@ fn solve(
 
       for i, edit vessel in vessels {
         gained = source.gained.get(i) else break
-        vessel.most = max(vessel.most - gained / damping, 0.0)
+        if gained < 0.0 {
+          vessel.least = max(vessel.least, min(-max_loss - gained / damping, 0.0))
+        } else {
+          vessel.most = max(vessel.most - gained / damping, 0.0)
+        }
       }
 
       level = find_level(vessels, freed[at])

@@ -194,8 +194,8 @@ pub fn Snapshot.place(
   shifts.map(row => round_together(row.map(shift => shift * F64(@total)), threshold: 0.0))
 }
 
-// Moves on to the tables that a round's falls have left. `incoming` has the weight that later
-// rounds will free in each.
+// Moves on to the tables that a round's falls and raises have left. `incoming` has the weight that
+// later rounds will free in each.
 pub fn Snapshot.advance(edit self, loads: Map<Text, Load>, tables: [Table], incoming: [i128]) {
   proved require @is_of(loads, tables), incoming.size == tables.size
   claim @is_of(loads, tables)

@@ -9,8 +9,8 @@ pub data Link { server: Size, share: F64 }
 pub data Source {
   demand: F64,
   links: List<Link>,
-  // The share that each link got from this round's falls, or empty if there were none. As a field
-  // of Link, this made every round a sixth slower.
+  // The share that each link got or gave in this round's falls and raises, or empty if there were
+  // none. As a field of Link, this made every round a sixth slower.
   gained: List<F64> = [],
   // The share that later falls will bring.
   incoming: F64 = 0.0,

@@ -69,9 +69,9 @@ pub fn step(
   proved require wanted.size == weights.size, adds_up(weights, weights.sum())
   proved require weights.sum() <= max_total
   proved require start.size == weights.size, are_weights(start)
-  proved require every i, weight in weights { weight - start[i] <= limit }
+  proved require every i, weight in weights { -limit <= weight - start[i] <= limit }
   claim result.size == weights.size and adds_up(result, weights.sum())
-  claim every i, weight in result { weights[i] - limit <= weight <= start[i] + limit }
+  claim every i, weight in result { start[i] - limit <= weight <= start[i] + limit }
   claim every i, weight in result { weight >= min(weights[i], least) }
   claim every i, weight in result {
     min(wanted[i], 0) <= weight - weights[i] <= max(wanted[i], 0)
@@ -88,7 +88,7 @@ pub fn step(
   )
   can_lose = List.filled_by(
     weights.size,
-    i => min(damped(-wanted[i], percent, limit), max(weights[i] - least, 0)),
+    i => min(damped(-wanted[i], percent, limit), max(weights[i] - max(least, start[i] - limit), 0)),
   )
   moved = Int(min(wide_sum(can_gain), wide_sum(can_lose)))
   add(subtract(weights, split(moved, can_lose)), split(moved, can_gain))
@@ -132,7 +132,7 @@ pub fn add(weights: [Int], gains: [Int]) -> List<Int> {
   List.filled_by(weights.size, i => weights[i] + gains[i])
 }
 
-fn subtract(weights: [Int], losses: [Int]) -> List<Int> {
+pub fn subtract(weights: [Int], losses: [Int]) -> List<Int> {
   proved require losses.size == weights.size, are_weights(weights), are_weights(losses)
   claim result.size == weights.size and result.sum() == weights.sum() - losses.sum()
   claim every i, weight in result { weight == weights[i] - losses[i] }

@@ -86,3 +86,78 @@ test "each group has its own even share, which is rounded down" {
   trio.balancer = trio.world.balancer(Settings { ..settings, total: 1001, least_weight: 400 })
   expect trio.run(50).tables.map(table => table.weights) == [[333, 335, 333], [601, 400]]
 }
+
+fn resumed(weights: [Int], least_weight: Weight = 40) -> Trio {
+  var trio = hot_trio(least_weight)
+  table = Table { group: "all", servers: abc, weights }
+  trio.balancer = Balancer.resume(abc, [table], trio.balancer.settings)
+  trio
+}
+
+test "resuming moves nothing, and the first round raises, with traffic or without" {
+  var trio = resumed([450, 450, 0])
+  trio.world.clients[0].demand = each(900.0, 0.0)
+  expect trio.balancer.tables[0].weights == [450, 450, 0]
+  expect trio.run().tables[0].weights == [430, 430, 40]
+}
+
+test "a server that joins starts at zero, and the next round raises it" {
+  var trio = hot_trio(clients: [Clients { name: "all", demand: 900.0, reaches: ["a", "b"] }])
+  c = trio.world.machines.remove(2)
+  trio.balancer = trio.world.balancer(trio.balancer.settings)
+  _ = trio.run(5)
+  trio.world.machines.push(c)
+  trio.keep(abc)
+  expect trio.balancer.tables[0].weights == [450, 450, 0]
+  expect trio.run().tables[0].weight("c") == 40
+}
+
+test "a raise goes by the whole step limit, however hot the server is" {
+  var trio = resumed([450, 450, 0], 120)
+  for expected in [50, 100, 120, 120] { expect trio.run().tables[0].weight("c") == expected }
+}
+
+test "a cool server goes on past the least weight in the same round" {
+  var trio = resumed([450, 450, 0])
+  trio.world.machines[2].background = 0.0
+  expect trio.run().tables[0].weight("c") == 50
+}
+
+test "a server isn't raised until it reports" {
+  var trio = resumed([450, 450, 0])
+  trio.world.machines[2].is_silent = true
+  expect trio.run(5).tables[0].weights == [450, 450, 0]
+  trio.world.machines[2].is_silent = false
+  expect trio.run().tables[0].weight("c") == 40
+}
+
+test "a raise takes nothing from a stale server, and waits for it if it has to" {
+  var trio = resumed([850, 50, 0])
+  trio.world.machines[0].is_silent = true
+  expect trio.run(5).tables[0].weights == [850, 40, 10]
+  trio.world.machines[0].is_silent = false
+  expect trio.run().tables[0].weights == [800, 60, 40]
+}
+
+test "a drain goes below the least weight, and a restored server is raised at once" {
+  var trio = resumed([430, 430, 40])
+  trio.balancer.drain("c")
+  for _ in 0..5 { expect trio.run().drained == ["c"] }
+  trio.balancer.restore("c")
+  expect trio.run().tables[0].weight("c") == 40
+}
+
+test "a failing server falls to its trickle, and is raised once it has recovered" {
+  var trio = resumed([430, 430, 40])
+  trio.world.machines[2].is_broken = true
+  expect trio.run(5).tables[0].weight("c") == 15
+  trio.world.machines[2].is_broken = false
+  for expected in [15, 15, 40] { expect trio.run().tables[0].weight("c") == expected }
+}
+
+test "the weight that a fall frees can be used for a raise in the same round" {
+  var trio = resumed([860, 40, 0])
+  trio.world.clients[0].demand = each(900.0, 0.0)
+  trio.balancer.drain("a")
+  expect trio.run().tables[0].weights == [810, 50, 40]
+}
