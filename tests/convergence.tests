@@ -1,12 +1,13 @@
 // Runs the balancer in a closed loop with simulated servers.
 import loadweights { Balancer, Report, Settings, Table, Total }
 import ../demo/simulation { Clients, Machine, World, random_world }
-import ./model { best_utilizations, largest_gap }
+import ./model { best_utilizations, largest_gap, with_least_weight }
 
 const settings = Settings { total: 10_000, step_limit: 500, stale_after: 60s }
 
 fn distance_from_best(world: World, balancer: Balancer) -> F64 {
-  largest_gap(world.utilizations(balancer.tables), best_utilizations(world))
+  movable = with_least_weight(world, balancer.settings.least_weight, balancer.settings.total)
+  largest_gap(world.utilizations(balancer.tables), best_utilizations(movable))
 }
 
 fn peak(world: World, balancer: Balancer) -> F64 {
@@ -212,5 +213,38 @@ test "many groups of very unequal size each settle on their coolest servers" {
     for used in table.servers.filter(server => table.weight(server) > 0) {
       expect table.servers.all(other => utilizations[used] < utilizations[other] + 0.02)
     }
+  }
+}
+
+fn all_on_first(table: Table) -> Table {
+  weights = List.filled_by(table.servers.size, at => if at == 0 { settings.total } else { 0 })
+  Table { ..table, weights }
+}
+
+test "random fleets reach the best balance that a least weight allows, and stay there" {
+  var world = random_world(u64(each(0..4)), 6, each(2, 12), each(2, 3, 6))
+  chosen = Settings { ..settings, least_weight: each(100, 1000, 2000) }
+  var balancer = world.balancer(chosen)
+  if each(false, true) {
+    balancer = Balancer.resume(world.server_names(), balancer.tables.map(all_on_first), chosen)
+  }
+
+  best = best_utilizations(with_least_weight(world, chosen.least_weight, chosen.total))
+  _ = world.run(edit balancer, 100)
+  for _ in 0..40 {
+    tables = world.run(edit balancer, 1).tables
+    expect largest_gap(world.utilizations(tables), best) < 0.002
+  }
+}
+
+test "the rest balance around a server that's held at the least weight, until it recovers" {
+  var world = random_world(u64(each(0..4)), 6, 4, each(3, 6))
+  var balancer = world.balancer(Settings { ..settings, least_weight: each(10, 1000) })
+  usual = copy world.machines[0]
+  upset = each(Machine { ..usual, background: 1.5 }, Machine { ..usual, cost: 1e4 * usual.cost })
+  for machine in [upset, usual] {
+    world.machines[0] = machine
+    _ = world.run(edit balancer, 60)
+    expect distance_from_best(world, balancer) < 0.002
   }
 }

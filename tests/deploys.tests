@@ -1,7 +1,7 @@
 // Takes servers out of simulated fleets and puts them back, and compares the balance with the best.
-import loadweights { Balancer, Settings, Table }
+import loadweights { Balancer, Settings, Table, Weight }
 import ../demo/simulation { Clients, World, random_world }
-import ./model { best_utilizations, common_level, largest_gap }
+import ./model { best_utilizations, common_level, largest_gap, with_least_weight }
 
 const settings = Settings { total: 10_000, step_limit: 500, stale_after: 60s }
 
@@ -22,8 +22,8 @@ fn World.without_first(self, count: Int, tables: [Table]) -> World {
 }
 
 // Traffic that rises and falls shows each cost, even where the weights can't move.
-fn World.measured_balancer(edit self) -> Balancer {
-  var balancer = @balancer(settings)
+fn World.measured_balancer(edit self, least_weight: Weight = 0) -> Balancer {
+  var balancer = @balancer(Settings { ..settings, least_weight })
   for round in 0..20 {
     for edit clients in @clients {
       clients.demand *= if round % 2 == 0 { 0.5 } else { 2.0 }
@@ -73,6 +73,24 @@ test "drains finish, the rest balance, and all balance again when the servers ar
   expect largest_gap(world.utilizations(tables), best_utilizations(world)) < 0.002
 }
 
+test "a drain finishes despite a least weight, and the rest balance as far as that allows" {
+  var world = random_world(u64(each(0..5)), 6, each(2, 8), 3)
+  least_weight = 1500
+  var balancer = world.balancer(Settings { ..settings, least_weight })
+  _ = world.run(edit balancer, 20)
+  world.take_out(edit balancer, 0, each(Exit.drained, Exit.drained_and_silent))
+
+  round = world.run(edit balancer, 80)
+  rest = with_least_weight(world.without_first(1, round.tables), least_weight, settings.total)
+  expect round.drained == ["s0"]
+  expect largest_gap(world.utilizations(round.tables)[1..], best_utilizations(rest)) < 0.002
+
+  world.put_back(edit balancer, 0)
+  tables = world.run(edit balancer, 80).tables
+  whole = with_least_weight(world, least_weight, settings.total)
+  expect largest_gap(world.utilizations(tables), best_utilizations(whole)) < 0.002
+}
+
 test "the healthy servers stay level throughout a drain, with noise or without" {
   var world = random_world(u64(each(0..10)), 6, each(1, 4), 6)
   var balancer = world.measured_balancer()
@@ -97,7 +115,8 @@ test "the first round of a fall names the servers that the model finds at its en
     clients.reaches = List.filled_by(3, i => "s{(2 * at + i) % 6}")
   }
 
-  var balancer = world.measured_balancer()
+  // A least weight makes no difference to the names.
+  var balancer = world.measured_balancer(each(0, 2000))
   world.take_out(edit balancer, 0, :drained)
   world.take_out(edit balancer, 1, each(Exit.drained, Exit.broken))
   first = world.run(edit balancer, 1)

@@ -53,11 +53,25 @@ fn Model.fallen(self, table: Table) -> Map<Text, Int> {
   weights
 }
 
+fn Model.check_least_weight(self, before: Table, after: Table) {
+  least = min(@settings.least_weight, @settings.total / before.servers.size)
+  var could_gain = false, could_give = false
+  for server in before.servers.filter(server => @is_healthy(server)) {
+    (earlier, weight) = (before.weight(server), after.weight(server))
+    if weight < earlier { expect weight >= least }
+    if weight < least and weight - earlier < @settings.step_limit { could_gain = true }
+    if weight > least and earlier - weight < @settings.step_limit { could_give = true }
+  }
+
+  expect not (could_gain and could_give)
+}
+
 fn Model.check(self, before: [Table], round: Round) {
   var stuck = List<Text>()
   for at, table in round.tables {
     expect table.weights.sum() == @settings.total
     for server, weight in @fallen(before[at]) { expect table.weight(server) == weight }
+    @check_least_weight(before[at], table)
     for i, weight in table.weights {
       expect weight >= 0 and (weight - before[at].weights[i]).abs() <= @settings.step_limit
     }
@@ -95,6 +109,7 @@ test "rounds follow the model, whatever is drained or reported" (seed: u64) {
     step_percent: pick(edit rng, [1, 30, 100]),
     stale_after: 10s,
     failure_limit: pick(edit rng, [0, 10, 100]),
+    least_weight: each(0, pick(edit rng, [1, 20, 1500, 1 << 29, 0xffff_ffff])),
   }
 
   var model = Model { settings }, balancer = Balancer(servers, random_groups(edit rng), settings)

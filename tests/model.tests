@@ -42,6 +42,20 @@ pub fn best_utilizations(world: World) -> List<F64> {
   best.values()
 }
 
+// The traffic that least weights carry can't be moved, so it's as good as background load.
+pub fn with_least_weight(take world: World, least_weight: Int, total: Int) -> World {
+  for edit group in world.clients {
+    rate = group.demand * F64(min(least_weight, total / group.reaches.size)) / F64(total)
+    for edit machine in world.machines {
+      if not group.reaches.has(machine.name) { continue }
+      machine.background += machine.cost * rate
+      group.demand -= rate
+    }
+  }
+
+  world
+}
+
 pub fn largest_gap(actual: [F64], expected: [F64]) -> F64 {
   var gap = 0.0
   for at, value in expected { gap = max(gap, (actual[at] - value).abs()) }
