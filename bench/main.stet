@@ -1,5 +1,5 @@
 // Times rounds on simulated fleets of several shapes.
-import loadweights { Settings }
+import loadweights { Balancer, Settings, Table }
 import ../demo/simulation { random_world }
 
 const rounds = 20
@@ -30,5 +30,22 @@ fn main() {
     drain_started = Clock.monotonic()
     _ = world.run(edit balancer, 1)
     Console.print("  {(Clock.monotonic() - drain_started).ms()} ms for a round that drains a tenth")
+
+    settings = Settings { ..balancer.settings, least_weight: 50 }
+    balancer = Balancer.resume(world.server_names(), round.tables.map(half_emptied), settings)
+    raise_started = Clock.monotonic()
+    _ = world.run(edit balancer, 1)
+    Console.print("  {(Clock.monotonic() - raise_started).ms()} ms for a round that raises half")
   }
+}
+
+// Every second server's weight goes to the one before it.
+fn half_emptied(table: Table) -> Table {
+  var weights = copy table.weights
+  for at in 1..weights.size by 2 {
+    weights[at - 1] += weights[at]
+    weights[at] = 0
+  }
+
+  Table { ..table, weights }
 }
