@@ -532,6 +532,7 @@ pub spec fn Balancer.allows_step(self, before: Table, after: Table, now: Moment)
     and every i, server in before.servers {
       -@settings.step_limit <= after.weights[i] - before.weights[i] <= @settings.step_limit
         and (@is_healthy(server, now) or after.weights[i] <= before.weights[i])
+        and (@is_withdrawn(server) or after.weights[i] >= min(before.weights[i], @least_in(before)))
         and if @is_stale(server, now) and not @is_withdrawn(server) {
           after.weights[i] == before.weights[i]
         }
@@ -541,6 +542,13 @@ pub spec fn Balancer.allows_step(self, before: Table, after: Table, now: Moment)
       after.weights,
       @conditions(before, now),
       @settings.total,
+      @settings.step_limit,
+    )
+    and raises.are_as_due(
+      before.weights,
+      after.weights,
+      @conditions(before, now),
+      @least_in(before),
       @settings.step_limit,
     )
     and @advances_drains(before, after, now)
@@ -580,10 +588,11 @@ spec fn Balancer.are_ready_to_step(self, tables: [Table], now: Moment) -> Bool {
 spec fn Balancer.is_ready_to_step(self, before: Table, after: Table, now: Moment) -> Bool {
   after.group == before.group
     and after.servers == before.servers
-    and falls.is_outcome(
+    and raises.is_outcome(
       before.weights,
       after.weights,
       @conditions(before, now),
+      @least_in(before),
       @settings.total,
       @settings.step_limit,
     )

@@ -76,6 +76,9 @@ pub fn Table.has_total(self, total: Total) -> Bool {
 
 // The least weight that counts in this group, which has to leave as much for each of its servers.
 pub fn least_in(table: Table, least_weight: Weight, total: Total) -> Weight {
+  claim result <= least_weight and result * table.servers.size <= total
+  claim result == least_weight or (result + 1) * table.servers.size > total
+
   if table.servers.is_empty() { return least_weight }
   min(least_weight, total / table.servers.size)
 }

@@ -82,6 +82,11 @@ pub fn step(
     result == weights
   }
 
+  // Nothing is gained unless something can be lost.
+  claim if every i, weight in weights { wanted[i] == 0 or weight <= max(least, start[i] - limit) } {
+    result == weights
+  }
+
   can_gain = List.filled_by(
     weights.size,
     i => min(damped(wanted[i], percent, limit), start[i] + limit - weights[i]),
