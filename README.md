@@ -53,8 +53,18 @@ fn main() {
 | `step_percent` | How much of the way to balance a round goes. The default is 30. Lower it for noisy reports, or if clients take several rounds to get their tables. |
 | `tolerance` | How far from balance limited reach has to keep a server for it to be named. The default is 0.02. |
 | `failure_limit` | The whole percentage of its requests that a server may fail, from 0 to 100. The default is 10, and with 100 no server is ever failing. |
+| `least_weight` | The weight that each group keeps on each healthy server that it reaches, from 0 to 2³² − 1. The default is 0. |
 
-`stet run demo/main.stet` shows a simulated fleet coming into balance. bench/main.stet times larger ones: a round took about 60 ms for 1,000 groups that each reach 50 servers, and about two seconds for 10,000 that each reach 100. A round with drains can take up to twice as long.
+`stet run demo/main.stet` shows a simulated fleet coming into balance. bench/main.stet times larger ones: a round took about 60 ms for 1,000 groups that each reach 50 servers, and about two seconds for 10,000 that each reach 100. A round with drains can take up to twice as long, and one that raises half of all the weights up to four times.
+
+## Keeping connections warm
+
+Balancing often takes a weight to zero, and clients then close the idle connections. Set `least_weight` to prevent that. In a group whose even share over all that it reaches is smaller, that share, rounded down, counts instead.
+
+- Balancing never takes a weight below it, however hot or slow the server is, so choose one that your slowest server can bear from every group. Other weights and other groups make up for that traffic.
+- A weight may start out below it, since `resume` and `set_fleet` take no notice of it. Once the server is healthy, rounds raise it as fast as the step limit allows, without damping, even if the group shows no traffic. That weight comes from the group's healthy servers that have more than the least.
+- A stale server neither gains nor gives. A draining server still falls to zero, and a failing one to its trickle.
+- **Naming is about reach alone, so its figures suppose no least weight.** A server isn't named because a least weight keeps it hot, and one that's named may not settle at exactly its `within_reach`.
 
 ## Taking servers out of service
 
@@ -94,6 +104,8 @@ These hold whatever the reports say.
 - No call adds weight to a draining or failing server.
 - In a round, a draining server falls toward zero, and a failing one toward its trickle unless the trouble is shared. Each falls as far as the step limit allows, unless every healthy server in the group gains the whole limit. Then draining servers go first, and ties go in the table's order.
 - A group that reaches a healthy server has less weight on draining servers after each round, until it has none.
+- A round never takes a weight below the least weight, or lowers one that's already below it, unless the server is draining or failing.
+- A round raises each healthy server that's below the least weight at least to it, or by the whole step limit, unless every healthy server in the group has given all that it can. If a group's servers are all healthy and some are below it, at least one of those rises.
 - A round lists exactly the servers that are failing or drained, and says of each group whether it's stuck. It names only healthy servers as overloaded or underloaded.
 - A server starts and stops failing exactly as described above, and a report that leaves it failing doesn't change its estimate.
 - `drain` and `restore` accept exactly the listed servers, and change nothing but whether that server is draining. Rounds change neither state, and reports don't change what's draining.
@@ -108,10 +120,12 @@ To prove in your own program that a call neither panics nor hangs, put `claim ne
 
 ## What's only tested
 
-No proof says anything about the floating-point results, so a round that moved nothing but the falls would meet every claim.
+No proof says anything about the floating-point results, so a round that moved nothing but the falls and raises would meet every claim.
 
 - That the weights move `step_percent` of the way toward balance, and settle. Simulated fleets are compared with a brute-force model of the best balance, also with noise, late or overlapping reports, a false report, a slowdown that ends and a change of reach. A settled weight can still flicker by one unit.
 - That the weight which falls free goes where balance needs it, that the healthy servers end up balanced, and that a restored or mended server regains its share. Placing that weight isn't damped, so noisy reports shake a fleet about twice as much while a fall lasts.
+- That the servers end up as even as reach and the least weight allow, and stay there, and that the names suppose no least weight. While other weights flicker, a hot server's can stop one unit above the least.
+- That a raise takes from the highest weights first, and gives to the lowest first.
 - That the right servers are named, against the same model, and that a round's lists are in the fleet's order.
 - That the estimates approach the true cost and background, and that each group's demand is inferred and carried from round to round.
 - That an estimate which `is_measured` has 0.6 to 1.5 times the true cost, and a background within 0.15 of the truth, after every round of the tests' simulations.
@@ -123,7 +137,7 @@ The ranges in `Settings`, and that a `Table` has one weight for each server, are
 
 - They suppose that utilization is linear in requests, and they need the request rate to vary. A steady, noisy fleet balances, but its costs may never be measured.
 - `is_measured` is a statistical judgment. In longer simulations with up to 3% noise, at most 6 in 1,000 measured costs were outside the range above. It can be wrong more often with more noise, or just after an overload. One false count of requests can leave it wrong for as long as the rate stays steady, and counts that vary without changing the load make it too low.
-- The names rest on the estimates, so they can change in the first rounds. Until a server's rate has varied, all of its load is put down to requests, and one that's busy with background load can be named. Look at `is_measured` before you act on a name.
+- The names rest on the estimates, so they can change in the first rounds. Until a server's rate has varied, all of its load is put down to requests, and one that's busy with background load can be named. Under steady load, that can last for as long as a least weight holds its weights still. Look at `is_measured` before you act on a name.
 - A server that's pegged at full utilization doesn't show how far over it is. It's supposed to have the fleet's mean cost, so a much slower one may not be named. The level that the others are compared with is then a guess too.
 - A group whose weight is all on stale servers shows no traffic. If they're drained, the first weight that's freed is shared evenly, and the names leave that group out until a report shows it.
 - A utilization has to be the mean over its report's period. A smoothed one, such as a load average, lags behind the weights, and can keep them swinging unless you lower `step_percent`.
