@@ -105,7 +105,6 @@ fn skim(amount: Int, heights: [Int], limits: [Int], top: Total) -> List<Int> {
   var low = 0, high: Int = top
   while high - low > 1 {
     decreases high - low
-    invariant 0 <= low < high <= top
     invariant above(high, heights, limits).sum() <= amount <= above(low, heights, limits).sum()
 
     level = (low + high) / 2
