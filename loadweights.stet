@@ -621,10 +621,7 @@ fn Balancer.after_falls_and_raises(
   gains = snapshot.place(freed, @settings.step_percent, limit)
   tables = List.filled_by(@tables.size, at => {
     table = @tables[at]
-    wanted = for_each_server(table, gains[at], healthy)
-    fallen = falls.applied(table.weights, conditions[at], wanted, total, limit)
-    raised = raises.applied(table.weights, fallen, conditions[at], @least_in(table), total, limit)
-    Table { ..table, weights: raised }
+    @fallen_and_raised(table, conditions[at], for_each_server(table, gains[at], healthy))
   })
 
   incoming = List.filled_by(
@@ -633,6 +630,30 @@ fn Balancer.after_falls_and_raises(
   )
   snapshot.advance(healthy, tables, incoming)
   tables
+}
+
+fn Balancer.fallen_and_raised(
+  self,
+  table: Table,
+  conditions: [Condition],
+  wanted: [Change],
+) -> Table {
+  proved require conditions.size == table.servers.size, wanted.size == table.servers.size
+  proved require adds_up(table.weights, @settings.total)
+  claim result.group == table.group and result.servers == table.servers
+  claim raises.is_outcome(
+    table.weights,
+    result.weights,
+    conditions,
+    @least_in(table),
+    @settings.total,
+    @settings.step_limit,
+  )
+
+  (total, limit) = (@settings.total, @settings.step_limit)
+  fallen = falls.applied(table.weights, conditions, wanted, total, limit)
+  raised = raises.applied(table.weights, fallen, conditions, @least_in(table), total, limit)
+  Table { ..table, weights: raised }
 }
 
 // Takes the damped step from the tables that the falls and raises have left.
