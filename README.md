@@ -63,7 +63,7 @@ Balancing often takes a weight to zero, and clients then close the idle connecti
 
 - Balancing never takes a weight below it, however hot or slow the server is, so choose one that your slowest server can bear from every group. Other weights and other groups make up for that traffic.
 - A weight may start out below it, since `resume` and `set_fleet` take no notice of it. Once the server is healthy, rounds raise it as fast as the step limit allows, without damping, even if the group shows no traffic. That weight comes from the group's healthy servers that have more than the least.
-- A stale server neither gains nor gives. A draining server still falls to zero, and a failing one to its trickle.
+- A stale server is neither raised nor made to give. A draining server still falls to zero, and a failing one to its trickle.
 - **Naming is about reach alone, so its figures suppose no least weight.** A server isn't named because a least weight keeps it hot, and one that's named may not settle at exactly its `within_reach`.
 
 ## Taking servers out of service
