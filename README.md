@@ -94,27 +94,37 @@ Count the failed requests in `requests` too. If your reports leave out `failed`,
 
 ## What's proved
 
-These hold whatever the reports say.
+These hold whatever the reports say. They don't say that the servers end up balanced, or that the names and estimates are right. That's only tested, and REVIEWS.md has cases where the names and estimates are wrong.
 
+**Every call**
 - No call panics, and every call ends. That doesn't cover running out of memory, or say how long a call takes, and it trusts the claims of Stet's standard library.
 - Each group's weights add up to exactly the total, and none is negative.
 - A group's table lists exactly the servers that it reaches, and any other server's weight is zero.
-- No weight moves more than the step limit in a round, and recording a report, draining or restoring moves none.
-- A round adds no weight to a server whose last report is stale, or that hasn't reported, and takes none unless it's draining or failing. It lists exactly those servers as `stale`.
-- No call adds weight to a draining or failing server.
-- In a round, a draining server falls toward zero, and a failing one toward its trickle unless the trouble is shared. Each falls as far as the step limit allows, unless every healthy server in the group gains the whole limit. Then draining servers go first, and ties go in the table's order.
+- No call adds weight to a draining or failing server. But `resume` forgets both states, as does removing the server, and it can then gain again.
+
+**Rounds**
+- No weight moves more than the step limit in a round. Recording a report, draining and restoring move none.
+- A server is stale if it has no fresh report, and a round lists exactly those as `stale`. It adds no weight to them, and takes none unless they're draining or failing.
+- A draining server falls toward zero, and a failing one toward a twentieth of an even share, unless the trouble is shared. Each falls as far as the step limit allows, unless every healthy server in the group gains the whole limit. Then draining servers go first, and ties go in the table's order.
 - A group that reaches a healthy server has less weight on draining servers after each round, until it has none.
-- A round never takes a weight below the least weight, or lowers one that's already below it, unless the server is draining or failing.
-- A round raises each healthy server that's below the least weight at least to it, or by the whole step limit, unless every healthy server in the group has given all that it can. If a group's servers are all healthy and some are below it, at least one of those rises.
 - A round lists exactly the servers that are failing or drained, and says of each group whether it's stuck. It names only healthy servers as overloaded or underloaded.
-- A server starts and stops failing exactly as described above, and a report that leaves it failing doesn't change its estimate.
-- `drain` and `restore` accept exactly the listed servers, and change nothing but whether that server is draining. Rounds change neither state, and reports don't change what's draining.
-- `Balancer` and `resume` accept a fleet exactly when no name is repeated, and each group reaches at least one server and only listed ones. For `resume`, each table's weights also have to keep the rule above on totals.
-- `set_fleet` refuses the same fleets, and refuses a good one only if a group reaches nothing but servers that it mustn't add weight to. It changes nothing if it fails.
-- `set_fleet` takes no weight from a server that its group still reaches.
+
+**The least weight,** or the group's even share, rounded down, if that's smaller
+- A round never takes a weight below it, or lowers one that's already below it, unless the server is draining or failing.
+- A round raises each healthy server that's below it, either all the way or by the whole step limit. It stops short only if no healthy server in the group can give more, because each has no more than the least weight or has lost the whole step limit.
+- If a group's servers are all healthy and some are below it, at least one of those rises in each round.
+
+**Reports and drains**
+- `record` accepts a report exactly when it's for a listed server, its numbers are in range, it isn't dated after `now`, and it's newer than the server's last one. It needn't be newer if the clock has been set back to before that one.
+- Reports start and stop a server's failing exactly as described above, and one that leaves it failing doesn't change its estimate.
+- `drain` and `restore` accept exactly the listed servers, and change nothing but whether that server is draining. Reports don't change what's draining, and rounds don't change what's draining or failing.
+
+**Starting, and changing the fleet**
+- `Balancer` and `resume` accept a fleet exactly when no name is repeated, and each group reaches at least one server and only listed ones. For `resume`, each table's weights also have to add up to the total, with none negative.
+- `set_fleet` refuses the same bad fleets. It refuses a good one only if a group reaches nothing but servers that it mustn't add weight to. It changes nothing if it fails.
+- `set_fleet` takes no weight from a server that its group still reaches. The step limit doesn't apply to what it adds.
 - `set_fleet` adds no weight to a server whose last report is stale. Nor does it to one that hasn't reported, unless that one is joining the fleet or the group has no fresh server.
-- `set_fleet` keeps the inferred demands of the groups that remain. For a server that remains, it keeps both states and all that's been learned, except that it may note one change in a fresh server's rate. That this is the traffic that it moved is only tested.
-- `record` accepts a report exactly when it's for a listed server, its numbers are in range, it isn't dated after `now`, and it's newer than the server's last one, unless that one is itself after `now`.
+- `set_fleet` keeps what's been learned about the groups and servers that remain, and which are draining or failing. It may only adjust the request rate that it expects of a fresh server. That the adjustment matches the traffic that it moved is only tested.
 
 To prove in your own program that a call neither panics nor hangs, put `claim never panics` and `claim terminates` on the function that makes it. A `must` line there isn't enough, since it doesn't use this package's claims. slow/importer.sh checks this. It takes minutes, so CI doesn't run it: run it after you prune or change the proofs.
 
