@@ -44,3 +44,51 @@ README.md or NOTES.md already names each of these. I tried them, and each could 
 - **Draining a stale server can feed a hot one.** From 900, 0, 0 with no least weight, the first round gave 25 each to an idle b and to c at 0.9. Later rounds mended it.
 - **One false count spoils an estimate under steady load.** 500 rounds after one doubled count, c's cost was still near zero, though not called measured.
 - **A smoothed utilization keeps weights swinging.** With c four times as slow and a five-minute average, its weight still ranged from 40 to 260 after 500 rounds, where 100 is right. With a one-minute average it settled.
+
+## 2027-01-08, at 0db4188 (second review)
+
+Three more bugs, one of them in the weights. The code hasn't changed since the review above, so I've carried on its numbering, and the cases have its settings and reports. None has a least weight unless it says so.
+
+I called the package from an importing program, on about 17,000 simulated fleets of 2 to 6 servers, against a model of my own. They had groups that pause, spikes past full load, gradual changes of cost, background and demand, lopsided `resume` tables, `step_percent` from 10 to 100, and late, rare or overlapping reports during drains, failures and joins. All but 36 settled within 0.02 of the best balance, plus two units of weight. Those 36 all had costs of 0.02 or more, so few requests, and my rounded counts didn't match their load. I don't count them, since a fleet with equally few requests and true counts balanced on average. I also tried random arrivals, periodic background jobs, rounded and nonlinear readings, and README.md's first example. A round took about a second for 100,000 servers, for 200,000 groups, and for a grid of 22,500.
+
+### Bug 3: a group that sends nothing has all its weight moved to one server
+
+**Input.** Group A sends 250 requests a second to a alone, B sends 300 to b, and C sends 350 to c. A batch group sends 1,200 to all three. After 100 rounds it has 337, 300, 263, and every server is at 0.70. It then sends nothing for 30 rounds, which is five minutes, and starts again.
+
+**Right answer.** It still has about 337, 300, 263, and the servers return to 0.70. NOTES.md says that "a group with no sign of traffic keeps its weights". The rates fall by exactly its shares as it stops, and no later move of its weights changes any count by even one request.
+
+**What it did.** It had 900, 0, 0 after 21 idle rounds. When it started again, a went to 1.45, and was above 1.0 for seven rounds.
+
+- It's the same with 1% noise in the rates and readings. With a least weight of 40 it ends at 820, 40, 40.
+- A batch group that has never sent a request also gets to 900, 0, 0, in 22 rounds.
+- Weights move even when one report rules out any traffic. One group sends 4,500 to nine servers, and an idle one reaches those and a tenth, which always reports no requests. Its weight there goes from 90 to 140 in the first round, and is 190 after 100.
+
+### Bug 4: after one pegged report, an overloaded server is no longer named
+
+**Input.** Group A sends 850 requests a second to a alone, and B sends 550 to b alone. Readings stop at 1.0 (`World.ceiling`). Run 100 rounds. For one period A sends 3,400, so a truly reports 34,000 requests and a utilization of 1.0. Then A is back at 850. Run 100 more rounds.
+
+**Right answer.** As before the spike, a is overloaded (0.85 within reach, 0.70 with full reach), and b is underloaded (0.55 and 0.70). a's cost is near 0.001, or isn't measured. See rules 8 and 9 in NOTES.md, which also says that a pegged server's cost "is learned again once it's below 90%". README.md allows for a wrong cost only "just after an overload", and the known gap above is about a server that's still pegged.
+
+**What it did.** Nobody is overloaded, and b's figure with full reach is 0.833. a has a cost of 0.000059, a seventeenth of the truth, and a background of 0.8 where there's none. `is_measured` stays true for about 3,000 rounds, or eight hours, and a still isn't named 20,000 rounds after that.
+
+- It's the same if both costs were measured exactly beforehand, or if the spike lasts 30 rounds.
+- With 1% noise in the readings, a was unnamed for all 5,000 rounds, in each of 20 runs. With 1% in the rates too, its name came back after about 120 rounds in the median run, and 460 in the worst.
+
+### Bug 5: a server that slows down gradually keeps its old cost, as measured
+
+**Input.** One group sends 900 requests a second to a, b and c, which have no background load. Run 20 rounds, 20 at half the traffic, and 20 at 900 again, which measures every cost. Then add 0.00001 to c's cost before each of 200 rounds, as a leak might, and run 100 more.
+
+**Right answer.** `estimate("c")` has a cost near 0.003 and no background, or else isn't measured (rule 9). These reports could also come from a rising background, so "not measured" would do. README.md's exceptions don't include a cost that changes. Unlike bug 2, this needs no drain or deploy.
+
+**What it did.** It gives a cost of 0.001 and a background of 0.257, and `is_measured` stays true for 2,752 more rounds. With 1% noise in the rates and readings, a similar run stayed wrong and measured for 759. The weights do balance.
+
+### More gaps, for the owner to decide
+
+Each follows from a rule in SPEC.md, README.md or NOTES.md, and could hurt a user. One group sends 900 a second to a, b and c, unless a line says otherwise.
+
+- **A quiet spell can put all the weight on the slowest server.** a and b have a background of 0.05, and c has none but four times the cost. Thirty rounds at 9 requests a second took 394, 395, 111 to 0, 0, 900. When the traffic came back, c went to 3.6, and was above 1.0 for 13 rounds.
+- **Replacing a server in one `set_fleet` swamps the one that stays.** The fleet is a and a four times slower b, at 720 and 180. Swapping a for an equal d gave b all 900 and d none. b went to 3.6, and was above 1.0 for 14 rounds.
+- **One silent server lets a failing one keep its traffic.** With a stale and c failing every request, the trouble counts as shared. c still had 300 after 1,000 rounds, though b was at 0.3.
+- **A drain can overload the rest.** At 2,400 a second, draining c left a and b at 1.2, and neither was named.
+- **Setting the clock back can feed a dead server.** c, at a quarter of the cost, reported once and was then silent for an hour. When the clock went back an hour, that report was fresh again, and c rose from 495 to 565.
+- **Slow clients keep weights swinging.** With c four times as slow, and tables that take five rounds to arrive, its weight still ranged from 14 to 195 after 500 rounds, where 100 is right. With a `step_percent` of 10 it stayed within 5.
