@@ -1,8 +1,7 @@
 # Notes
 
 ## Open questions
-- **Should a failing server keep the least weight, if that's more than its trickle?** Here it falls to its trickle as before, since a fall isn't balancing. The alternative keeps more of its connections warm, and fails more requests.
-- **Should a stale server give up weight to raise another to the least weight?** Here it keeps what it has, as does a failing one whose trouble is shared, so the raise waits if no healthy server has weight to spare. The alternative lets an outage of the reporting move traffic.
+None.
 
 ## Rules that must always hold
 1. Each group's weights are whole numbers, none negative, that add up to exactly the chosen total.
@@ -19,8 +18,8 @@
 
 ## The least weight
 - It's a whole number from 0 to 2³² − 1, and 0 by default. In a group whose even share over all that it reaches is smaller, that share, rounded down, counts instead.
-- Rounds raise a healthy server's weight to it as fast as the step limit allows, without damping, even if the group shows no traffic. Rules 4 to 6 outrank it: no other server is raised, and a drain still ends at zero.
-- Raises follow a round's falls, and take from the healthy servers that then have more than the least weight, highest weights first. If those can't give enough, the lowest weights are raised first.
+- Rounds raise a healthy server's weight to it as fast as the step limit allows, without damping, even if the group shows no traffic. Rules 4 to 6 outrank it: no other server is raised, a drain still ends at zero, and a failing server still falls to its trickle.
+- Raises follow a round's falls, and take from the healthy servers that then have more than the least weight, highest weights first. A stale server gives nothing. If those can't give enough, the lowest weights are raised first.
 - Balancing allows for the traffic that least weights carry. The names and their figures suppose no least weight.
 - Starting, `resume` and `set_fleet` take no notice of it, so they may leave a weight below it.
 
