@@ -12,7 +12,7 @@ None.
 6. Under steady load, a drain finishes wherever a group keeps a healthy server, which is one that's fresh, and neither draining nor failing.
 7. Under steady load, the healthy servers end up as evenly utilized as reach and the least weight allow, and stay there.
 8. The servers that are named are the healthy ones that limited reach keeps out of balance.
-9. An estimate that's called measured is near the truth, as far as noise allows.
+9. An estimate that's called measured is near the truth, as far as noise allows. A cost that the reports go on contradicting isn't called measured, and doesn't keep a server idle.
 10. No call panics or hangs, whatever is reported.
 11. Balancing never takes a weight below the least weight, or lowers one that's already below it.
 
@@ -49,7 +49,7 @@ None.
 - Names have to be unique. A group has to reach at least one server, and only listed ones. A server that no group reaches is allowed.
 - With no least weight, balancing can take a weight to zero, and raise it again. A group with no sign of traffic keeps its weights, apart from raises to the least weight, and falls, which its healthy servers share evenly.
 - A server is named by comparing where it would settle with and without the limits on reach. So one that's busy only with background load isn't named, and in a split fleet both sides are.
-- A cost is measured once it's known to about a quarter. The balancer's own small moves don't count toward that, and it lapses after some 3,000 reports at a steady rate, or while requests add no more than 0.002 to the utilization.
+- A cost is measured once it's known to about a quarter. The balancer's own small moves don't count toward that, and it lapses after some 3,000 reports at a steady rate, while requests add no more than 0.002 to the utilization, or after 16 reports in a row with no requests.
 - A server at 95% or more whose cost isn't measured may be pegged. It's named as if its requests had at least the fleet's mean cost, or caused all of its load if that's less. If they seemed free, its cost is learned again once it's below 90%.
 - A server that has handled no requests is supposed to have the fleet's mean cost per request.
 - `set_fleet` gives freed weight to the group's other servers in proportion to their weights, or evenly if those are all zero, as in a new group. So a server that joins a group normally starts at zero.

@@ -132,7 +132,7 @@ To prove in your own program that a call neither panics nor hangs, put `claim ne
 
 No proof says anything about the floating-point results, so a round that moved nothing but the falls and raises would meet every claim.
 
-- That the weights move `step_percent` of the way toward balance, and settle. Simulated fleets are compared with a brute-force model of the best balance, also with noise, late or overlapping reports, a false report, a slowdown that ends and a change of reach. A settled weight can still flicker by one unit.
+- That the weights move `step_percent` of the way toward balance, and settle. Simulated fleets are compared with a brute-force model of the best balance, also with noise, late or overlapping reports, a false report, a slowdown that ends and a change of reach. A server that was too slow for any weight regains its share once it recovers, with noisy readings or without. A settled weight can still flicker by one unit.
 - That the weight which falls free goes where balance needs it, that the healthy servers end up balanced, and that a restored or mended server regains its share. Placing that weight isn't damped, so noisy reports shake a fleet about twice as much while a fall lasts.
 - That the servers end up as even as reach and the least weight allow, and stay there, and that the names suppose no least weight. While other weights flicker, a hot server's can stop one unit above the least.
 - That a raise takes from the highest weights first, and gives to the lowest first.

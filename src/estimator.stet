@@ -52,7 +52,11 @@ const relieved = 0.9
 const steep_reports_to_doubt = 16
 const steep_reports_canceled = 3
 
+// A server is idle after this many reports in a row without requests, however busy it was before.
+const empty_reports_to_idle = 16
+
 type SteepCount = Int where 0 <= it < steep_reports_to_doubt
+type EmptyCount = Int where 0 <= it <= empty_reports_to_idle
 
 pub type Estimator {
   // This is none until the server has handled a request.
@@ -71,6 +75,7 @@ pub type Estimator {
   steered_rate: F64 = 0.0,
   was_pegged: Bool = false,
   steep_reports: SteepCount = 0,
+  empty_reports: EmptyCount = 0,
 }
 
 pub fn Estimator.new(rate: F64, utilization: F64) -> Estimator {
@@ -136,6 +141,21 @@ pub fn Estimator.observe(edit self, rate: F64, utilization: F64) {
       @watch_for_underestimate(is_steep, highest_cost(rate, utilization))
     }
   }
+
+  @watch_for_idleness(rate, utilization)
+}
+
+// A very slow server's readings are huge, and so is their noise. The anchor would take hundreds of
+// reports to forget them, and that much noise would explain away a report that shows a recovery.
+fn Estimator.watch_for_idleness(edit self, rate: F64, utilization: F64) {
+  @empty_reports = if rate > 0.0 { 0 } else { min(@empty_reports + 1, empty_reports_to_idle) }
+  if @empty_reports < empty_reports_to_idle or @is_idle() { return }
+
+  @anchor_rate = 0.0
+  @anchor_utilization = utilization
+  @steered_rate = 0.0
+  @noise_variance = min(@noise_variance, square(initial_noise))
+  @anchor_variance = @noise_variance
 }
 
 // What a pegged server showed isn't its cost, and a gradual relief brings no surprise to say so.
