@@ -136,7 +136,7 @@ No proof says anything about the floating-point results, so a round that moved n
 - That the weight which falls free goes where balance needs it, that the healthy servers end up balanced, and that a restored or mended server regains its share. Placing that weight isn't damped, so noisy reports shake a fleet about twice as much while a fall lasts.
 - That the servers end up as even as reach and the least weight allow, and stay there, and that the names suppose no least weight. While other weights flicker, a hot server's can stop one unit above the least.
 - That a raise takes from the highest weights first, and gives to the lowest first.
-- That the right servers are named, against the same model, and that a round's lists are in the fleet's order.
+- That the right servers are named, against the same model, also after a spike, and that a round's lists are in the fleet's order.
 - That the estimates approach the true cost and background, and that each group's demand is inferred and carried from round to round.
 - That an estimate which `is_measured` has 0.6 to 1.5 times the true cost, and a background within 0.15 of the truth, after every round of the tests' simulations.
 - That the estimates stay finite under extreme reports. Each round also checks every group's plan, and one that isn't finite moves nothing.
@@ -148,6 +148,6 @@ The ranges in `Settings`, and that a `Table` has one weight for each server, are
 - They suppose that utilization is linear in requests, and they need the request rate to vary. A steady, noisy fleet balances, but its costs may never be measured.
 - `is_measured` is a statistical judgment. In longer simulations with up to 3% noise, at most 6 in 1,000 measured costs were outside the range above. It can be wrong more often with more noise, or just after an overload. One false count of requests can leave it wrong for as long as the rate stays steady, and counts that vary without changing the load make it too low.
 - The names rest on the estimates, so they can change in the first rounds. Until a server's rate has varied, all of its load is put down to requests, and one that's busy with background load can be named. Under steady load, that can last for as long as a least weight holds its weights still. Look at `is_measured` before you act on a name.
-- A server that's pegged at full utilization doesn't show how far over it is. It's supposed to have the fleet's mean cost, so a much slower one may not be named. The level that the others are compared with is then a guess too.
+- A server that's pegged at full utilization doesn't show how far over it is. It's supposed to have the fleet's mean cost, so a much slower one may not be named. The level that the others are compared with is then a guess too. Its cost isn't measured while it's pegged, and those readings are forgotten afterward. But a server that lingers within noise of its maximum, or creeps up to a maximum other than 1, can be left with a cost that's too low.
 - A group whose weight is all on stale servers shows no traffic. If they're drained, the first weight that's freed is shared evenly, and the names leave that group out until a report shows it.
 - A utilization has to be the mean over its report's period. A smoothed one, such as a load average, lags behind the weights, and can keep them swinging unless you lower `step_percent`.

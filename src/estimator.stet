@@ -41,6 +41,9 @@ const least_request_share = 1e-6
 // A server that's this busy may be pegged at its maximum, where extra requests seem to be free.
 pub const nearly_full = 0.95
 
+// A reading above this comes from a meter that doesn't stop at full utilization.
+const beyond_full = 1.05
+
 // Requests seem free if they explain less than this share of the utilization.
 pub const pegged_request_share = 0.05
 
@@ -73,7 +76,9 @@ pub type Estimator {
   confidence: F64 = first_confidence,
   // How far the balancer's own moves have taken the rate from the anchor's.
   steered_rate: F64 = 0.0,
-  was_pegged: Bool = false,
+  // Whether the last reading had stopped at its maximum.
+  pub readonly is_pegged: Bool = false,
+  seemed_free: Bool = false,
   steep_reports: SteepCount = 0,
   empty_reports: EmptyCount = 0,
 }
@@ -158,12 +163,29 @@ fn Estimator.watch_for_idleness(edit self, rate: F64, utilization: F64) {
   @anchor_variance = @noise_variance
 }
 
-// What a pegged server showed isn't its cost, and a gradual relief brings no surprise to say so.
+// Whether a reading seems to have stopped at its maximum, going by the line from before any did.
+pub fn seems_pegged(unpegged: Estimator?, rate: F64, utilization: F64) -> Bool {
+  if not (nearly_full <= utilization <= beyond_full) { return false }
+  line = unpegged else return is_full(utilization)
+
+  shortfall = line.utilization_at(rate) - utilization
+  if is_full(utilization) { return shortfall.abs() > resolution }
+
+  // If the server is always nearly full, it's likelier that its requests are cheap.
+  shortfall > surprise * line.noise_variance.sqrt() and line.anchor_utilization < nearly_full
+}
+
+pub fn is_full(utilization: F64) -> Bool { 1.0 - resolution <= utilization <= 1.0 }
+
+pub fn Estimator.mark_pegged(edit self) { @is_pegged = true }
+
+// A server can be pegged without seeming so, if its readings stop at an unusual maximum. What it
+// showed then isn't its cost, and a gradual relief brings no surprise to say so.
 fn Estimator.watch_for_relief(edit self, cost: F64, highest: F64) {
   if @anchor_utilization >= nearly_full and cost < pegged_request_share * highest {
-    @was_pegged = true
-  } else if @was_pegged and @anchor_utilization < relieved {
-    @was_pegged = false
+    @seemed_free = true
+  } else if @seemed_free and @anchor_utilization < relieved {
+    @seemed_free = false
     @cost_variance = guess_variance(highest)
   }
 }
@@ -248,7 +270,7 @@ pub fn Estimator.is_idle(self) -> Bool {
 
 // Whether the rate has varied enough for the cost to be more than a guess.
 pub fn Estimator.is_cost_measured(self) -> Bool {
-  if @is_idle() { return false }
+  if @is_idle() or @is_pegged { return false }
   @cost is some(cost) and square(@confidence) * @cost_variance < square(cost / 4.0)
 }
 

@@ -1,5 +1,5 @@
 // Load reports, and what's remembered about a server that has sent some.
-import ./estimator { Estimator, pegged_request_share }
+import ./estimator { Estimator, is_full, pegged_request_share, seems_pegged }
 
 // This is far beyond any real reading, and keeps the estimator's squares finite.
 const max_utilization = 1e6
@@ -99,6 +99,8 @@ pub type History {
   pub readonly probation: Probation,
   // This is none if the server has been failing since its first report.
   estimator: Estimator?,
+  // The estimator as of the last reading that wasn't pegged.
+  unpegged: Estimator? = none,
   // The last reported rate, plus the moves that the report doesn't show. Without those, every round
   // until a report showed them would correct the same imbalance again.
   pub readonly rate: F64,
@@ -114,7 +116,8 @@ pub fn History.new(first: Report, limit: FailureLimit) -> History {
   rate = first.rate()
   probation = first.probation_after(0, limit)
   estimator = if probation > 0 { none } else { Estimator(rate, first.utilization) }
-  History { reported_at: first.ended_at, probation, estimator, rate }
+  unpegged = if is_full(first.utilization) { none } else { estimator }
+  History { reported_at: first.ended_at, probation, estimator, unpegged, rate }
 }
 
 pub fn History.is_failing(self) -> Bool { @probation > 0 }
@@ -137,15 +140,29 @@ pub fn History.add(edit self, report: Report, limit: FailureLimit, now: Moment) 
   @probation = report.probation_after(@probation, limit)
   if @probation > 0 { return }
 
-  // The estimator judges the report by just the moves that it shows.
-  if edit @estimator is some(estimator) {
-    estimator.steer(-unseen)
-    estimator.observe(report.rate(), report.utilization)
-  } else {
-    @estimator = Estimator(report.rate(), report.utilization)
+  // Pegged readings say that a server is full, and nothing of what requests cost. So they only
+  // count while they last, and the first report after them goes on from the line that came before.
+  is_pegged = seems_pegged(@unpegged, report.rate(), report.utilization)
+  var estimator = report.teach(if is_pegged { @estimator } else { @unpegged }, unseen)
+  if is_pegged {
+    estimator.mark_pegged()
+  } else if not is_full(report.utilization) {
+    @unpegged = estimator
   }
 
-  if edit @estimator is some(estimator) { estimator.steer(unseen) }
+  @estimator = estimator
+}
+
+// The estimator judges the report by just the moves that it shows.
+fn Report.teach(self, known: Estimator?, unseen: F64) -> Estimator {
+  var estimator = known else Estimator(@rate(), @utilization)
+  if known is not none {
+    estimator.steer(-unseen)
+    estimator.observe(@rate(), @utilization)
+  }
+
+  estimator.steer(unseen)
+  estimator
 }
 
 // The change comes from inferred demands, so it may take away more than the server had.
@@ -156,20 +173,32 @@ pub fn History.anticipate(edit self, rate_change: F64, now: Moment) {
   if rate == @rate { return }
   @moves.push(Move { made_at: now, rate_change: rate - @rate })
   if edit @estimator is some(estimator) { estimator.steer(rate - @rate) }
+  if edit @unpegged is some(estimator) { estimator.steer(rate - @rate) }
   @rate = rate
 }
 
 // All is as it was, but for one more move and its effect on the rate.
 pub spec fn History.differs_only_in_traffic(self, before: History) -> Bool {
   identical(self, before)
-    or (identical(self, History { ..before, rate: @rate, moves: @moves, estimator: @estimator })
+    or (identical(self, History {
+      ..before,
+      rate: @rate,
+      moves: @moves,
+      estimator: @estimator,
+      unpegged: @unpegged,
+    })
       and @moves.size == before.moves.size + 1
       and identical(@moves[..before.moves.size], before.moves[..])
-      and match (@estimator, before.estimator) {
-        (some(steered), some(earlier)) => steered.differs_only_in_steering(earlier)
-        (none, none) => true
-        else => false
-      })
+      and is_only_steered(@estimator, before.estimator)
+      and is_only_steered(@unpegged, before.unpegged))
+}
+
+spec fn is_only_steered(after: Estimator?, before: Estimator?) -> Bool {
+  match (after, before) {
+    (some(steered), some(earlier)) => steered.differs_only_in_steering(earlier)
+    (none, none) => true
+    else => false
+  }
 }
 
 // What a round needs to know of a server to balance it.
