@@ -1,0 +1,53 @@
+// Costs that change after they've been measured.
+import loadweights { Balancer, Settings, Total }
+import ../demo/simulation { World }
+import ./model { is_sound }
+import ./trio { abc, equal_world, settings }
+
+fn is_measured(balancer: Balancer, server: Str) -> Bool {
+  balancer.estimate(server)?.is_measured == true
+}
+
+// Halves the traffic for 20 rounds, and brings it back for 20.
+fn World.run_dip(edit self, edit balancer: Balancer) {
+  for factor in [0.5, 2.0] {
+    for edit clients in @clients { clients.demand *= factor }
+    _ = @run(edit balancer, 20)
+  }
+}
+
+test "a deploy doesn't leave the old cost measured" {
+  (step_limit, cost) = each((Total(20), 0.00025), (Total(50), 0.0005), (Total(10), 0.002))
+  var world = equal_world(abc, [(300.0, abc)])
+  for edit machine in world.machines { machine.background = 0.2 }
+  var balancer = world.balancer(Settings { ..settings, step_limit })
+  _ = world.run(edit balancer, 5)
+  balancer.drain("c")
+  _ = world.run(edit balancer, 40)
+  world.machines[2].cost = cost
+  balancer.restore("c")
+  _ = world.run(edit balancer, 99)
+  for _ in 0..=1000 {
+    _ = world.run(edit balancer, 1)
+    expect is_sound(balancer, world.machines[2])
+  }
+}
+
+test "nor does a gradual slowdown, and changes in traffic measure the new one" {
+  var world = equal_world(abc, [(900.0, abc)])
+  var balancer = world.balancer(settings)
+  _ = world.run(edit balancer, 20)
+  world.run_dip(edit balancer)
+  expect abc.all(server => is_measured(balancer, server))
+  for _ in 0..200 {
+    world.machines[2].cost += 0.00001
+    _ = world.run(edit balancer, 1)
+  }
+
+  _ = world.run(edit balancer, 100)
+  expect world.machines.all(machine => is_sound(balancer, machine))
+  expect is_measured(balancer, "a") and is_measured(balancer, "b")
+
+  for _ in 0..2 { world.run_dip(edit balancer) }
+  expect is_measured(balancer, "c") and is_sound(balancer, world.machines[2])
+}
