@@ -1,6 +1,6 @@
 // Costs that change after they've been measured.
 import loadweights { Balancer, Settings, Total }
-import ../demo/simulation { World }
+import ../demo/simulation { World, random_world }
 import ./model { is_sound }
 import ./trio { abc, equal_world, settings }
 
@@ -50,4 +50,56 @@ test "nor does a gradual slowdown, and changes in traffic measure the new one" {
 
   for _ in 0..2 { world.run_dip(edit balancer) }
   expect is_measured(balancer, "c") and is_sound(balancer, world.machines[2])
+}
+
+type Change = sudden | while_drained | while_silent | gradual
+
+test "however a cost changes, the estimate ends up near the truth or not measured" {
+  var world = random_world(u64(each(0..30)), 4, 1, 4)
+  world.clients[0].demand = 2000.0
+  var balancer = world.balancer(Settings { ..settings, step_limit: world.rng.between(4, 60) })
+  _ = world.run(edit balancer, 60)
+  world.run_dip(edit balancer)
+  expect is_measured(balancer, "s0")
+
+  factor = (2.0 + 6.0 * world.rng.float()).powi(if world.rng.chance(0.5) { 1 } else { -1 })
+  change = each(Change.all)
+  if change is :while_drained { balancer.drain("s0") }
+  world.machines[0].is_silent = change is :while_silent
+  for _ in 0..150 {
+    if change is :gradual { world.machines[0].cost *= factor.pow(1.0 / 150.0) }
+    _ = world.run(edit balancer, 1)
+  }
+
+  if change is not :gradual { world.machines[0].cost *= factor }
+  balancer.restore("s0")
+  world.machines[0].is_silent = false
+  _ = world.run(edit balancer, 100)
+  for _ in 0..50 {
+    _ = world.run(edit balancer, 1)
+    expect world.machines.all(machine => is_sound(balancer, machine))
+  }
+}
+
+test "a cost is measured until the background has moved by 0.1 since traffic confirmed it" {
+  var world = equal_world(["a"], [(300.0, ["a"])])
+  world.machines[0].background = 0.3
+  var balancer = world.balancer(settings)
+  _ = world.run(edit balancer, 20)
+
+  // A faster creep can also look like a cost that's too low, which is doubted sooner.
+  creep = each(0.0001, -0.0001)
+  for rounds in [950, 950, 1050] {
+    world.run_dip(edit balancer)
+    for _ in 0..rounds {
+      world.machines[0].background += creep
+      _ = world.run(edit balancer, 1)
+    }
+
+    _ = world.run(edit balancer, 20)
+    expect is_measured(balancer, "a") == (rounds < 1000)
+  }
+
+  world.run_dip(edit balancer)
+  expect is_measured(balancer, "a") and is_sound(balancer, world.machines[0])
 }

@@ -25,7 +25,7 @@ test "a server that was 10,000 times slower gets its share back, though readings
   expect is_sound(balancer, world.machines[2])
 }
 
-test "no slowdown leaves a server short of work" {
+test "no slowdown leaves a server short of work, or its old cost measured" {
   var world = random_world(u64(each(0..100)), 4, 1, 4)
   world.noise = pick(edit world.rng, [0.0, 0.003, 0.01])
   world.is_steady = world.rng.chance(0.5)
@@ -40,4 +40,5 @@ test "no slowdown leaves a server short of work" {
   }
 
   expect largest_gap(world.utilizations(balancer.tables), best_utilizations(world)) < 0.05
+  expect is_sound(balancer, world.machines[0])
 }
