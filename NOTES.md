@@ -50,6 +50,7 @@ None.
 - With no least weight, balancing can take a weight to zero, and raise it again. A group with no sign of traffic keeps its weights, apart from raises to the least weight, and falls, which its healthy servers share evenly.
 - A server is named by comparing where it would settle with and without the limits on reach. So one that's busy only with background load isn't named, and in a split fleet both sides are.
 - A cost is measured once it's known to about a quarter. The balancer's own small moves don't count toward that, and it lapses after some 3,000 reports at a steady rate, while requests add no more than 0.002 to the utilization, or after 16 reports in a row with no requests.
+- A cost also stops being measured if a change of rate shows it to be out by over a quarter, or if the estimated background has moved by more than 0.1 since a change in traffic last confirmed it. Later changes of rate measure it again.
 - A reading counts as pegged if it's 1.0 where the estimate gives something else, or if it's from 0.95 to 1.05, clearly less than the estimate gives, and the server was below 0.95 before. The cost isn't measured while such readings last, and they're forgotten afterward.
 - A server at 95% or more whose cost isn't measured may be pegged. It's named as if its requests had at least the fleet's mean cost, or caused all of its load if that's less. If they seemed free, its cost is learned again once it's below 90%.
 - A server that has handled no requests is supposed to have the fleet's mean cost per request.

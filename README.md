@@ -138,7 +138,7 @@ No proof says anything about the floating-point results, so a round that moved n
 - That a raise takes from the highest weights first, and gives to the lowest first.
 - That the right servers are named, against the same model, also after a spike, and that a round's lists are in the fleet's order.
 - That the estimates approach the true cost and background, and that each group's demand is inferred and carried from round to round.
-- That an estimate which `is_measured` has 0.6 to 1.5 times the true cost, and a background within 0.15 of the truth, after every round of the tests' simulations.
+- That an estimate which `is_measured` has 0.6 to 1.5 times the true cost, and a background within 0.15 of the truth, after every round of the tests' steady simulations, and once a fleet has settled after a cost has changed.
 - That the estimates stay finite under extreme reports. Each round also checks every group's plan, and one that isn't finite moves nothing.
 
 The ranges in `Settings`, and that a `Table` has one weight for each server, are checked at run time where you build the value, unless the compiler can prove them there. A value that breaks them panics in your code.
@@ -147,6 +147,7 @@ The ranges in `Settings`, and that a `Table` has one weight for each server, are
 
 - They suppose that utilization is linear in requests, and they need the request rate to vary. A steady, noisy fleet balances, but its costs may never be measured.
 - `is_measured` is a statistical judgment. In longer simulations with up to 3% noise, at most 6 in 1,000 measured costs were outside the range above. It can be wrong more often with more noise, or just after an overload. One false count of requests can leave it wrong for as long as the rate stays steady, and counts that vary without changing the load make it too low.
+- A cost can change, as in a deploy. It stops being measured once a change of rate shows it to be out by over a quarter. Under steady traffic, reports can't tell a creeping cost from a creeping background load, so a cost also stops being measured once the estimated background has moved by more than 0.1 since a change in traffic last confirmed the cost. **A smaller creep can go unnoticed,** and on a lightly loaded server that can be several times the cost.
 - The names rest on the estimates, so they can change in the first rounds. Until a server's rate has varied, all of its load is put down to requests, and one that's busy with background load can be named. Under steady load, that can last for as long as a least weight holds its weights still. Look at `is_measured` before you act on a name.
 - A server that's pegged at full utilization doesn't show how far over it is. It's supposed to have the fleet's mean cost, so a much slower one may not be named. The level that the others are compared with is then a guess too. Its cost isn't measured while it's pegged, and those readings are forgotten afterward. But a server that lingers within noise of its maximum, or creeps up to a maximum other than 1, can be left with a cost that's too low.
 - A group whose weight is all on stale servers shows no traffic. If they're drained, the first weight that's freed is shared evenly, and the names leave that group out until a report shows it.

@@ -58,6 +58,14 @@ const steep_reports_canceled = 3
 // A server is idle after this many reports in a row without requests, however busy it was before.
 const empty_reports_to_idle = 16
 
+// The cost is checked once the reports have moved by this many standard deviations of a reading, so
+// that noise seldom puts the slope out by a quarter.
+const check_distance = 12.0
+
+// A cost stops being measured if the background moves further than this without a confirmation.
+const most_background_creep = 0.1
+
+type Point { rate: F64, utilization: F64 }
 type SteepCount = Int where 0 <= it < steep_reports_to_doubt
 type EmptyCount = Int where 0 <= it <= empty_reports_to_idle
 
@@ -81,6 +89,13 @@ pub type Estimator {
   seemed_free: Bool = false,
   steep_reports: SteepCount = 0,
   empty_reports: EmptyCount = 0,
+  // The mean of the last few reports, and what it was when the cost was last checked.
+  recent: Point,
+  checked: Point,
+  // The report with which a change of rate last measured or confirmed the cost.
+  confirmed: Point,
+  // How far off the cost may be because it has changed, which its variance doesn't allow for.
+  suspected_error: F64 = 0.0,
 }
 
 pub fn Estimator.new(rate: F64, utilization: F64) -> Estimator {
@@ -91,6 +106,9 @@ pub fn Estimator.new(rate: F64, utilization: F64) -> Estimator {
     anchor_utilization: utilization,
     anchor_variance: square(initial_noise),
     noise_variance: square(initial_noise),
+    recent: Point { rate, utilization },
+    checked: Point { rate, utilization },
+    confirmed: Point { rate, utilization },
   }
 
   estimator.guess_first_cost(rate, utilization)
@@ -115,6 +133,7 @@ pub spec fn Estimator.differs_only_in_steering(self, before: Estimator) -> Bool 
 }
 
 pub fn Estimator.observe(edit self, rate: F64, utilization: F64) {
+  was_precise = @is_cost_precise()
   @guess_first_cost(rate, utilization)
   @anchor_variance += square(@background_drift) * @noise_variance
   if @cost is some(cost) { @cost_variance += square(cost_drift * cost) }
@@ -128,7 +147,9 @@ pub fn Estimator.observe(edit self, rate: F64, utilization: F64) {
   if shows_cost {
     variance = @report_variance(rate)
     cost_change = error * distance * @cost_variance / variance
-    @cost_variance *= (@anchor_variance + @noise_variance) / variance
+    kept = (@anchor_variance + @noise_variance) / variance
+    @cost_variance *= kept
+    @suspected_error *= kept
   }
 
   gain = @anchor_variance / (@anchor_variance + @noise_variance)
@@ -148,6 +169,41 @@ pub fn Estimator.observe(edit self, rate: F64, utilization: F64) {
   }
 
   @watch_for_idleness(rate, utilization)
+  @check_cost(rate, utilization)
+  if was_precise { @watch_for_creep() } else { @confirmed = Point { rate, utilization } }
+}
+
+// If the rate changes a little at a time, the wandering background makes up for a wrong cost, and
+// no report is a surprise. So the cost is also compared with the slope since its last check.
+fn Estimator.check_cost(edit self, rate: F64, utilization: F64) {
+  @recent.rate = (@recent.rate + rate) / 2.0
+  @recent.utilization = (@recent.utilization + utilization) / 2.0
+
+  cost = @cost else return
+  run = @recent.rate - @checked.rate
+  rise = @recent.utilization - @checked.utilization
+  if max((cost * run).abs(), rise.abs()) < check_distance * @noise_variance.sqrt() { return }
+  @checked = @recent
+
+  // It's the background's doing if the rate has come to rest, or no cost could have this slope.
+  (slope, margin) = (rise / run, cost / 4.0)
+  if (rate - @recent.rate).abs() <= run.abs() / 1000.0 { return }
+  if not (-margin <= slope <= @recent.utilization / @recent.rate + margin) { return }
+  if (slope - cost).abs() > margin {
+    @suspected_error = (slope - cost).abs()
+  } else {
+    @suspected_error = 0.0
+    @confirmed = @recent
+  }
+}
+
+// Under steady traffic, a creeping cost looks just like a creeping background.
+fn Estimator.watch_for_creep(edit self) {
+  creep = (@utilization_at(@confirmed.rate) - @confirmed.utilization).abs()
+  if creep > most_background_creep and @cost is some(cost) {
+    @suspected_error += cost
+    @confirmed = @recent
+  }
 }
 
 // A very slow server's readings are huge, and so is their noise. The anchor would take hundreds of
@@ -268,9 +324,14 @@ pub fn Estimator.is_idle(self) -> Bool {
   cost * @anchor_rate <= resolution
 }
 
-// Whether the rate has varied enough for the cost to be more than a guess.
+// Whether the cost is more than a guess, and no report since has put it in doubt.
 pub fn Estimator.is_cost_measured(self) -> Bool {
   if @is_idle() or @is_pegged { return false }
+  @is_cost_precise() and @cost is some(cost) and @suspected_error < cost / 8.0
+}
+
+// Whether the rate has varied enough to give the cost to within a quarter.
+pub fn Estimator.is_cost_precise(self) -> Bool {
   @cost is some(cost) and square(@confidence) * @cost_variance < square(cost / 4.0)
 }
 

@@ -46,7 +46,8 @@ pub data Estimate {
   // In seconds of the whole server's time. It's none until the server has handled a request.
   cost_per_request: F64?,
   background: F64,
-  // Whether the rate has varied enough, and lately enough, to tell the cost from the background.
+  // Whether the rate has varied enough, and lately enough, to tell the cost from the background,
+  // and no later reports have put that cost in doubt.
   is_measured: Bool,
 }
 

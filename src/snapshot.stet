@@ -117,7 +117,8 @@ fn planned_server(load: Load, typical: F64, demand_in_reach: F64, total: Total) 
 // guess that's above the typical cost is believed only as far as lets them move.
 fn planning_cost(load: Load, typical: F64, rate_per_weight: F64) -> F64 {
   cost = cautious_cost(load, typical) else return typical
-  if load.estimator.is_cost_measured() or rate_per_weight == 0.0 { return cost }
+  is_guess = load.estimator.is_idle() or not load.estimator.is_cost_precise()
+  if not is_guess or rate_per_weight == 0.0 { return cost }
   min(cost, max(typical, gap_worth_trying / rate_per_weight))
 }
 
