@@ -1,5 +1,8 @@
 // The names are about reach alone, even where a least weight hides how much each group sends.
-import loadweights { Settings }
+import loadweights { Report, Round, Settings }
+import ../demo/simulation { Clients, Machine, World, random_world }
+import ./model { best_utilizations, common_level }
+import ./timing { Schedule }
 import ./trio { are_named, equal_world, settings }
 
 test "a small group's least weights don't hide that reach keeps two servers apart" {
@@ -30,4 +33,60 @@ test "a server isn't named because a large group's least weight keeps it hot" {
     expect round.tables[1].weights == [600, 300]
     expect round.overloaded.is_empty() and round.underloaded.is_empty()
   }
+}
+
+// Each server has a group to itself, so no one round can show what the two other groups send.
+fn ambiguous_world(seed: Int) -> World {
+  var world = random_world(u64(seed), 4, 2, 2)
+  world.clients[0].reaches = ["s0", "s1", "s2"]
+  world.clients[1].reaches = ["s2", "s3"]
+  for edit clients in world.clients { clients.demand *= world.rng.float().powi(3) }
+  for edit machine in world.machines {
+    machine = Machine { name: machine.name, cost: 0.001 }
+    demand = 600.0 * world.rng.float()
+    world.clients.push(Clients { name: machine.name, demand, reaches: [machine.name] })
+  }
+
+  world
+}
+
+fn World.check_names(self, round: Round) {
+  level = common_level(@machines, @clients.sum(clients => clients.demand))
+  everyone = round.overloaded + round.underloaded
+  for at, settled in best_utilizations(self) {
+    if everyone.first_where(named => named.server == @machines[at].name) is some(named) {
+      expect are_named([named], [named.server], settled, level)
+    } else {
+      expect (settled - level).abs() < settings.tolerance + 0.01
+    }
+  }
+}
+
+test "whatever the least weight, the names are those that the model finds from reach alone" {
+  var world = ambiguous_world(each(0..30))
+  var balancer = world.balancer(Settings { ..settings, least_weight: each(0, 40, 120, 250) })
+  round = world.run(edit balancer, 60)
+  world.check_names(round)
+
+  // They're the same after a spike on one server.
+  group = 2 + world.rng.below(4)
+  world.clients[group].demand += 2500.0
+  _ = world.run(edit balancer, each(1, 20))
+  world.clients[group].demand -= 2500.0
+  later = world.run(edit balancer, 60)
+  world.check_names(later)
+}
+
+test "and so they are if reports are late, or overlap" {
+  schedule = Schedule { interval: 1, window: each(1, 6), delay: each(2, 5) }
+  var world = ambiguous_world(each(0..10))
+  var balancer = world.balancer(Settings { ..settings, stale_after: 10m, least_weight: 120 })
+  var served = List<List<Report>>()
+  for _ in 0..100 {
+    served.push(world.serve(balancer.tables))
+    for report in schedule.arrivals(served) { balancer.record(report, world.now) }
+    _ = balancer.rebalance(world.now)
+  }
+
+  world.check_names(balancer.rebalance(world.now))
 }

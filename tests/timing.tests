@@ -6,7 +6,7 @@ import ./model { best_utilizations, largest_gap }
 const settings = Settings { total: 10_000, step_limit: 500, stale_after: 10m }
 
 // In rounds: how often a server reports, how much a report covers, and how late it arrives.
-type Schedule { interval: Int, window: Int, delay: Int }
+pub data Schedule { interval: Int, window: Int, delay: Int }
 
 // One report that covers consecutive ones.
 fn merged(parts: [Report]) -> Report {
@@ -19,7 +19,7 @@ fn merged(parts: [Report]) -> Report {
 }
 
 // The reports that arrive now, given what each server did in each round. The servers take turns.
-fn Schedule.arrivals(self, served: [List<Report>]) -> List<Report> {
+pub fn Schedule.arrivals(self, served: [List<Report>]) -> List<Report> {
   end = served.size - @delay
   if end < @window { return [] }
 
