@@ -11,7 +11,7 @@ None.
 5. A draining or failing server never gains weight, by any call.
 6. Under steady load, a drain finishes wherever a group keeps a healthy server, which is one that's fresh, and neither draining nor failing.
 7. Under steady load, the healthy servers end up as evenly utilized as reach and the least weight allow, and stay there.
-8. The servers that are named are the healthy ones that limited reach keeps out of balance.
+8. Under steady load, where the reports can show it, the servers that are named are the healthy ones that limited reach keeps out of balance, whatever the least weight or any past spike.
 9. An estimate that's called measured is near the truth, as far as noise allows. A cost that the reports go on contradicting isn't called measured, and doesn't keep a server idle.
 10. No call panics or hangs, whatever is reported.
 11. Balancing never takes a weight below the least weight, or lowers one that's already below it.
@@ -40,7 +40,7 @@ None.
 - A stale server that's neither draining nor failing keeps exactly what it has, so that an outage of the reporting doesn't move any traffic.
 - A server that has never reported is stale, and that includes every server after `resume`. But it gets its share at the start, and `set_fleet` may give it weight as it joins, or if its group has no fresh server. A fresh one counts even if it's draining or failing.
 - With no least weight, a server that's too slow for one unit of weight is given one by each group now and then, since only requests can show that it has recovered.
-- What each group sends is inferred from the weights and the request counts of all the fresh servers, healthy or not. A count includes the requests that failed.
+- What each group sends is inferred from the weights and the request counts of all the fresh servers, healthy or not. A count includes the requests that failed. The names also use how the counts have followed each group's moves.
 - A server can be named while its cost is only a guess, and one unusual report can be enough to measure a cost.
 - A report over the failure limit restarts a failing server's count of good reports, even if fewer than five requests failed. A gap between reports doesn't.
 - A report that's exactly `stale_after` old is still fresh. If the clock is set back to before a server's last report, the server is stale until the clock catches up, and its next report is accepted.

@@ -65,6 +65,7 @@ Balancing often takes a weight to zero, and clients then close the idle connecti
 - A weight may start out below it, since `resume` and `set_fleet` take no notice of it. Once the server is healthy, rounds raise it as fast as the step limit allows, without damping, even if the group shows no traffic. That weight comes from the group's healthy servers that have more than the least.
 - A stale server is neither raised nor made to give. A draining server still falls to zero, and a failing one to its trickle.
 - **Naming is about reach alone, so its figures suppose no least weight.** A server isn't named because a least weight keeps it hot, and one that's named may not settle at exactly its `within_reach`.
+- **That takes room for the weights to move.** Where groups share servers, reports only show what one sends by how the counts follow its moves. So its traffic stays partly a guess if a least weight near the even share holds it still, if its moves are lost in the noise, or if other groups always move with it. It's a guess again if the traffic changes on most of its servers while it's held at the least weight, and it's learned less well if servers report in different rounds. The figures can then be out by as much as the least weights could carry.
 
 ## Taking servers out of service
 
@@ -94,7 +95,7 @@ Count the failed requests in `requests` too. If your reports leave out `failed`,
 
 ## What's proved
 
-These hold whatever the reports say. They don't say that the servers end up balanced, or that the names and estimates are right. That's only tested, and REVIEWS.md has cases where the names and estimates are wrong.
+These hold whatever the reports say. They don't say that the servers end up balanced, or that the names and estimates are right. That's only tested, and REVIEWS.md lists known gaps in each.
 
 **Every call**
 - No call panics, and every call ends. That doesn't cover running out of memory, or say how long a call takes, and it trusts the claims of Stet's standard library.
@@ -134,7 +135,7 @@ No proof says anything about the floating-point results, so a round that moved n
 
 - That the weights move `step_percent` of the way toward balance, and settle. Simulated fleets are compared with a brute-force model of the best balance, also with noise, late or overlapping reports, a false report, a slowdown that ends and a change of reach. A server that was too slow for any weight regains its share once it recovers, with noisy readings or without. A settled weight can still flicker by one unit.
 - That the weight which falls free goes where balance needs it, that the healthy servers end up balanced, and that a restored or mended server regains its share. Placing that weight isn't damped, so noisy reports shake a fleet about twice as much while a fall lasts.
-- That the servers end up as even as reach and the least weight allow, and stay there, and that the names suppose no least weight. While other weights flicker, a hot server's can stop one unit above the least.
+- That the servers end up as even as reach and the least weight allow, and stay there, and that the names are the same as with no least weight. While other weights flicker, a hot server's can stop one unit above the least.
 - That a raise takes from the highest weights first, and gives to the lowest first.
 - That the right servers are named, against the same model, also after a spike, and that a round's lists are in the fleet's order.
 - That the estimates approach the true cost and background, and that each group's demand is inferred and carried from round to round.

@@ -14,6 +14,7 @@ import ./src/fleet
 import ./src/raises
 import ./src/reports { History, Load }
 import ./src/snapshot { Snapshot, count_among, inferred_sources, rate_changes, typical_cost }
+import ./src/tracker { Tracker }
 import ./src/weights { Change, adds_up, wide_sum }
 
 pub type Group = fleet.Group
@@ -80,6 +81,7 @@ pub type Balancer {
   servers: Map<Text, History?>,
   // Each group's requests per second, as inferred in the last round.
   demands: Map<Text, F64> = Map(),
+  tracker: Tracker = Tracker(),
   draining: Set<Text> = Set(),
 }
   claim every server in @draining { @servers.has(server) }
@@ -177,6 +179,7 @@ pub fn Balancer.set_fleet(edit self, servers: [Text], groups: [Group], now: Mome
       and @probation(server) == (old self).probation(server)
   }
 
+  claim identical(@tracker, old @tracker)
   claim every group in groups {
     identical(@demands.get(group.name), (old @demands).get(group.name))
   }
@@ -440,10 +443,12 @@ pub fn Balancer.rebalance(edit self, now: Moment) -> Round {
   fresh = @fresh_servers(now)
   healthy = @healthy_loads(now)
   inferred = inferred_sources(fresh, @tables, @demands, @settings.total)
+  likely_demands = @tracker.learn(fresh, @tables, inferred, now)
   var snapshot = Snapshot(
     healthy,
     typical_cost(fresh),
     inferred,
+    likely_demands,
     @tables,
     @settings.total,
     @settings.least_weight,
@@ -456,6 +461,7 @@ pub fn Balancer.rebalance(edit self, now: Moment) -> Round {
   }
 
   for at, table in @tables { @demands[table.group] = inferred[at].demand }
+  @tracker.note_round(@tables, @settings.total, now)
   @anticipate(fresh, rate_changes(fresh, inferred, @tables, @settings.total), now)
 
   limited = imbalances(snapshot, healthy.keys(), @settings.tolerance)
@@ -763,7 +769,7 @@ fn imbalances(snapshot: Snapshot, names: [Text], tolerance: Tolerance) -> List<I
   proved require names.size == snapshot.likely_servers.size
   claim every named in result { names.has(named.server) }
 
-  outlook = bottlenecks.outlook(snapshot.likely_servers, snapshot.sources)
+  outlook = bottlenecks.outlook(snapshot.likely_servers, snapshot.likely_sources())
   servers = List.filled_by(names.size, at => Imbalance {
     server: names[at],
     within_reach: outlook.within_reach[at],

@@ -122,8 +122,7 @@ fn solve(
 fn demand_margin(source: Source, arrivals: [F64], damping: F64) -> F64 {
   proved require every link in source.links { link.server < arrivals.size }
 
-  used = source.links.filter(link => link.share > 0.0)
-  most_demand = used.map(link => arrivals[link.server] / link.share).min() else return 0.0
+  most_demand = source.most_demand(arrivals) else return 0.0
   max(damping * most_demand - source.demand, 0.0)
 }
 

@@ -69,8 +69,11 @@ pub fn Report.validate(self, now: Moment) fails ReportError {
 
 fn Report.rate(self) -> F64 { F64(@requests) / @period.float_seconds() }
 
+// The requests that a report counted, per second.
+pub data Count { ended_at: Moment, period: Duration, rate: F64 }
+
 // The part of the period that came before this moment, and so doesn't show a change made then.
-fn Report.part_before(self, moment: Moment) -> F64 {
+pub fn Count.part_before(self, moment: Moment) -> F64 {
   (1.0 - (@ended_at - moment).float_seconds() / @period.float_seconds()).clamp(0.0, 1.0)
 }
 
@@ -97,6 +100,8 @@ type Move { made_at: Moment, rate_change: F64 }
 
 pub type History {
   pub readonly reported_at: Moment,
+  period: Duration,
+  reported_rate: F64,
   pub readonly probation: Probation,
   // This is none if the server has been failing since its first report.
   estimator: Estimator?,
@@ -118,10 +123,22 @@ pub fn History.new(first: Report, limit: FailureLimit) -> History {
   probation = first.probation_after(0, limit)
   estimator = if probation > 0 { none } else { Estimator(rate, first.utilization) }
   unpegged = if is_full(first.utilization) { none } else { estimator }
-  History { reported_at: first.ended_at, probation, estimator, unpegged, rate }
+  History {
+    reported_at: first.ended_at,
+    period: first.period,
+    reported_rate: rate,
+    probation,
+    estimator,
+    unpegged,
+    rate,
+  }
 }
 
 pub fn History.is_failing(self) -> Bool { @probation > 0 }
+
+pub fn History.count(self) -> Count {
+  Count { ended_at: @reported_at, period: @period, rate: @reported_rate }
+}
 
 pub fn History.add(edit self, report: Report, limit: FailureLimit, now: Moment) fails ReportError {
   claim fails == (report.ended_at <= old @reported_at <= now)
@@ -133,8 +150,12 @@ pub fn History.add(edit self, report: Report, limit: FailureLimit, now: Moment) 
   if report.ended_at <= @reported_at <= now { fail :out_of_order }
 
   @reported_at = report.ended_at
-  @moves.retain(move => move.made_at <= now and report.part_before(move.made_at) > 0.0)
-  unseen = @moves.sum(move => move.rate_change * report.part_before(move.made_at))
+  @period = report.period
+  @reported_rate = report.rate()
+
+  count = @count()
+  @moves.retain(move => move.made_at <= now and count.part_before(move.made_at) > 0.0)
+  unseen = @moves.sum(move => move.rate_change * count.part_before(move.made_at))
   @rate = max(report.rate() + unseen, 0.0)
 
   // A request that fails can be far cheaper than one that's served, so it says nothing of the cost.

@@ -18,11 +18,14 @@ pub type Snapshot {
   servers: List<Server>,
   // The same, with the costs that they're named by.
   pub readonly likely_servers: List<Server>,
-  // One for each table.
+  // One for each table, with demands that are safe to plan with.
   pub readonly sources: List<Source>,
+  // The demands that the servers are named by.
+  likely_demands: List<F64>,
   total: Total,
 }
   claim @likely_servers.size == @servers.size and links_fit(@sources, @servers.size)
+  claim @likely_demands.size == @sources.size
 
 // There's a server for each of these, and a link for each place where a table lists one.
 pub spec fn Snapshot.is_of(self, loads: Map<Text, Load>, tables: [Table]) -> Bool {
@@ -78,11 +81,12 @@ pub fn Snapshot.new(
   loads: Map<Text, Load>,
   typical: F64,
   inferred: [Source],
+  likely_demands: [F64],
   tables: [Table],
   total: Total,
   least_weight: Weight,
 ) -> Snapshot {
-  proved require inferred.size == tables.size
+  proved require inferred.size == tables.size, likely_demands.size == tables.size
   claim result.is_of(loads, tables)
 
   var sources = relinked(inferred, tables, loads, total)
@@ -97,7 +101,13 @@ pub fn Snapshot.new(
 
   likely_servers =
     List.filled_by(loads.size, at => likely_server(servers[at], loads.value_at(at), typical))
-  Snapshot { servers, likely_servers, sources, total }
+  Snapshot { servers, likely_servers, sources, likely_demands, total }
+}
+
+pub fn Snapshot.likely_sources(self) -> List<Source> {
+  claim links_fit(result, @likely_servers.size)
+
+  traffic.with_demands(@sources, @likely_demands)
 }
 
 fn planned_server(load: Load, typical: F64, demand_in_reach: F64, total: Total) -> Server {
@@ -208,7 +218,7 @@ pub fn Snapshot.advance(edit self, loads: Map<Text, Load>, tables: [Table], inco
       gained = link.share - @sources[at].links[i].share
       source.gained.push(gained)
       @servers[link.server].add_rate(source.demand * gained)
-      @likely_servers[link.server].add_rate(source.demand * gained)
+      @likely_servers[link.server].add_rate(@likely_demands[at] * gained)
     }
   }
 

@@ -39,6 +39,42 @@ spec fn have_same_links(before: [Source], after: [Source]) -> Bool {
 
 pub fn Source.total_share(self) -> F64 { @links.sum(link => link.share) }
 
+// The most that the group could be sending if the servers get these rates, or none if it uses none.
+pub fn Source.most_demand(self, rates: [F64]) -> F64? {
+  proved require every link in @links { link.server < rates.size }
+
+  @links.filter(link => link.share > 0.0).map(link => rates[link.server] / link.share).min()
+}
+
+// What the group would send if all the groups on each of its servers had the same demand.
+pub fn Source.average_demand(self, rates: [F64], crowds: [F64]) -> F64 {
+  proved require crowds.size == rates.size, every link in @links { link.server < rates.size }
+
+  @links.sum(link => {
+    if link.share > 0.0 { link.share * rates[link.server] / crowds[link.server] } else { 0.0 }
+  })
+}
+
+// The sum of the groups' shares on each server.
+pub fn crowds(sources: [Source], server_count: Size) -> List<F64> {
+  proved require links_fit(sources, server_count)
+  claim result.size == server_count
+
+  var sums = List.filled(server_count, 0.0)
+  for source in sources {
+    for link in source.links { sums[link.server] += link.share }
+  }
+
+  sums
+}
+
+pub fn with_demands(sources: [Source], demands: [F64]) -> List<Source> {
+  proved require demands.size == sources.size
+  claim have_same_links(sources, result)
+
+  List.filled_by(sources.size, at => Source { ..sources[at], demand: demands[at] })
+}
+
 // The requests per second that each server gets.
 pub fn arrivals(sources: [Source], server_count: Size) -> List<F64> {
   proved require links_fit(sources, server_count)
@@ -78,15 +114,16 @@ pub fn fit_demands(edit sources: List<Source>, handled: [F64]) {
     source.demand = max(source.demand, nearby / 1000.0)
   }
 
+  shares = sources.map(source => source.total_share())
   for _ in 0..max_passes {
-    if rescale_demands(edit sources, handled) < precision { break }
+    if rescale_demands(edit sources, shares, handled) < precision { break }
   }
 }
 
 // Credits each server's requests to the groups in proportion to what they're thought to send it.
 // Returns the largest relative change of a demand.
-fn rescale_demands(edit sources: List<Source>, handled: [F64]) -> F64 {
-  proved require links_fit(sources, handled.size)
+fn rescale_demands(edit sources: List<Source>, shares: [F64], handled: [F64]) -> F64 {
+  proved require links_fit(sources, handled.size), shares.size == sources.size
   claim have_same_links(old sources, sources)
 
   var ratios = arrivals(sources, handled.size)
@@ -95,9 +132,9 @@ fn rescale_demands(edit sources: List<Source>, handled: [F64]) -> F64 {
   }
 
   var largest_change = 0.0
-  for edit source in sources {
+  for at, edit source in sources {
     if source.demand == 0.0 { continue }
-    share = source.total_share()
+    share = shares[at]
     if share == 0.0 {
       source.demand = 0.0  // All that it sends goes to stale servers, so none of it can be moved.
       continue

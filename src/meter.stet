@@ -1,0 +1,85 @@
+// Follows one server's rate from report to report, to tell the effect of the groups' moves from
+// noise, and both from a change in the traffic. All rates are in requests per second.
+import ./reports { Count }
+
+const remembered_reports = 16
+
+// The traffic has changed once this many times the usual noise is unexplained.
+const change_distance = 5.0
+
+// The sizes of some recent changes, relative to the rate.
+type Scatter { sizes: List<F64> = [] }
+  claim @sizes.size <= remembered_reports
+
+fn Scatter.add(edit self, size: F64) {
+  if @sizes.size >= remembered_reports { _ = @sizes.remove(0) }
+  @sizes.push(size)
+}
+
+// The upper quartile, which is about one standard deviation, and takes no notice of a few jumps.
+fn Scatter.usual(self) -> F64 {
+  var largest = [0.0; remembered_reports / 4 + 1]
+  for size in @sizes {
+    var rest = size
+    for edit kept in largest {
+      if rest > kept { swap(edit kept, edit rest) }
+    }
+  }
+
+  largest[@sizes.size / 4]
+}
+
+// Noise is seldom a tenth of its usual size twice running, so it must have stopped.
+fn Scatter.current(self) -> F64 { min(@usual(), 10.0 * @sizes.last_items(2).sum()) }
+
+pub type Meter {
+  pub readonly last: Count,
+  last_surprise: F64 = 0.0,
+  noise: Scatter = Scatter {},
+  // How far the rate has gone without an explanation since the traffic last changed.
+  drift: F64 = 0.0,
+}
+
+// How a report differs from the one that the round before had.
+pub data Reading {
+  change: F64,
+  // How much of the change may have had other causes than the moves, and how much usually has.
+  noise: F64,
+  usual_noise: F64,
+}
+
+pub fn Meter.new(first: Count) -> Meter { Meter { last: first } }
+
+pub fn Meter.is_new(self) -> Bool { @noise.sizes.is_empty() }
+
+// How much the server's latest change of rate differed from the one that was expected.
+pub fn Meter.surprise(self, count: Count, expected: F64) -> F64 {
+  if count.ended_at == @last.ended_at { @last_surprise } else { count.rate - @last.rate - expected }
+}
+
+// `noise` is how much of the surprise can't have come from moves. Returns none for an old count.
+pub fn Meter.read(edit self, count: Count, surprise: F64, noise: F64) -> Reading? {
+  if count.ended_at == @last.ended_at { return none }
+
+  // Counts are whole numbers, so even exact ones have some noise.
+  one_request = 1.0 / count.period.float_seconds()
+  usual_noise = max(@noise.current() * @last.rate, one_request / 2.0)
+  reading = Reading { change: count.rate - @last.rate, noise: max(noise, usual_noise), usual_noise }
+
+  scale = max(count.rate, @last.rate) + one_request
+  @noise.add(noise / scale)
+  @last = count
+  @last_surprise = surprise
+  reading
+}
+
+// Notes what a reading left unexplained. Returns how much the traffic has changed, once that's
+// clear.
+pub fn Meter.add_drift(edit self, unexplained: F64, reading: Reading) -> F64? {
+  @drift += unexplained
+  if @drift.abs() > change_distance * reading.usual_noise {
+    replace(edit @drift, 0.0)
+  } else {
+    none
+  }
+}

@@ -1,0 +1,324 @@
+// Learns what each group sends from how the servers' rates follow its moves.
+//
+// One round's rates can usually be divided among the groups in many ways, and traffic.stet just
+// picks one. The planner allows for that being wrong, but the names need the true one. Moving a
+// tenth of a group's weight moves a tenth of its demand, so each move says more of which that is.
+import ./equations { Equation, Term, Unknown, terms_fit }
+import ./fleet { Table }
+import ./meter { Meter, Reading }
+import ./reports { Count, History }
+import ./traffic { Link, Source, links_fit }
+import ./weights { Total }
+
+// Moves are only learned from if their likely effect has this many times the noise's variance.
+// Smaller ones are mostly answers to noise, and would get the credit as it passed.
+const least_signal = 2.0
+
+// Small changes in traffic go unnoticed, so no demand is taken as known to better than 1%.
+const least_doubt = 0.01
+
+// One round's change to each of a table's shares.
+type Step { made_at: Moment, shares: List<F64> }
+
+// What's remembered about a group.
+type Sender {
+  weights: List<Int>,
+  // Those that some fresh server hasn't yet reported on in full.
+  steps: List<Step> = [],
+  demand: F64 = 0.0,
+  // How far off the demand may be, compared with a first guess.
+  doubt: F64 = 1.0,
+  // The share of its weight that's on servers whose traffic has lately changed.
+  disturbed: F64 = 0.0,
+}
+  claim every step in @steps { step.shares.size == @weights.size }
+
+pub type Tracker { meters: Map<Text, Meter>, senders: Map<Text, Sender> }
+
+pub fn Tracker.new() -> Tracker { Tracker { meters: Map(), senders: Map() } }
+
+// Notes the tables that a round has made.
+pub fn Tracker.note_round(edit self, tables: [Table], total: Total, now: Moment) {
+  for table in tables {
+    edit sender = @senders.get(table.group) else continue
+    sender.note_step(table.weights, total, now)
+  }
+}
+
+fn Sender.note_step(edit self, weights: [Int], total: Total, now: Moment) {
+  if weights == @weights or weights.size != @weights.size { return }
+  shares = List.filled_by(weights.size, i => (F64(weights[i]) - F64(@weights[i])) / F64(total))
+  @steps.push(Step { made_at: now, shares })
+  @weights = weights
+}
+
+// Takes in the reports since the last round, and returns each group's likely demand. `sources`
+// links each table to the fresh servers.
+pub fn Tracker.learn(
+  edit self,
+  fresh: Map<Text, History>,
+  tables: [Table],
+  sources: [Source],
+  now: Moment,
+) -> List<F64> {
+  proved require sources.size == tables.size, links_fit(sources, fresh.size)
+  claim result.size == tables.size
+
+  var senders = tables.map(table => @take_sender(table))
+  var meters = fresh.map((name, history) => @meters.swap_remove(name) else Meter(history.count()))
+  moves = List.filled_by(tables.size, at => senders[at].shown_moves(tables[at], fresh, meters, now))
+  evidence = Evidence(fresh, sources, moves, edit meters)
+  demands = evidence.corrected_demands(sources, senders)
+  changes = evidence.traffic_changes(demands, edit meters)
+
+  var likely = copy sources
+  for at, edit sender in senders {
+    sender.update(evidence, at, sources[at], changes)
+    likely[at].demand = demands[at]
+  }
+
+  attribute_changes(edit likely, changes, evidence.rates)
+  traffic.fit_demands(edit likely, evidence.rates)
+
+  // Whatever is left in the maps has gone stale, or left the fleet.
+  self = Tracker()
+  for at, meter in take meters { @meters[fresh.key_at(at)] = meter }
+  for at, sender in take senders {
+    @senders[tables[at].group] = Sender { ..sender, demand: likely[at].demand }
+  }
+
+  likely.map(source => source.demand)
+}
+
+// Puts changes in traffic down to the groups that have most of their weight where they happened.
+// Otherwise a spike would spoil what's been learned about all the groups near it.
+fn attribute_changes(edit sources: List<Source>, changes: [F64?], rates: [F64]) {
+  proved require links_fit(sources, rates.size), changes.size == rates.size
+  claim sources.size == old sources.size and links_fit(sources, rates.size)
+
+  if changes.all(change => change is none) { return }
+  var rest = copy rates
+  var suspects = List.filled(sources.size, Source { demand: 0.0, links: [] })
+  for at, source in sources {
+    if changed_share(source, changes) > source.total_share() / 2.0 {
+      suspects[at] = source
+    } else {
+      for link in source.links { rest[link.server] -= source.demand * link.share }
+    }
+  }
+
+  traffic.fit_demands(edit suspects, rest.map(rate => max(rate, 0.0)))
+  for at, suspect in suspects {
+    if not suspect.links.is_empty() { sources[at].demand = suspect.demand }
+  }
+}
+
+fn changed_share(source: Source, changes: [F64?]) -> F64 {
+  proved require every link in source.links { link.server < changes.size }
+
+  source.links.sum(link => if changes[link.server] is none { 0.0 } else { link.share })
+}
+
+fn Tracker.take_sender(edit self, table: Table) -> Sender {
+  claim result.weights.size == table.weights.size
+
+  sender = @senders.swap_remove(table.group) else return Sender { weights: table.weights }
+
+  if sender.weights == table.weights { return sender }
+
+  // set_fleet has changed the table.
+  Sender { ..sender, weights: table.weights, steps: [] }
+}
+
+// Returns the group as a source whose shares are the changes that the newest reports show, and the
+// ones before them didn't. Forgets the steps that they all show in full.
+fn Sender.shown_moves(
+  edit self,
+  table: Table,
+  fresh: Map<Text, History>,
+  meters: [Meter],
+  now: Moment,
+) -> Source {
+  proved require @weights.size == table.weights.size, meters.size == fresh.size
+  claim every link in result.links { link.server < fresh.size }
+  claim @weights == old @weights
+
+  var moves = Source { demand: @demand, links: [] }
+  if @steps.is_empty() { return moves }
+
+  var shown_until = now
+  for i, name in table.servers {
+    server = fresh.position(name) else continue
+    (before, after) = (meters[server].last, fresh.value_at(server).count())
+    share = @steps.sum(step => {
+      step.shares[i] * (before.part_before(step.made_at) - after.part_before(step.made_at))
+    })
+
+    if share != 0.0 { moves.links.push(Link { server, share }) }
+    shown_until = min(shown_until, after.ended_at - after.period)
+  }
+
+  @steps.retain(step => shown_until < step.made_at <= now)
+  moves
+}
+
+// What the reports since the last round show.
+type Evidence {
+  // For each group: its moves, and the average demand of the groups around it.
+  moves: List<Source>,
+  averages: List<F64>,
+  // For each fresh server: its rate, any new report, and the variance of the moves' effect on it.
+  rates: List<F64>,
+  readings: List<Reading?>,
+  signals: List<F64>,
+}
+  claim @averages.size == @moves.size and links_fit(@moves, @rates.size)
+  claim @readings.size == @rates.size and @signals.size == @rates.size
+
+fn Evidence.new(
+  fresh: Map<Text, History>,
+  sources: [Source],
+  take moves: List<Source>,
+  edit meters: List<Meter>,
+) -> Evidence {
+  proved require links_fit(sources, fresh.size), links_fit(moves, fresh.size)
+  proved require moves.size == sources.size, meters.size == fresh.size
+  claim result.moves.size == sources.size and result.rates.size == fresh.size
+  claim meters.size == fresh.size
+
+  rates = fresh.map((_, history) => history.rate)
+  crowds = traffic.crowds(sources, fresh.size)
+  averages = sources.map(source => source.average_demand(rates, crowds))
+  var signals = List.filled(fresh.size, 0.0), most_effects = List.filled(fresh.size, 0.0)
+  for at, move in moves {
+    if move.links.is_empty() { continue }
+    most_demand = max(sources[at].most_demand(rates) else 0.0, move.demand)
+    for link in move.links {
+      signals[link.server] += (link.share * max(averages[at], move.demand)).powi(2)
+      most_effects[link.server] += link.share.abs() * most_demand
+    }
+  }
+
+  counts = fresh.map((_, history) => history.count())
+  readings = read_all(edit meters, counts, traffic.arrivals(moves, fresh.size), most_effects)
+  Evidence { moves, averages, rates, readings, signals }
+}
+
+fn read_all(
+  edit meters: List<Meter>,
+  counts: [Count],
+  expected: [F64],
+  most_effects: [F64],
+) -> List<Reading?> {
+  proved require meters.size == counts.size, expected.size == counts.size
+  proved require most_effects.size == counts.size
+  claim result.size == counts.size and meters.size == counts.size
+
+  surprises = List.filled_by(counts.size, at => meters[at].surprise(counts[at], expected[at]))
+
+  // Moves only pass requests around, so the surprises that they cause cancel out. Noise doesn't.
+  size = surprises.sum(surprise => surprise * surprise).sqrt()
+  noisy_part = if size > 0.0 { min(surprises.sum().abs() / size, 1.0) } else { 0.0 }
+  List.filled_by(counts.size, at => {
+    noise = max(noisy_part * surprises[at].abs(), surprises[at].abs() - most_effects[at])
+    change = counts[at].rate - meters[at].last.rate
+    meters[at].read(counts[at], surprises[at], min(noise, change.abs()))
+  })
+}
+
+// The server's new report, if the moves should stand out from its noise.
+fn Evidence.clear_reading(self, server: Size) -> Reading? {
+  proved require server < @rates.size
+
+  reading = try @readings[server]
+  if @signals[server] > least_signal * reading.noise.powi(2) { reading } else { none }
+}
+
+// The size that the group's demand could well have, and so how far off a guess at it may be.
+fn Evidence.scale(self, group: Size) -> F64 {
+  proved require group < @moves.size
+
+  max(@averages[group], @moves[group].demand)
+}
+
+// The demands nearest to the last round's that explain both the changes and the rates themselves.
+fn Evidence.corrected_demands(self, sources: [Source], senders: [Sender]) -> List<F64> {
+  proved require sources.size == @moves.size, senders.size == @moves.size
+  proved require links_fit(sources, @rates.size)
+  claim result.size == @moves.size
+
+  var known = List<Equation>()
+  for server, terms in take terms_by_server(@moves, @rates.size) {
+    invariant every equation in known { terms_fit(equation.terms, senders.size) }
+
+    reading = @clear_reading(server) else continue
+    known.push(Equation { terms, total: reading.change, noise: reading.noise })
+  }
+
+  if known.is_empty() { return senders.map(sender => sender.demand) }
+  for server, terms in take terms_by_server(sources, @rates.size) {
+    invariant every equation in known { terms_fit(equation.terms, senders.size) }
+
+    reading = @readings[server] else continue
+    known.push(Equation { terms, total: @rates[server], noise: reading.noise })
+  }
+
+  unknowns = List.filled_by(senders.size, at => {
+    Unknown { value: senders[at].demand, variance: (senders[at].doubt * @scale(at)).powi(2) }
+  })
+
+  equations.solve(unknowns, known)
+}
+
+fn terms_by_server(sources: [Source], server_count: Size) -> List<List<Term>> {
+  proved require links_fit(sources, server_count)
+  claim result.size == server_count and every terms in result { terms_fit(terms, sources.size) }
+
+  var rows = List.filled(server_count, List<Term>())
+  for at, source in sources {
+    for link in source.links {
+      if link.share != 0.0 {
+        rows[link.server].push(Term { unknown: at, factor: link.share })
+      }
+    }
+  }
+
+  rows
+}
+
+// Any change in each server's traffic, if the groups that moved have these demands.
+fn Evidence.traffic_changes(self, demands: [F64], edit meters: List<Meter>) -> List<F64?> {
+  proved require demands.size == @moves.size, meters.size == @rates.size
+  claim result.size == @rates.size and meters.size == @rates.size
+
+  explained = traffic.arrivals(traffic.with_demands(@moves, demands), @rates.size)
+  List.filled_by(@rates.size, server => {
+    // It may have changed by any amount while the server was stale.
+    if meters[server].is_new() { return 0.0 }
+    reading = try @readings[server]
+    meters[server].add_drift(reading.change - explained[server], reading)
+  })
+}
+
+fn Sender.update(edit self, evidence: Evidence, group: Size, source: Source, changes: [F64?]) {
+  proved require group < evidence.moves.size, changes.size == evidence.rates.size
+  proved require every link in source.links { link.server < evidence.rates.size }
+
+  scale = evidence.scale(group)
+  precision = evidence.moves[group].links.sum(link => {
+    reading = evidence.clear_reading(link.server) else return 0.0
+    own = (link.share * scale).powi(2)
+    own / (max(evidence.signals[link.server] - own, 0.0) + reading.noise.powi(2))
+  })
+
+  @doubt = max(1.0 / (@doubt.powi(-2) + precision).sqrt(), least_doubt)
+
+  // A change in the group's own demand would show on the servers that have most of its weight.
+  @disturbed += changed_share(source, changes)
+  if @disturbed > 0.0 and @disturbed >= source.total_share() / 2.0 {
+    change = source.links.sum(link => link.share * (changes[link.server] else 0.0))
+      / source.links.sum(link => link.share * link.share)
+    @disturbed = 0.0
+    @doubt = if change.abs() < scale { min(@doubt + change.abs() / scale, 1.0) } else { 1.0 }
+  }
+}
