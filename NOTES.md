@@ -15,6 +15,7 @@ None.
 9. An estimate that's called measured is near the truth, as far as noise allows. A cost that the reports go on contradicting isn't called measured, and doesn't keep a server idle.
 10. No call panics or hangs, whatever is reported.
 11. Balancing never takes a weight below the least weight, or lowers one that's already below it.
+12. Once reports show that a group sends nothing, balancing leaves its weights alone. Falls and raises still apply.
 
 ## The least weight
 - It's a whole number from 0 to 2³² − 1, and 0 by default. In a group whose even share over all that it reaches is smaller, that share, rounded down, counts instead.
@@ -47,7 +48,7 @@ None.
 - Clients are supposed to use a table from the `now` that made it. A report is adjusted for the moves that came too late for it to show in full.
 - A utilization may be above 1, up to a million. A period has to be positive.
 - Names have to be unique. A group has to reach at least one server, and only listed ones. A server that no group reaches is allowed.
-- With no least weight, balancing can take a weight to zero, and raise it again. A group with no sign of traffic keeps its weights, apart from raises to the least weight, and falls, which its healthy servers share evenly.
+- With no least weight, balancing can take a weight to zero, and raise it again. An idle group takes back the moves that showed it to be idle, and then keeps its weights, apart from raises to the least weight, and falls, which its healthy servers share evenly.
 - A server is named by comparing where it would settle with and without the limits on reach. So one that's busy only with background load isn't named, and in a split fleet both sides are.
 - A cost is measured once it's known to about a quarter. The balancer's own small moves don't count toward that, and it lapses after some 3,000 reports at a steady rate, while requests add no more than 0.002 to the utilization, or after 16 reports in a row with no requests.
 - A cost also stops being measured if a change of rate shows it to be out by over a quarter, or if the estimated background has moved by more than 0.1 since a change in traffic last confirmed it. Later changes of rate measure it again.

@@ -13,8 +13,11 @@ import ./src/falls { Condition }
 import ./src/fleet
 import ./src/raises
 import ./src/reports { History, Load }
-import ./src/snapshot { Snapshot, count_among, inferred_sources, rate_changes, typical_cost }
+import ./src/snapshot {
+  Snapshot, changes_toward, count_among, inferred_sources, rate_changes, typical_cost,
+}
 import ./src/tracker { Tracker }
+import ./src/traffic { Source }
 import ./src/weights { Change, adds_up, wide_sum }
 
 pub type Group = fleet.Group
@@ -443,11 +446,13 @@ pub fn Balancer.rebalance(edit self, now: Moment) -> Round {
   fresh = @fresh_servers(now)
   healthy = @healthy_loads(now)
   inferred = inferred_sources(fresh, @tables, @demands, @settings.total)
+  for at, table in @tables { @demands[table.group] = inferred[at].demand }
   likely_demands = @tracker.learn(fresh, @tables, inferred, now)
+  active = @without_idle_demands(inferred)
   var snapshot = Snapshot(
     healthy,
     typical_cost(fresh),
-    inferred,
+    active,
     likely_demands,
     @tables,
     @settings.total,
@@ -460,9 +465,8 @@ pub fn Balancer.rebalance(edit self, now: Moment) -> Round {
     @after_step(@tables, snapshot, healthy, now)
   }
 
-  for at, table in @tables { @demands[table.group] = inferred[at].demand }
   @tracker.note_round(@tables, @settings.total, now)
-  @anticipate(fresh, rate_changes(fresh, inferred, @tables, @settings.total), now)
+  @anticipate(fresh, rate_changes(fresh, active, @tables, @settings.total), now)
 
   limited = imbalances(snapshot, healthy.keys(), @settings.tolerance)
   Round {
@@ -474,6 +478,18 @@ pub fn Balancer.rebalance(edit self, now: Moment) -> Round {
     drained: @drained_servers(),
     stuck: @tables.filter_map(table => if @is_stuck(table, now) { table.group } else { none }),
   }
+}
+
+// The planner leaves a group with no demand alone.
+fn Balancer.without_idle_demands(self, sources: [Source]) -> List<Source> {
+  proved require sources.size == @tables.size
+  claim traffic.have_same_links(sources, result)
+
+  demands = List.filled_by(sources.size, at => {
+    if @tracker.is_idle(@tables[at].group) { 0.0 } else { sources[at].demand }
+  })
+
+  traffic.with_demands(sources, demands)
 }
 
 fn Balancer.has_low_weight(self) -> Bool {
@@ -679,7 +695,17 @@ fn Balancer.after_step(
   }
 
   plan = snapshot.plan(@settings.step_percent, @settings.step_limit)
-  List.filled_by(raised.size, at => @stepped(@tables[at], raised[at], plan[at], healthy, now))
+  List.filled_by(raised.size, at => {
+    table = raised[at]
+    changes = if @tracker.destination(table.group) is some(goal)
+        and goal.size == table.weights.size {
+      changes_toward(goal, table, healthy, @settings.step_percent)
+    } else {
+      plan[at]
+    }
+
+    @stepped(@tables[at], table, changes, healthy, now)
+  })
 }
 
 fn Balancer.fresh_servers(self, now: Moment) -> Map<Text, History> {

@@ -36,6 +36,7 @@ pub type Meter {
   pub readonly last: Count,
   last_surprise: F64 = 0.0,
   noise: Scatter = Scatter {},
+  changes: Scatter = Scatter {},
   // How far the rate has gone without an explanation since the traffic last changed.
   drift: F64 = 0.0,
 }
@@ -43,9 +44,24 @@ pub type Meter {
 // How a report differs from the one that the round before had.
 pub data Reading {
   change: F64,
+  // The part of the change that the groups' moves weren't expected to make.
+  surprise: F64,
   // How much of the change may have had other causes than the moves, and how much usually has.
   noise: F64,
   usual_noise: F64,
+  // How much the rate usually changes from all causes.
+  usual_change: F64,
+  // What one request adds to the rate.
+  one_request: F64,
+}
+
+// Whether the counts have lately differed by no more than rounding could make them.
+pub fn Reading.is_still(self) -> Bool { max(@change.abs(), @usual_change) < 1.5 * @one_request }
+
+// How far off an account of the change may be, if it leaves this much unexplained. At best, it says
+// which groups made the change to within a tenth.
+pub fn Reading.doubt(self, unexplained: F64) -> F64 {
+  max(max(unexplained.abs() - @one_request / 2.0, @change.abs() / 10.0), @usual_noise)
 }
 
 pub fn Meter.new(first: Count) -> Meter { Meter { last: first } }
@@ -64,10 +80,18 @@ pub fn Meter.read(edit self, count: Count, surprise: F64, noise: F64) -> Reading
   // Counts are whole numbers, so even exact ones have some noise.
   one_request = 1.0 / count.period.float_seconds()
   usual_noise = max(@noise.current() * @last.rate, one_request / 2.0)
-  reading = Reading { change: count.rate - @last.rate, noise: max(noise, usual_noise), usual_noise }
+  reading = Reading {
+    change: count.rate - @last.rate,
+    surprise,
+    noise: max(noise, usual_noise),
+    usual_noise,
+    usual_change: @changes.usual() * @last.rate,
+    one_request,
+  }
 
   scale = max(count.rate, @last.rate) + one_request
   @noise.add(noise / scale)
+  @changes.add(reading.change.abs() / scale)
   @last = count
   @last_surprise = surprise
   reading

@@ -189,6 +189,26 @@ pub fn Snapshot.plan(self, percent: Percent, step_limit: Total) -> List<List<Cha
   shifts.map(row => round_together(row.map(shift => shift * F64(@total))))
 }
 
+// A plan for one table that takes its weights to a goal, and is large enough to undo the damping.
+pub fn changes_toward(
+  goal: [Int],
+  table: Table,
+  loads: Map<Text, Load>,
+  percent: Percent,
+) -> List<Change> {
+  proved require goal.size == table.weights.size
+  claim result.size == count_among(table.servers, loads)
+
+  var changes = List<Change>()
+  for at, server in table.servers {
+    if not loads.has(server) { continue }
+    change = (i128(goal[at]) - i128(table.weights[at])) * 100 / i128(percent)
+    changes.push(Change(change.clamp(-max_total, max_total)))
+  }
+
+  changes
+}
+
 // For each table, how much of its freed weight each of its links should get.
 pub fn Snapshot.place(
   self,

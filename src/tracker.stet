@@ -5,6 +5,7 @@
 // tenth of a group's weight moves a tenth of its demand, so each move says more of which that is.
 import ./equations { Equation, Term, Unknown, terms_fit }
 import ./fleet { Table }
+import ./idleness { Activity, Outcome }
 import ./meter { Meter, Reading }
 import ./reports { Count, History }
 import ./traffic { Link, Source, links_fit }
@@ -30,12 +31,22 @@ type Sender {
   doubt: F64 = 1.0,
   // The share of its weight that's on servers whose traffic has lately changed.
   disturbed: F64 = 0.0,
+  activity: Activity,
 }
   claim every step in @steps { step.shares.size == @weights.size }
 
 pub type Tracker { meters: Map<Text, Meter>, senders: Map<Text, Sender> }
 
 pub fn Tracker.new() -> Tracker { Tracker { meters: Map(), senders: Map() } }
+
+pub fn Tracker.is_idle(self, group: Str) -> Bool {
+  @senders.get(group) is some(sender) and sender.activity.is_idle()
+}
+
+// The weights that an idle group is on its way back to.
+pub fn Tracker.destination(self, group: Str) -> List<Int>? {
+  (try @senders.get(group)).activity.destination()
+}
 
 // Notes the tables that a round has made.
 pub fn Tracker.note_round(edit self, tables: [Table], total: Total, now: Moment) {
@@ -46,6 +57,7 @@ pub fn Tracker.note_round(edit self, tables: [Table], total: Total, now: Moment)
 }
 
 fn Sender.note_step(edit self, weights: [Int], total: Total, now: Moment) {
+  @activity.note_step(@weights, weights)
   if weights == @weights or weights.size != @weights.size { return }
   shares = List.filled_by(weights.size, i => (F64(weights[i]) - F64(@weights[i])) / F64(total))
   @steps.push(Step { made_at: now, shares })
@@ -75,6 +87,7 @@ pub fn Tracker.learn(
   for at, edit sender in senders {
     sender.update(evidence, at, sources[at], changes)
     likely[at].demand = demands[at]
+    likely[at].is_idle = sender.activity.is_idle()
   }
 
   attribute_changes(edit likely, changes, evidence.rates)
@@ -122,11 +135,13 @@ fn changed_share(source: Source, changes: [F64?]) -> F64 {
 fn Tracker.take_sender(edit self, table: Table) -> Sender {
   claim result.weights.size == table.weights.size
 
-  sender = @senders.swap_remove(table.group) else return Sender { weights: table.weights }
+  var sender = @senders.swap_remove(table.group)
+    else return Sender { weights: table.weights, activity: Activity(table.weights) }
 
   if sender.weights == table.weights { return sender }
 
   // set_fleet has changed the table.
+  sender.activity.refit(table.weights)
   Sender { ..sender, weights: table.weights, steps: [] }
 }
 
@@ -144,6 +159,7 @@ fn Sender.shown_moves(
   claim @weights == old @weights
 
   var moves = Source { demand: @demand, links: [] }
+  moves.is_idle = @activity.is_idle()
   if @steps.is_empty() { return moves }
 
   var shown_until = now
@@ -171,9 +187,12 @@ type Evidence {
   rates: List<F64>,
   readings: List<Reading?>,
   signals: List<F64>,
+  // The sum of the groups' shares on it.
+  crowds: List<F64>,
 }
   claim @averages.size == @moves.size and links_fit(@moves, @rates.size)
   claim @readings.size == @rates.size and @signals.size == @rates.size
+  claim @crowds.size == @rates.size
 
 fn Evidence.new(
   fresh: Map<Text, History>,
@@ -191,7 +210,7 @@ fn Evidence.new(
   averages = sources.map(source => source.average_demand(rates, crowds))
   var signals = List.filled(fresh.size, 0.0), most_effects = List.filled(fresh.size, 0.0)
   for at, move in moves {
-    if move.links.is_empty() { continue }
+    if move.is_idle or move.links.is_empty() { continue }
     most_demand = max(sources[at].most_demand(rates) else 0.0, move.demand)
     for link in move.links {
       signals[link.server] += (link.share * max(averages[at], move.demand)).powi(2)
@@ -201,7 +220,7 @@ fn Evidence.new(
 
   counts = fresh.map((_, history) => history.count())
   readings = read_all(edit meters, counts, traffic.arrivals(moves, fresh.size), most_effects)
-  Evidence { moves, averages, rates, readings, signals }
+  Evidence { moves, averages, rates, readings, signals, crowds }
 }
 
 fn read_all(
@@ -264,6 +283,7 @@ fn Evidence.corrected_demands(self, sources: [Source], senders: [Sender]) -> Lis
   }
 
   unknowns = List.filled_by(senders.size, at => {
+    if @moves[at].is_idle { return Unknown { value: 0.0, variance: 0.0 } }
     Unknown { value: senders[at].demand, variance: (senders[at].doubt * @scale(at)).powi(2) }
   })
 
@@ -315,10 +335,54 @@ fn Sender.update(edit self, evidence: Evidence, group: Size, source: Source, cha
 
   // A change in the group's own demand would show on the servers that have most of its weight.
   @disturbed += changed_share(source, changes)
-  if @disturbed > 0.0 and @disturbed >= source.total_share() / 2.0 {
+  if @disturbed > 0.0
+      and @disturbed >= source.total_share() / 2.0
+      and @activity.destination() is none {
     change = source.links.sum(link => link.share * (changes[link.server] else 0.0))
       / source.links.sum(link => link.share * link.share)
     @disturbed = 0.0
     @doubt = if change.abs() < scale { min(@doubt + change.abs() / scale, 1.0) } else { 1.0 }
+    @activity.start_trial(@weights, change, scale)
+
+    // The change may have hidden what the last moves did.
+    if change.abs() > idleness.least_trial * scale { return }
   }
+
+  // Requests on a server that no other group uses can only be its own.
+  is_alone = source.links.any(link => {
+    link.share == evidence.crowds[link.server] and link.share * evidence.rates[link.server] > 0.0
+  })
+
+  if is_alone { @activity = Activity(@weights) }
+  if is_alone or evidence.moves[group].links.is_empty() { return }
+
+  // If one of its servers gets only a few requests, it's small at most, and they may be its own.
+  var average = evidence.averages[group]
+  if source.most_demand(evidence.rates) is some(most) and most > 0.0 {
+    average = min(average, most)
+  }
+
+  @activity.observe(evidence.outcomes(group), @weights, average)
+}
+
+fn Evidence.outcomes(self, group: Size) -> List<Outcome> {
+  proved require group < @moves.size
+
+  var outcomes = @moves[group].links.filter_map(link => {
+    reading = try @readings[link.server]
+    effect = reading.surprise + @moves[group].demand * link.share
+    doubt = reading.doubt(min(reading.surprise.abs(), effect.abs()))
+    Outcome { share: link.share, effect, doubt, reading }
+  })
+
+  // If the rates hardly followed any of the moves, the other groups may be idle too.
+  changes = outcomes.sum(outcome => outcome.reading.change.abs())
+  if 2.0 * changes < outcomes.sum(outcome => outcome.reading.surprise.abs()) {
+    for edit outcome in outcomes {
+      outcome.effect = outcome.reading.change
+      outcome.doubt = outcome.reading.doubt(outcome.effect)
+    }
+  }
+
+  outcomes
 }

@@ -16,6 +16,8 @@ pub data Source {
   incoming: F64 = 0.0,
   // Balancing takes no link's share below this.
   least_share: F64 = 0.0,
+  // Whether its moves have shown that it sends nothing.
+  is_idle: Bool = false,
 }
 
 // A fit that stops short is continued in the next round.
@@ -32,7 +34,7 @@ pub spec fn links_fit(sources: [Source], server_count: Int) -> Bool {
   }
 }
 
-spec fn have_same_links(before: [Source], after: [Source]) -> Bool {
+pub spec fn have_same_links(before: [Source], after: [Source]) -> Bool {
   after.size == before.size
     and every at, source in after { identical(source.links, before[at].links) }
 }
@@ -108,10 +110,10 @@ pub fn fit_demands(edit sources: List<Source>, handled: [F64]) {
   proved require links_fit(sources, handled.size)
   claim have_same_links(old sources, sources)
 
-  // A pass only multiplies, so a new or idle group needs a little demand to grow from.
+  // A pass only multiplies, so a group that may have started needs a little demand to grow from.
   for edit source in sources {
     nearby = source.links.sum(link => link.share * handled[link.server])
-    source.demand = max(source.demand, nearby / 1000.0)
+    source.demand = if source.is_idle { 0.0 } else { max(source.demand, nearby / 1000.0) }
   }
 
   shares = sources.map(source => source.total_share())
