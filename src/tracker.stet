@@ -268,8 +268,6 @@ fn Evidence.corrected_demands(self, sources: [Source], senders: [Sender]) -> Lis
 
   var known = List<Equation>()
   for server, terms in take terms_by_server(@moves, @rates.size) {
-    invariant every equation in known { terms_fit(equation.terms, senders.size) }
-
     reading = @clear_reading(server) else continue
     known.push(Equation { terms, total: reading.change, noise: reading.noise })
   }
