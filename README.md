@@ -55,14 +55,14 @@ fn main() {
 | `failure_limit` | The whole percentage of its requests that a server may fail, from 0 to 100. The default is 10, and with 100 no server is ever failing. |
 | `least_weight` | The weight that each group keeps on each healthy server that it reaches, from 0 to 2³² − 1. The default is 0. |
 
-`stet run demo/main.stet` shows a simulated fleet coming into balance. bench/main.stet times larger ones: a round took about 60 ms for 1,000 groups that each reach 50 servers, and about two seconds for 10,000 that each reach 100. A round with drains can take up to twice as long, and one that raises half of all the weights up to four times.
+`stet run demo/main.stet` shows a simulated fleet coming into balance. bench/main.stet times larger ones: a round took about 40 ms for 1,000 groups that each reach 50 servers, and about a second and a half for 10,000 that each reach 100. A round with drains can take up to twice as long, and one that raises half of all the weights up to four times.
 
 ## Groups that send nothing
 
 Servers don't say who sent their requests, so where groups share servers, one round's reports can't tell an idle group from a busy or a small one. The rule is that **a group is balanced until it has moved a twentieth of its weight and the counts clearly haven't followed.** It's then idle. Those moves are taken back, and balancing leaves it alone, though falls and raises still apply. With exact reports, that's typically one step out and one step back, and with 1% noise a few. Whenever the traffic on its servers changes, it may have started, so it's tried again in the same way.
 
 The rule has limits on both sides:
-- A group is taken for idle if that move shifts less than about one request in a report, which for 10-second reports means under about two requests a second. With noise, so may one that has just lost over seven eighths of its traffic, or that starts again too quietly to stand out.
+- A group is taken for idle if that move shifts less than about one request in a report, which for 10-second reports means under about two requests a second. With noise, so may one that has just lost over seven eighths of its traffic, or that starts again too quietly to stand out. Rarely, so is a small one whose moves another group's cancel. It then stays unbalanced until the traffic next changes.
 - An idle group goes on being balanced, as a small one would be, while noise or other groups' moves on the same servers hide its own. That's usual for one of many groups that all balance the same servers. If it has never sent anything, it takes counts that are steady to within one request to show that. One that fades out slowly is balanced as it fades.
 
 ## Keeping connections warm
@@ -143,7 +143,7 @@ No proof says anything about the floating-point results, so a round that moved n
 
 - That the weights move `step_percent` of the way toward balance, and settle. Simulated fleets are compared with a brute-force model of the best balance, also with noise, late or overlapping reports, a false report, a slowdown that ends and a change of reach. A server that was too slow for any weight regains its share once it recovers, with noisy readings or without. A settled weight can still flicker by one unit.
 - That the weight which falls free goes where balance needs it, that the healthy servers end up balanced, and that a restored or mended server regains its share. Placing that weight isn't damped, so noisy reports shake a fleet about twice as much while a fall lasts.
-- That the servers end up as even as reach and the least weight allow, and stay there, and that the names are the same as with no least weight. While other weights flicker, a hot server's can stop one unit above the least.
+- That the servers end up as even as reach and the least weight allow, and stay there, and that the names are the same as with no least weight, where the weights have room to move. While other weights flicker, a hot server's can stop one unit above the least.
 - That an idle group keeps its weights, that a small one is balanced, and that an idle one is balanced again once it sends.
 - That a raise takes from the highest weights first, and gives to the lowest first.
 - That the right servers are named, against the same model, also after a spike, and that a round's lists are in the fleet's order.
