@@ -1,8 +1,8 @@
 // Costs that change after they've been measured.
 import loadweights { Balancer, Settings, Total }
 import ../demo/simulation { World, random_world }
-import ./model { is_sound }
-import ./trio { abc, equal_world, settings }
+import ./support/model { is_sound }
+import ./support/worlds { abc, equal_world, settings }
 
 fn is_measured(balancer: Balancer, server: Str) -> Bool {
   balancer.estimate(server)?.is_measured == true

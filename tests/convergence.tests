@@ -1,9 +1,8 @@
 // Runs the balancer in a closed loop with simulated servers.
 import loadweights { Balancer, Report, Settings, Table, Total }
 import ../demo/simulation { Clients, Machine, World, random_world }
-import ./model { best_utilizations, largest_gap, with_least_weight }
-
-const settings = Settings { total: 10_000, step_limit: 500, stale_after: 60s }
+import ./support/model { best_utilizations, largest_gap, with_least_weight }
+import ./support/worlds { fine_settings }
 
 fn distance_from_best(world: World, balancer: Balancer) -> F64 {
   movable = with_least_weight(world, balancer.settings.least_weight, balancer.settings.total)
@@ -16,14 +15,14 @@ fn peak(world: World, balancer: Balancer) -> F64 {
 
 test "random fleets reach the best balance that their reach allows" {
   var world = random_world(u64(each(0..10)), 6, each(2, 4, 12), each(2, 3, 6))
-  var balancer = world.balancer(settings)
+  var balancer = world.balancer(fine_settings)
   _ = world.run(edit balancer, 60)
   expect distance_from_best(world, balancer) < 0.002
 }
 
 test "the busiest server doesn't get busier on the way" {
   var world = random_world(u64(each(0..20)), 8, each(4, 12), 3)
-  var balancer = world.balancer(settings)
+  var balancer = world.balancer(fine_settings)
   for _ in 0..30 {
     before = peak(world, balancer)
     _ = world.run(edit balancer, 1)
@@ -33,7 +32,7 @@ test "the busiest server doesn't get busier on the way" {
 
 test "balanced weights come to rest" {
   var world = random_world(u64(each(0..10)), 6, 4, 3)
-  var balancer = world.balancer(settings)
+  var balancer = world.balancer(fine_settings)
   settled = world.run(edit balancer, 100).tables
   for _ in 0..100 { expect world.run(edit balancer, 1).tables == settled }
 }
@@ -41,7 +40,7 @@ test "balanced weights come to rest" {
 test "noisy reports don't shake a balanced fleet" {
   var world = World { ..random_world(u64(each(0..10)), 6, 4, 3), noise: 0.03 }
   best = best_utilizations(world)
-  var balancer = world.balancer(settings)
+  var balancer = world.balancer(fine_settings)
   _ = world.run(edit balancer, 60)
   for _ in 0..500 {
     tables = world.run(edit balancer, 1).tables
@@ -51,7 +50,7 @@ test "noisy reports don't shake a balanced fleet" {
 
 test "costs and backgrounds are learned from noisy reports while the weights move" {
   var world = World { ..random_world(u64(each(0..10)), 6, 4, 6), noise: 0.03 }
-  var balancer = world.balancer(settings)
+  var balancer = world.balancer(fine_settings)
   _ = world.run(edit balancer, 500)
   for machine in world.machines {
     estimate = balancer.estimate(machine.name) else panic("it has reported")
@@ -62,7 +61,7 @@ test "costs and backgrounds are learned from noisy reports while the weights mov
 
 test "reports that arrive two rounds late still lead to balance" {
   var world = random_world(u64(each(0..10)), 6, 4, 3)
-  var balancer = world.balancer(settings), sent = List<List<Report>>()
+  var balancer = world.balancer(fine_settings), sent = List<List<Report>>()
   for round in 0..80 {
     sent.push(world.serve(balancer.tables))
     if round < 2 { continue }
@@ -77,7 +76,7 @@ type Upset = batch_job | slow_release | surge | group_goes_idle
 
 test "balance returns after an upset" {
   var world = random_world(u64(each(0..10)), 6, 4, 3)
-  var balancer = world.balancer(settings)
+  var balancer = world.balancer(fine_settings)
   _ = world.run(edit balancer, 60)
   match each(Upset.all) {
     :batch_job => world.machines[0].background += 0.5
@@ -93,7 +92,7 @@ test "balance returns after an upset" {
 // Makes the first server this many times slower for 50 rounds, and then as fast as it was.
 fn distance_after_slowdown(seed: Int, total: Total, slowdown: F64) -> F64 {
   var world = random_world(u64(seed), 4, 1, 4)
-  var balancer = world.balancer(Settings { ..settings, total, step_limit: total / 20 })
+  var balancer = world.balancer(Settings { ..fine_settings, total, step_limit: total / 20 })
   _ = world.run(edit balancer, 50)
   world.machines[0].cost *= slowdown
   _ = world.run(edit balancer, 50)
@@ -113,7 +112,7 @@ test "balance returns after a slowdown of any size, whatever the total" {
 
 test "a server that stays too slow is only tried now and then, with one unit of weight" {
   var world = random_world(u64(each(0..4)), 4, 1, 4)
-  var balancer = world.balancer(Settings { ..settings, total: 400, step_limit: 20 })
+  var balancer = world.balancer(Settings { ..fine_settings, total: 400, step_limit: 20 })
   world.machines[0].cost *= 1e4
   _ = world.run(edit balancer, 50)
   weights = List.filled_by(500, _ => world.run(edit balancer, 1).tables[0].weight("s0"))
@@ -122,7 +121,7 @@ test "a server that stays too slow is only tried now and then, with one unit of 
 
 test "balance returns after one absurd report" {
   var world = random_world(u64(each(0..3)), 4, 3, 4)
-  var balancer = world.balancer(settings)
+  var balancer = world.balancer(fine_settings)
   _ = world.run(edit balancer, 40)
 
   world.now += 10s
@@ -143,7 +142,7 @@ test "balance returns after one absurd report" {
 test "a server that's pegged at full utilization is relieved" {
   var world = World { ..random_world(u64(each(0..10)), 6, 3, 6), ceiling: 1.0 }
   world.machines[0].cost = 0.02
-  var balancer = world.balancer(settings)
+  var balancer = world.balancer(fine_settings)
   _ = world.run(edit balancer, 60)
   expect distance_from_best(world, balancer) < 0.01
 }
@@ -151,7 +150,7 @@ test "a server that's pegged at full utilization is relieved" {
 test "the others balance while one server is silent, and it joins when it reports" {
   var world = random_world(1, 4, 3, 4)
   world.machines[0].is_silent = true
-  var balancer = world.balancer(settings)
+  var balancer = world.balancer(fine_settings)
   tables = world.run(edit balancer, 40).tables
   others = world.utilizations(tables)[1..]
   expect tables.all(table => table.weight("s0") == 2500)
@@ -173,7 +172,7 @@ test "a server whose load is nearly all background isn't taken for a slow one" {
 
   weight = each(0, 1, 5)
   table = Table { group: "all", servers: ["a", "b"], weights: [10_000 - weight, weight] }
-  var balancer = Balancer.resume(world.server_names(), [table], settings)
+  var balancer = Balancer.resume(world.server_names(), [table], fine_settings)
   _ = world.run(edit balancer, 40)
   expect distance_from_best(world, balancer) < 0.002
 }
@@ -193,7 +192,7 @@ test "load travels the length of a chain of 100 servers" {
     }),
   }
 
-  var balancer = world.balancer(settings)
+  var balancer = world.balancer(fine_settings)
   tables = world.run(edit balancer, 60).tables
   expect largest_gap(world.utilizations(tables), List.filled(100, 0.4975)) < 0.001
 }
@@ -204,7 +203,7 @@ test "many groups of very unequal size each settle on their coolest servers" {
     clients.demand *= if at % 5 == 0 { 4.0 } else { 0.002 }
   }
 
-  var balancer = world.balancer(settings)
+  var balancer = world.balancer(fine_settings)
   tables = world.run(edit balancer, 80).tables
 
   var utilizations = Map<Text, F64>()
@@ -217,13 +216,13 @@ test "many groups of very unequal size each settle on their coolest servers" {
 }
 
 fn all_on_first(table: Table) -> Table {
-  weights = List.filled_by(table.servers.size, at => if at == 0 { settings.total } else { 0 })
+  weights = List.filled_by(table.servers.size, at => if at == 0 { fine_settings.total } else { 0 })
   Table { ..table, weights }
 }
 
 test "random fleets reach the best balance that a least weight allows, and stay there" {
   var world = random_world(u64(each(0..4)), 6, each(2, 12), each(2, 3, 6))
-  chosen = Settings { ..settings, least_weight: each(100, 1000, 2000) }
+  chosen = Settings { ..fine_settings, least_weight: each(100, 1000, 2000) }
   var balancer = world.balancer(chosen)
   if each(false, true) {
     balancer = Balancer.resume(world.server_names(), balancer.tables.map(all_on_first), chosen)
@@ -239,7 +238,7 @@ test "random fleets reach the best balance that a least weight allows, and stay 
 
 test "the rest balance around a server that's held at the least weight, until it recovers" {
   var world = random_world(u64(each(0..4)), 6, 4, each(3, 6))
-  var balancer = world.balancer(Settings { ..settings, least_weight: each(10, 1000) })
+  var balancer = world.balancer(Settings { ..fine_settings, least_weight: each(10, 1000) })
   usual = copy world.machines[0]
   upset = each(Machine { ..usual, background: 1.5 }, Machine { ..usual, cost: 1e4 * usual.cost })
   for machine in [upset, usual] {

@@ -1,9 +1,8 @@
 // Takes servers out of simulated fleets and puts them back, and compares the balance with the best.
 import loadweights { Balancer, Settings, Table, Weight }
 import ../demo/simulation { Clients, World, random_world }
-import ./model { best_utilizations, common_level, largest_gap, with_least_weight }
-
-const settings = Settings { total: 10_000, step_limit: 500, stale_after: 60s }
+import ./support/model { best_utilizations, common_level, largest_gap, with_least_weight }
+import ./support/worlds { fine_settings }
 
 // The world without its first servers, or the traffic that these tables leave on them.
 fn World.without_first(self, count: Int, tables: [Table]) -> World {
@@ -11,7 +10,7 @@ fn World.without_first(self, count: Int, tables: [Table]) -> World {
   clients = List.filled_by(tables.size, at => Clients {
     name: tables[at].group,
     demand: @clients[at].demand * F64(kept.sum(server => tables[at].weight(server)))
-      / F64(settings.total),
+      / F64(fine_settings.total),
     reaches: tables[at].servers.filter(server => kept.has(server)),
   })
 
@@ -23,7 +22,7 @@ fn World.without_first(self, count: Int, tables: [Table]) -> World {
 
 // Traffic that rises and falls shows each cost, even where the weights can't move.
 fn World.measured_balancer(edit self, least_weight: Weight = 0) -> Balancer {
-  var balancer = @balancer(Settings { ..settings, least_weight })
+  var balancer = @balancer(Settings { ..fine_settings, least_weight })
   for round in 0..20 {
     for edit clients in @clients {
       clients.demand *= if round % 2 == 0 { 0.5 } else { 2.0 }
@@ -51,7 +50,7 @@ fn World.put_back(edit self, edit balancer: Balancer, at: Int) {
 
 test "drains finish, the rest balance, and all balance again when the servers are back" {
   var world = random_world(u64(each(0..5)), 6, each(2, 8), each(2, 3, 6))
-  var balancer = world.balancer(settings)
+  var balancer = world.balancer(fine_settings)
   _ = world.run(edit balancer, 20)
   world.take_out(edit balancer, 0, :drained)
   world.take_out(edit balancer, 1, each(Exit.all))
@@ -76,18 +75,18 @@ test "drains finish, the rest balance, and all balance again when the servers ar
 test "a drain finishes despite a least weight, and the rest balance as far as that allows" {
   var world = random_world(u64(each(0..5)), 6, each(2, 8), 3)
   least_weight = 1500
-  var balancer = world.balancer(Settings { ..settings, least_weight })
+  var balancer = world.balancer(Settings { ..fine_settings, least_weight })
   _ = world.run(edit balancer, 20)
   world.take_out(edit balancer, 0, each(Exit.drained, Exit.drained_and_silent))
 
   round = world.run(edit balancer, 80)
-  rest = with_least_weight(world.without_first(1, round.tables), least_weight, settings.total)
+  rest = with_least_weight(world.without_first(1, round.tables), least_weight, fine_settings.total)
   expect round.drained == ["s0"]
   expect largest_gap(world.utilizations(round.tables)[1..], best_utilizations(rest)) < 0.002
 
   world.put_back(edit balancer, 0)
   tables = world.run(edit balancer, 80).tables
-  whole = with_least_weight(world, least_weight, settings.total)
+  whole = with_least_weight(world, least_weight, fine_settings.total)
   expect largest_gap(world.utilizations(tables), best_utilizations(whole)) < 0.002
 }
 
@@ -131,7 +130,7 @@ test "the first round of a fall names the servers that the model finds at its en
       expect (named.within_reach - settled).abs() < 0.01
         and (named.with_full_reach - ideal).abs() < 0.01
     } else {
-      expect (settled - ideal).abs() < settings.tolerance + 0.01
+      expect (settled - ideal).abs() < fine_settings.tolerance + 0.01
     }
   }
 }

@@ -1,7 +1,8 @@
 // Servers that are drained by hand.
 import loadweights { Balancer, Group, UnknownServer }
 import ../demo/simulation { Clients }
-import ./trio { Trio, abc, settings }
+import ./support/trio { Trio }
+import ./support/worlds { abc, settings }
 
 test "draining and restoring may be repeated, and move no weight" {
   var trio = Trio()

@@ -2,8 +2,7 @@
 import loadweights { Balancer, Settings }
 import random
 import ../demo/simulation { Clients, Machine, World, random_world }
-
-const settings = Settings { total: 10_000, step_limit: 500, stale_after: 60s }
+import ./support/worlds { fine_settings }
 
 // Checks every measured estimate after every round, and returns how many there were.
 fn World.check_measured(edit self, edit balancer: Balancer, rounds: Int) -> Int {
@@ -38,13 +37,13 @@ fn steady_world(seed: Int, noise: F64) -> World {
 
 test "the balancer's own answers to noise aren't taken for measurements" {
   var world = steady_world(each(0..4), 0.01)
-  var balancer = world.balancer(Settings { ..settings, step_percent: each(30, 100) })
+  var balancer = world.balancer(Settings { ..fine_settings, step_percent: each(30, 100) })
   expect world.check_measured(edit balancer, 3000) > 0
 }
 
 test "with exact reports, the first moves correct the guesses" {
   var world = steady_world(0, 0.0)
-  var balancer = world.balancer(settings)
+  var balancer = world.balancer(fine_settings)
   _ = world.run(edit balancer, 50)
   for machine in world.machines {
     cost = balancer.estimate(machine.name)?.cost_per_request else panic("it has had requests")
@@ -54,13 +53,13 @@ test "with exact reports, the first moves correct the guesses" {
 
 test "reports that are noisier than was supposed aren't trusted too soon" {
   var world = steady_world(each(0..10), each(0.01, 0.03, 0.1))
-  var balancer = world.balancer(settings)
+  var balancer = world.balancer(fine_settings)
   _ = world.check_measured(edit balancer, 100)
 }
 
 test "traffic that rises and falls slowly gets every cost measured" {
   var world = steady_world(each(0..4), each(0.0, 0.01))
-  var balancer = world.balancer(settings)
+  var balancer = world.balancer(fine_settings)
   for round in 0..500 {
     world.clients[0].demand = 1000.0 + 500.0 * (F64(round) / 100.0).sin()
     _ = world.check_measured(edit balancer, 1)
@@ -71,7 +70,7 @@ test "traffic that rises and falls slowly gets every cost measured" {
 
 test "jitter in the traffic measures the servers whose load is mostly requests" {
   var world = World { ..random_world(u64(each(0..5)), 6, 4, 6), noise: 0.02 }
-  var balancer = world.balancer(settings)
+  var balancer = world.balancer(fine_settings)
   _ = world.check_measured(edit balancer, 600)
   for at, utilization in world.utilizations(balancer.tables) {
     machine = world.machines[at]
@@ -82,7 +81,7 @@ test "jitter in the traffic measures the servers whose load is mostly requests" 
 
 test "costs are measured again after an overload that ends gradually" {
   var world = World { ..random_world(u64(each(0..5)), 4, 1, 4), ceiling: 1.0, noise: 0.01 }
-  var balancer = world.balancer(settings)
+  var balancer = world.balancer(fine_settings)
   for round in 0..1000 {
     world.clients[0].demand = 9000.0 - 8.0 * F64(round)
     _ = world.run(edit balancer, 1)

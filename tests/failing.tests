@@ -1,6 +1,7 @@
 // Servers that fail their requests.
 import loadweights { Settings }
-import ./trio { Trio, settings }
+import ./support/trio { Trio }
+import ./support/worlds { settings }
 
 test "a server starts failing with five failures that are more than the limit" {
   (failed, requests, limit, fails_now) = each(

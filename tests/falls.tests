@@ -2,7 +2,7 @@
 // rules that shares no code with the package.
 import loadweights { Balancer, Report, Round, Settings, Table }
 import random
-import ./rules { pick, random_groups, servers, wild_report }
+import ./support/wild { pick, random_groups, servers, wild_report }
 
 type Model {
   settings: Settings,

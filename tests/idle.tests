@@ -2,9 +2,9 @@
 import loadweights { Balancer, Report, Settings }
 import random
 import ../demo/simulation { Clients, World, random_world }
-import ./model { best_utilizations, largest_gap, with_least_weight }
-import ./timing { Schedule }
-import ./trio { abc, equal_world, settings }
+import ./support/model { best_utilizations, largest_gap, with_least_weight }
+import ./support/schedule { Schedule }
+import ./support/worlds { abc, equal_world, settings }
 
 // The first group is a batch group, and each of the others has one server.
 fn batch_world(demand: F64) -> World {

@@ -1,7 +1,8 @@
 // The least weight, in small fleets whose answers can be worked out by hand.
 import loadweights { Balancer, Settings, Table, Weight }
 import ../demo/simulation { Clients, Machine, World }
-import ./trio { Trio, abc, settings }
+import ./support/trio { Trio }
+import ./support/worlds { abc, settings }
 
 // No round has run, and c has a background load of 0.9.
 fn hot_trio(

@@ -1,10 +1,9 @@
 // Which servers a round names as out of balance.
 import loadweights { Balancer, Imbalance, Round, Settings, Table }
 import ../demo/simulation { Clients, Machine, World, random_world }
-import ./model { best_utilizations, common_level }
-import ./trio { Trio }
-
-const settings = Settings { total: 10_000, step_limit: 500, stale_after: 60s }
+import ./support/model { best_utilizations, common_level }
+import ./support/trio { Trio }
+import ./support/worlds { fine_settings }
 
 fn names(imbalances: [Imbalance]) -> List<Text> { imbalances.map(imbalance => imbalance.server) }
 
@@ -17,11 +16,11 @@ test "the first round names a server that a group is stuck with, and one that no
     ],
   }
 
-  var balancer = world.balancer(settings)
+  var balancer = world.balancer(fine_settings)
   round = world.run(edit balancer, 1)
   expect names(round.overloaded) == ["a"] and names(round.underloaded) == ["d"]
 
-  var lenient = world.balancer(Settings { ..settings, tolerance: 0.41 })
+  var lenient = world.balancer(Settings { ..fine_settings, tolerance: 0.41 })
   expect world.run(edit lenient, 1).overloaded.is_empty()
 }
 
@@ -29,7 +28,7 @@ test "with full reach nobody is named, however far from balance" {
   var world = World { ..random_world(u64(each(0..10)), 6, 3, 6), noise: 0.1 }
   world.machines[0].background = 0.99
   world.machines[1].is_silent = true
-  var balancer = world.balancer(settings)
+  var balancer = world.balancer(fine_settings)
   for _ in 0..30 {
     round = world.run(edit balancer, 1)
     expect round.overloaded.is_empty() and round.underloaded.is_empty()
@@ -45,7 +44,7 @@ test "a stale server, and the traffic that goes to it, are left out" {
     ],
   }
 
-  var balancer = world.balancer(settings)
+  var balancer = world.balancer(fine_settings)
   round = world.run(edit balancer, 1)
   expect names(round.overloaded) == ["a"] and names(round.underloaded) == ["b"]
   expect (round.overloaded[0].within_reach - 0.8).abs() < 0.001
@@ -138,7 +137,7 @@ test "a small group doesn't get a server that's busy with background load named"
   (cost, background, demand) =
     each((0.001, 0.85, 10.0), (0.001, 0.99, 10.0), (0.0003, 0.85, 24.0), (0.01, 0.85, 1.0))
   var world = tied_to(Machine { name: "c", cost, background }, demand)
-  var balancer = world.balancer(settings)
+  var balancer = world.balancer(fine_settings)
   expect world.run_waves(edit balancer, 100)[10..].all(names_nobody)
 
   estimate = balancer.estimate("c") else panic("it has reported")
@@ -149,14 +148,14 @@ test "a small group doesn't get a server that's busy with background load named"
 test "nor does a group that's too small to measure the cost by" {
   c = Machine { name: "c", cost: 0.001, background: 0.85 }
   var world = World { ..tied_to(c, 0.4), noise: each(0.0, 0.01) }
-  var balancer = world.balancer(settings)
+  var balancer = world.balancer(fine_settings)
   expect world.run_waves(edit balancer, 100)[30..].all(names_nobody)
   expect balancer.estimate("c")?.is_measured == false
 }
 
 test "a group that adds more than the tolerance to a busy server gets it named" {
   var world = tied_to(Machine { name: "c", cost: 0.001, background: 0.85 }, 24.0)
-  var balancer = world.balancer(settings)
+  var balancer = world.balancer(fine_settings)
   _ = world.run_waves(edit balancer, 100)
   overloaded = world.run(edit balancer, 1).overloaded
   expect names(overloaded) == ["c"]
@@ -167,7 +166,7 @@ test "a group that adds more than the tolerance to a busy server gets it named" 
 test "a server that its group keeps pegged is named, though its requests seem free" {
   var world = World { ..tied_to(Machine { name: "c", cost: 0.004 }, 600.0), ceiling: 1.0 }
   world.clients[0].demand = each(0.0, 800.0)
-  var balancer = world.balancer(settings)
+  var balancer = world.balancer(fine_settings)
   expect world.run_waves(edit balancer, 100).all(round => names(round.overloaded) == ["c"])
   expect balancer.estimate("c")?.is_measured == false
 }
@@ -175,7 +174,7 @@ test "a server that its group keeps pegged is named, though its requests seem fr
 test "so is one that was measured before it was pegged" {
   var world = World { ..tied_to(Machine { name: "c", cost: 0.004 }, 100.0), ceiling: 1.0 }
   world.noise = each(0.0, 0.03)
-  var balancer = world.balancer(settings)
+  var balancer = world.balancer(fine_settings)
   _ = world.run_waves(edit balancer, 30)
   world.clients[1].demand = 600.0
   expect world.run_waves(edit balancer, 100).all(round => names(round.overloaded) == ["c"])
@@ -184,7 +183,7 @@ test "so is one that was measured before it was pegged" {
 test "a pegged server is named though the rest of the fleet is at 80%" {
   var world = World { ..tied_to(Machine { name: "c", cost: 0.001 }, 0.0), ceiling: 1.0 }
   world.clients[0].demand = 1500.0
-  var balancer = world.balancer(settings)
+  var balancer = world.balancer(fine_settings)
   for round in 0..100 {
     world.clients[1].demand = [1020.0, 1180.0, 1100.0][round % 3]
     expect names(world.run(edit balancer, 1).overloaded) == ["c"]
@@ -194,14 +193,14 @@ test "a pegged server is named though the rest of the fleet is at 80%" {
 test "a fast server that's pegged isn't blamed for more than its whole load" {
   var world = World { ..tied_to(Machine { name: "c", cost: 0.0001 }, 10_000.0), ceiling: 1.0 }
   for edit machine in world.machines { machine.background = 0.0 }
-  var balancer = world.balancer(settings)
+  var balancer = world.balancer(fine_settings)
   named = world.run(edit balancer, 1).overloaded[0]
   expect (named.with_full_reach - common_level(world.machines, 10_800.0)).abs() < 0.001
 }
 
 test "a nearly full server isn't named for requests that are measured to be cheap" {
   var world = tied_to(Machine { name: "c", cost: 0.0001, background: 0.96 }, 100.0)
-  var balancer = world.balancer(settings)
+  var balancer = world.balancer(fine_settings)
   rounds = world.run_waves(edit balancer, 100)
   expect balancer.estimate("c")?.is_measured == true
   expect rounds[100..].all(round => round.overloaded.is_empty())
@@ -217,7 +216,7 @@ test "a full server is named if full reach would relieve it, and otherwise only 
   relief = min(background + load, world.ceiling) - max(level, background)
 
   // The load swings by enough to measure its cost, but a pegged server stays pegged.
-  var balancer = world.balancer(settings)
+  var balancer = world.balancer(fine_settings)
   for round in 0..150 {
     world.clients[1].demand = (load + [-0.01, 0.01, 0.0][round % 3]) / cost
     _ = world.run(edit balancer, 1)
@@ -232,7 +231,7 @@ test "a full server is named if full reach would relieve it, and otherwise only 
 
 test "the servers that are named are those that the model finds" {
   var world = random_world(u64(each(0..15)), 6, each(2, 4, 8), each(1, 2, 3))
-  var balancer = world.balancer(settings)
+  var balancer = world.balancer(fine_settings)
 
   // Traffic that rises and falls shows each cost, even where the weights can't move.
   for round in 0..60 {

@@ -1,9 +1,10 @@
 // The names are about reach alone, even where a least weight hides how much each group sends.
 import loadweights { Report, Round, Settings }
 import ../demo/simulation { Clients, Machine, World, random_world }
-import ./model { best_utilizations, common_level }
-import ./timing { Schedule }
-import ./trio { are_named, equal_world, settings }
+import ./support/model { best_utilizations, common_level }
+import ./support/schedule { Schedule }
+import ./support/checks { are_named }
+import ./support/worlds { equal_world, settings }
 
 test "a small group's least weights don't hide that reach keeps two servers apart" {
   var world = equal_world(["a", "b"], [(450.0, ["a"]), (550.0, ["b"]), (10.0, ["a", "b"])])

@@ -2,9 +2,9 @@
 import loadweights { Settings }
 import random
 import ../demo/simulation { Clients, Machine, World, random_world }
-import ./model { best_utilizations, is_sound, largest_gap }
-import ./rules { pick }
-import ./trio { abc, settings }
+import ./support/model { best_utilizations, is_sound, largest_gap }
+import ./support/wild { pick }
+import ./support/worlds { abc, settings }
 
 test "a server that was 10,000 times slower gets its share back, though readings are noisy" {
   var world = World {

@@ -1,29 +1,8 @@
 // Feeds the balancer reports that no real fleet would send, and checks the rules from outside. No
 // proof says that the estimates and the imbalances stay finite, so this checks that too.
-import loadweights { Balancer, Group, Report, Settings }
-import random { Rng }
-
-pub const servers: List<Text> = ["a", "b", "c", "d", "e"]
-
-pub fn pick<T: Copy>(edit rng: Rng, choices: [T]) -> T { choices[rng.below(choices.size)] }
-
-pub fn random_groups(edit rng: Rng) -> List<Group> {
-  count = rng.between(1, 4)
-  List.filled_by(count, at => {
-    reach = rng.between(1, servers.size)
-    Group { name: "g{at}", reaches: rng.sample(servers, reach) }
-  })
-}
-
-pub fn wild_report(edit rng: Rng, server: Str, now: Moment) -> Report {
-  Report {
-    server,
-    ended_at: now,
-    period: pick(edit rng, [1us, 10s, 10s, 10s, 100_000_000h]),
-    requests: pick(edit rng, [0, 0, 1, 3000, 5000, Int.max_value()]),
-    utilization: pick(edit rng, [0.0, 1e-300, 0.3, 0.6, 1.0, 1e6]),
-  }
-}
+import loadweights { Balancer, Settings }
+import random
+import ./support/wild { pick, random_groups, servers, wild_report }
 
 fn check_rules(seed: u64) {
   var rng = random.new(seed)

@@ -1,6 +1,7 @@
 // Spikes of traffic that peg a server's readings.
-import ./model { is_sound }
-import ./trio { are_named, equal_world, settings }
+import ./support/model { is_sound }
+import ./support/checks { are_named }
+import ./support/worlds { equal_world, settings }
 
 test "a server is named as before once its spike is over" {
   var world = equal_world(["a", "b"], [(850.0, ["a"]), (550.0, ["b"])])

@@ -1,36 +1,11 @@
 // Runs the balancer with reports that aren't in step with its rounds.
 import loadweights { Report, Settings }
-import ../demo/simulation { World, period, random_world }
-import ./model { best_utilizations, largest_gap }
+import ../demo/simulation { random_world }
+import ./support/model { best_utilizations, largest_gap }
+import ./support/schedule { Schedule }
+import ./support/worlds { fine_settings }
 
-const settings = Settings { total: 10_000, step_limit: 500, stale_after: 10m }
-
-// In rounds: how often a server reports, how much a report covers, and how late it arrives.
-pub data Schedule { interval: Int, window: Int, delay: Int }
-
-// One report that covers consecutive ones.
-fn merged(parts: [Report]) -> Report {
-  Report {
-    ..parts[parts.size - 1],
-    period: period * parts.size,
-    requests: parts.sum(part => part.requests),
-    utilization: parts.sum(part => part.utilization) / F64(parts.size),
-  }
-}
-
-// The reports that arrive now, given what each server did in each round. The servers take turns.
-pub fn Schedule.arrivals(self, served: [List<Report>]) -> List<Report> {
-  end = served.size - @delay
-  if end < @window { return [] }
-
-  var due = List<Report>()
-  for server in 0..served[0].size {
-    if (end + server) % @interval != 0 { continue }
-    due.push(merged(served[end - @window..end].map(reports => reports[server])))
-  }
-
-  due
-}
+const patient = Settings { ..fine_settings, stale_after: 10m }
 
 test "a fleet settles, however its fresh reports are timed" {
   (interval, window) = each((1, 1), (6, 6), (1, 12), (6, 1))
@@ -38,7 +13,7 @@ test "a fleet settles, however its fresh reports are timed" {
   var world = random_world(u64(each(0..3)), 6, 4, each(3, 6))
   best = best_utilizations(world)
 
-  var balancer = world.balancer(settings), served = List<List<Report>>()
+  var balancer = world.balancer(patient), served = List<List<Report>>()
   for round in 0..200 {
     served.push(world.serve(balancer.tables))
     for report in schedule.arrivals(served) { balancer.record(report, world.now) }
@@ -53,7 +28,7 @@ fn gap_after_false_report(seed: Int, delay: Int, count_factor: Int, load_factor:
   var world = random_world(u64(seed), 5, 4, 3)
   best = best_utilizations(world)
 
-  var balancer = world.balancer(settings), served = List<List<Report>>(), worst = 0.0
+  var balancer = world.balancer(patient), served = List<List<Report>>(), worst = 0.0
   for round in 0..560 {
     served.push(world.serve(balancer.tables))
     if round == 60 {
@@ -88,7 +63,7 @@ test "rounds balance a changed fleet before any report shows the change" {
     clients.reaches = List.filled_by(3, i => "s{(2 * at + i) % 6}")
   }
 
-  var balancer = world.balancer(settings)
+  var balancer = world.balancer(patient)
 
   // Traffic that rises and falls shows each cost.
   for round in 0..20 {

@@ -1,7 +1,7 @@
 // The best balance that a world allows, worked out from its true numbers by trying every set of
 // servers. It shares no code with the package.
 import loadweights { Balancer }
-import ../demo/simulation { Machine, World }
+import ../../demo/simulation { Machine, World }
 
 // The utilization that these machines rise to when they share a demand freely.
 pub fn common_level(machines: [Machine], demand: F64) -> F64 {

@@ -1,9 +1,7 @@
 // Small fleets of equal servers.
-import loadweights { Balancer, Group, Imbalance, Report, Round, Settings }
-import ../demo/simulation { Clients, Machine, World, period }
-
-pub const settings = Settings { total: 900, step_limit: 50, stale_after: 30s }
-pub const abc: List<Text> = ["a", "b", "c"]
+import loadweights { Balancer, Group, Report, Round, Settings }
+import ../../demo/simulation { Clients, Machine, World, period }
+import ./worlds { abc, settings }
 
 // One group that sends 900 requests a second to three equal servers, after five rounds.
 pub data Trio { world: World, balancer: Balancer }
@@ -30,21 +28,4 @@ pub fn Trio.report(edit self, server: Str, failed: Int, requests: Int) {
   @world.now += period
   report = Report { server, ended_at: @world.now, period, requests, utilization: 0.3, failed }
   @balancer.record(report, @world.now)
-}
-
-// Equal servers, and a group for each demand and reach.
-pub fn equal_world(servers: [Text], groups: [(F64, List<Text>)]) -> World {
-  World {
-    machines: servers.map(name => Machine { name, cost: 0.001 }),
-    clients: List.filled_by(groups.size, at => {
-      Clients { name: "g{at}", demand: groups[at].0, reaches: groups[at].1 }
-    }),
-  }
-}
-
-// Whether just these servers are named, each with figures within 0.01 of these.
-pub fn are_named(named: [Imbalance], servers: [Text], within: F64, full: F64) -> Bool {
-  named.map(one => one.server) == servers
-    and named.all(one => (one.within_reach - within).abs() < 0.01)
-    and named.all(one => (one.with_full_reach - full).abs() < 0.01)
 }
