@@ -2,18 +2,10 @@
 import loadweights { Balancer, Settings, Total }
 import ../demo/simulation { World, random_world }
 import ./support/model { is_sound }
-import ./support/worlds { abc, equal_world, settings }
+import ./support/worlds { abc, equal_world, run_dips, settings }
 
 fn is_measured(balancer: Balancer, server: Str) -> Bool {
   balancer.estimate(server)?.is_measured == true
-}
-
-// Halves the traffic for 20 rounds, and brings it back for 20.
-fn World.run_dip(edit self, edit balancer: Balancer) {
-  for factor in [0.5, 2.0] {
-    for edit clients in @clients { clients.demand *= factor }
-    _ = @run(edit balancer, 20)
-  }
 }
 
 test "a deploy doesn't leave the old cost measured" {
@@ -37,7 +29,7 @@ test "nor does a gradual slowdown, and changes in traffic measure the new one" {
   var world = equal_world(abc, [(900.0, abc)])
   var balancer = world.balancer(settings)
   _ = world.run(edit balancer, 20)
-  world.run_dip(edit balancer)
+  run_dips(edit world, edit balancer)
   expect abc.all(server => is_measured(balancer, server))
   for _ in 0..200 {
     world.machines[2].cost += 0.00001
@@ -48,7 +40,7 @@ test "nor does a gradual slowdown, and changes in traffic measure the new one" {
   expect world.machines.all(machine => is_sound(balancer, machine))
   expect is_measured(balancer, "a") and is_measured(balancer, "b")
 
-  for _ in 0..2 { world.run_dip(edit balancer) }
+  run_dips(edit world, edit balancer, dips: 2)
   expect is_measured(balancer, "c") and is_sound(balancer, world.machines[2])
 }
 
@@ -59,7 +51,7 @@ test "however a cost changes, the estimate ends up near the truth or not measure
   world.clients[0].demand = 2000.0
   var balancer = world.balancer(Settings { ..settings, step_limit: world.rng.between(4, 60) })
   _ = world.run(edit balancer, 60)
-  world.run_dip(edit balancer)
+  run_dips(edit world, edit balancer)
   expect is_measured(balancer, "s0")
 
   factor = (2.0 + 6.0 * world.rng.float()).powi(if world.rng.chance(0.5) { 1 } else { -1 })
@@ -90,7 +82,7 @@ test "a cost is measured until the background has moved by 0.1 since traffic con
   // A faster creep can also look like a cost that's too low, which is doubted sooner.
   creep = each(0.0001, -0.0001)
   for rounds in [950, 950, 1050] {
-    world.run_dip(edit balancer)
+    run_dips(edit world, edit balancer)
     for _ in 0..rounds {
       world.machines[0].background += creep
       _ = world.run(edit balancer, 1)
@@ -100,6 +92,6 @@ test "a cost is measured until the background has moved by 0.1 since traffic con
     expect is_measured(balancer, "a") == (rounds < 1000)
   }
 
-  world.run_dip(edit balancer)
+  run_dips(edit world, edit balancer)
   expect is_measured(balancer, "a") and is_sound(balancer, world.machines[0])
 }

@@ -2,6 +2,7 @@
 import loadweights { Balancer, Report, Settings, Table, Total }
 import ../demo/simulation { Clients, Machine, World, random_world }
 import ./support/model { best_utilizations, largest_gap, with_least_weight }
+import ./support/schedule { Courier, Schedule }
 import ./support/worlds { fine_settings }
 
 fn distance_from_best(world: World, balancer: Balancer) -> F64 {
@@ -61,14 +62,9 @@ test "costs and backgrounds are learned from noisy reports while the weights mov
 
 test "reports that arrive two rounds late still lead to balance" {
   var world = random_world(u64(each(0..10)), 6, 4, 3)
-  var balancer = world.balancer(fine_settings), sent = List<List<Report>>()
-  for round in 0..80 {
-    sent.push(world.serve(balancer.tables))
-    if round < 2 { continue }
-    for report in sent[round - 2] { balancer.record(report, world.now) }
-    _ = balancer.rebalance(world.now)
-  }
-
+  var balancer = world.balancer(fine_settings)
+  var courier = Courier { schedule: Schedule { interval: 1, window: 1, delay: 2 } }
+  courier.run(edit world, edit balancer, 80)
   expect distance_from_best(world, balancer) < 0.002
 }
 

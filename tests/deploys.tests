@@ -2,7 +2,7 @@
 import loadweights { Balancer, Settings, Table, Weight }
 import ../demo/simulation { Clients, World, random_world }
 import ./support/model { best_utilizations, common_level, largest_gap, with_least_weight }
-import ./support/worlds { fine_settings }
+import ./support/worlds { fine_settings, ring_world, run_dips }
 
 // The world without its first servers, or the traffic that these tables leave on them.
 fn World.without_first(self, count: Int, tables: [Table]) -> World {
@@ -18,20 +18,6 @@ fn World.without_first(self, count: Int, tables: [Table]) -> World {
     machines: @machines[count..],
     clients: clients.filter(group => not group.reaches.is_empty()),
   }
-}
-
-// Traffic that rises and falls shows each cost, even where the weights can't move.
-fn World.measured_balancer(edit self, least_weight: Weight = 0) -> Balancer {
-  var balancer = @balancer(Settings { ..fine_settings, least_weight })
-  for round in 0..20 {
-    for edit clients in @clients {
-      clients.demand *= if round % 2 == 0 { 0.5 } else { 2.0 }
-    }
-
-    _ = @run(edit balancer, 1)
-  }
-
-  balancer
 }
 
 type Exit = drained | drained_and_silent | broken
@@ -92,7 +78,8 @@ test "a drain finishes despite a least weight, and the rest balance as far as th
 
 test "the healthy servers stay level throughout a drain, with noise or without" {
   var world = random_world(u64(each(0..10)), 6, each(1, 4), 6)
-  var balancer = world.measured_balancer()
+  var balancer = world.balancer(fine_settings)
+  run_dips(edit world, edit balancer, dips: 10, rounds: 1)
   _ = world.run(edit balancer, 40)
   world.noise = each(0.0, 0.03)
   world.take_out(edit balancer, 0, each(Exit.all))
@@ -107,15 +94,11 @@ test "the healthy servers stay level throughout a drain, with noise or without" 
 }
 
 test "the first round of a fall names the servers that the model finds at its end" {
-  var world = random_world(u64(each(0..10)), 6, 3, 3)
-
-  // These reaches use every server, and let the reports tell the groups' demands apart.
-  for at, edit clients in world.clients {
-    clients.reaches = List.filled_by(3, i => "s{(2 * at + i) % 6}")
-  }
+  var world = ring_world(each(0..10))
 
   // A least weight makes no difference to the names.
-  var balancer = world.measured_balancer(each(0, 2000))
+  var balancer = world.balancer(Settings { ..fine_settings, least_weight: each(0, 2000) })
+  run_dips(edit world, edit balancer, dips: 10, rounds: 1)
   world.take_out(edit balancer, 0, :drained)
   world.take_out(edit balancer, 1, each(Exit.drained, Exit.broken))
   first = world.run(edit balancer, 1)

@@ -3,7 +3,7 @@ import loadweights { Balancer, Report, Settings }
 import random
 import ../demo/simulation { Clients, World, random_world }
 import ./support/model { best_utilizations, largest_gap, with_least_weight }
-import ./support/schedule { Schedule }
+import ./support/schedule { Courier, Schedule }
 import ./support/worlds { abc, equal_world, settings }
 
 // The first group is a batch group, and each of the others has one server.
@@ -104,10 +104,9 @@ test "in any fleet of tied groups, idle ones keep their weights, and are balance
 
 test "an idle group is told from a small one, however the reports are timed" {
   (interval, window, delay) = each((1, 1, 5), (3, 3, 0), (1, 6, 2), (4, 1, 0))
-  schedule = Schedule { interval, window, delay }
+  var courier = Courier { schedule: Schedule { interval, window, delay } }
   var world = batch_world(0.0)
   var balancer = world.balancer(Settings { ..settings, stale_after: 10m })
-  var served = List<List<Report>>()
   for (demand, weights) in [
     (0.0, [300, 300, 300]),
     (1200.0, [337, 300, 263]),
@@ -115,12 +114,7 @@ test "an idle group is told from a small one, however the reports are timed" {
     (30.0, [900, 0, 0]),
   ] {
     world.clients[0].demand = demand
-    for _ in 0..100 {
-      served.push(world.serve(balancer.tables))
-      for report in schedule.arrivals(served) { balancer.record(report, world.now) }
-      _ = balancer.rebalance(world.now)
-    }
-
+    courier.run(edit world, edit balancer, 100)
     expect distance(balancer.tables[0].weights, weights) <= 50
   }
 }

@@ -3,7 +3,7 @@ import loadweights { Balancer, Imbalance, Round, Settings, Table }
 import ../demo/simulation { Clients, Machine, World, random_world }
 import ./support/model { best_utilizations, common_level }
 import ./support/trio { Trio }
-import ./support/worlds { fine_settings }
+import ./support/worlds { fine_settings, run_dips }
 
 fn names(imbalances: [Imbalance]) -> List<Text> { imbalances.map(imbalance => imbalance.server) }
 
@@ -232,16 +232,7 @@ test "a full server is named if full reach would relieve it, and otherwise only 
 test "the servers that are named are those that the model finds" {
   var world = random_world(u64(each(0..15)), 6, each(2, 4, 8), each(1, 2, 3))
   var balancer = world.balancer(fine_settings)
-
-  // Traffic that rises and falls shows each cost, even where the weights can't move.
-  for round in 0..60 {
-    for edit clients in world.clients {
-      clients.demand *= if round % 2 == 0 { 0.5 } else { 2.0 }
-    }
-
-    _ = world.run(edit balancer, 1)
-  }
-
+  run_dips(edit world, edit balancer, dips: 30, rounds: 1)
   round = world.run(edit balancer, 20)
   best = best_utilizations(world)
 

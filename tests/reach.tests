@@ -2,7 +2,7 @@
 import loadweights { Report, Round, Settings }
 import ../demo/simulation { Clients, Machine, World, random_world }
 import ./support/model { best_utilizations, common_level }
-import ./support/schedule { Schedule }
+import ./support/schedule { Courier, Schedule }
 import ./support/checks { are_named }
 import ./support/worlds { equal_world, settings }
 
@@ -82,12 +82,7 @@ test "and so they are if reports are late, or overlap" {
   schedule = Schedule { interval: 1, window: each(1, 6), delay: each(2, 5) }
   var world = ambiguous_world(each(0..10))
   var balancer = world.balancer(Settings { ..settings, stale_after: 10m, least_weight: 120 })
-  var served = List<List<Report>>()
-  for _ in 0..100 {
-    served.push(world.serve(balancer.tables))
-    for report in schedule.arrivals(served) { balancer.record(report, world.now) }
-    _ = balancer.rebalance(world.now)
-  }
-
+  var courier = Courier { schedule }
+  courier.run(edit world, edit balancer, 100)
   world.check_names(balancer.rebalance(world.now))
 }

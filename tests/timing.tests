@@ -2,45 +2,41 @@
 import loadweights { Report, Settings }
 import ../demo/simulation { random_world }
 import ./support/model { best_utilizations, largest_gap }
-import ./support/schedule { Schedule }
-import ./support/worlds { fine_settings }
-
-const patient = Settings { ..fine_settings, stale_after: 10m }
+import ./support/schedule { Courier, Schedule }
+import ./support/worlds { patient_settings, ring_world, run_dips }
 
 test "a fleet settles, however its fresh reports are timed" {
   (interval, window) = each((1, 1), (6, 6), (1, 12), (6, 1))
-  schedule = Schedule { interval, window, delay: each(0, 5, 20) }
+  var courier = Courier { schedule: Schedule { interval, window, delay: each(0, 5, 20) } }
   var world = random_world(u64(each(0..3)), 6, 4, each(3, 6))
   best = best_utilizations(world)
 
-  var balancer = world.balancer(patient), served = List<List<Report>>()
-  for round in 0..200 {
-    served.push(world.serve(balancer.tables))
-    for report in schedule.arrivals(served) { balancer.record(report, world.now) }
-    tables = balancer.rebalance(world.now).tables
-    if round >= 150 { expect largest_gap(world.utilizations(tables), best) < 0.002 }
+  var balancer = world.balancer(patient_settings)
+  courier.run(edit world, edit balancer, 150)
+  for _ in 0..50 {
+    courier.run(edit world, edit balancer, 1)
+    expect largest_gap(world.utilizations(balancer.tables), best) < 0.002
   }
 }
 
 // Scales the numbers in one report, and returns the worst imbalance from 300 to 500 rounds later.
 fn gap_after_false_report(seed: Int, delay: Int, count_factor: Int, load_factor: F64) -> F64 {
-  schedule = Schedule { interval: 1, window: 1, delay }
+  var courier = Courier { schedule: Schedule { interval: 1, window: 1, delay } }
   var world = random_world(u64(seed), 5, 4, 3)
   best = best_utilizations(world)
 
-  var balancer = world.balancer(patient), served = List<List<Report>>(), worst = 0.0
-  for round in 0..560 {
-    served.push(world.serve(balancer.tables))
-    if round == 60 {
-      served[round][0].requests *= count_factor
-      served[round][0].utilization *= load_factor
-    }
+  var balancer = world.balancer(patient_settings)
+  courier.run(edit world, edit balancer, 60)
+  var reports = world.serve(balancer.tables)
+  reports[0].requests *= count_factor
+  reports[0].utilization *= load_factor
+  _ = courier.deliver(reports, edit balancer, world.now)
 
-    for report in schedule.arrivals(served) { balancer.record(report, world.now) }
-    tables = balancer.rebalance(world.now).tables
-    if round >= 360 {
-      worst = max(worst, largest_gap(world.utilizations(tables), best))
-    }
+  courier.run(edit world, edit balancer, 299)
+  var worst = 0.0
+  for _ in 0..200 {
+    courier.run(edit world, edit balancer, 1)
+    worst = max(worst, largest_gap(world.utilizations(balancer.tables), best))
   }
 
   worst
@@ -56,23 +52,9 @@ test "nor does any other false count, whether reports are late or not" {
 }
 
 test "rounds balance a changed fleet before any report shows the change" {
-  var world = random_world(u64(each(0..10)), 6, 3, 3)
-
-  // No report could tell the demands of two groups with the same reach apart.
-  for at, edit clients in world.clients {
-    clients.reaches = List.filled_by(3, i => "s{(2 * at + i) % 6}")
-  }
-
-  var balancer = world.balancer(patient)
-
-  // Traffic that rises and falls shows each cost.
-  for round in 0..20 {
-    for edit clients in world.clients {
-      clients.demand *= if round % 2 == 0 { 0.5 } else { 2.0 }
-    }
-
-    _ = world.run(edit balancer, 1)
-  }
+  var world = ring_world(each(0..10))
+  var balancer = world.balancer(patient_settings)
+  run_dips(edit world, edit balancer, dips: 10, rounds: 1)
 
   names = world.server_names()
   for edit clients in world.clients { clients.reaches = world.rng.sample(names, each(1, 3)) }
