@@ -1,12 +1,8 @@
 // Costs that change after they've been measured.
-import loadweights { Balancer, Settings, Total }
-import ../demo/simulation { World, random_world }
-import ./support/model { is_sound }
+import loadweights { Settings, Total }
+import ../demo/simulation { random_world }
+import ./support/checks { is_measured, is_sound }
 import ./support/worlds { abc, equal_world, run_dips, settings }
-
-fn is_measured(balancer: Balancer, server: Str) -> Bool {
-  balancer.estimate(server)?.is_measured == true
-}
 
 test "a deploy doesn't leave the old cost measured" {
   (step_limit, cost) = each((Total(20), 0.00025), (Total(50), 0.0005), (Total(10), 0.002))

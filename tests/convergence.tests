@@ -1,14 +1,10 @@
 // Runs the balancer in a closed loop with simulated servers.
 import loadweights { Balancer, Report, Settings, Table, Total }
 import ../demo/simulation { Clients, Machine, World, random_world }
+import ./support/checks { distance_from_best }
 import ./support/model { best_utilizations, largest_gap, with_least_weight }
 import ./support/schedule { Courier, Schedule }
 import ./support/worlds { fine_settings }
-
-fn distance_from_best(world: World, balancer: Balancer) -> F64 {
-  movable = with_least_weight(world, balancer.settings.least_weight, balancer.settings.total)
-  largest_gap(world.utilizations(balancer.tables), best_utilizations(movable))
-}
 
 fn peak(world: World, balancer: Balancer) -> F64 {
   world.utilizations(balancer.tables).max() else panic("the world has servers")

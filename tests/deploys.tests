@@ -1,7 +1,8 @@
 // Takes servers out of simulated fleets and puts them back, and compares the balance with the best.
-import loadweights { Balancer, Settings, Table, Weight }
+import loadweights { Balancer, Settings, Table }
 import ../demo/simulation { Clients, World, random_world }
-import ./support/model { best_utilizations, common_level, largest_gap, with_least_weight }
+import ./support/checks { check_names, distance_from_best }
+import ./support/model { best_utilizations, largest_gap, with_least_weight }
 import ./support/worlds { fine_settings, ring_world, run_dips }
 
 // The world without its first servers, or the traffic that these tables leave on them.
@@ -54,8 +55,8 @@ test "drains finish, the rest balance, and all balance again when the servers ar
   expect largest_gap(world.utilizations(round.tables)[2..], best) < 0.002
 
   for at in 0..2 { world.put_back(edit balancer, at) }
-  tables = world.run(edit balancer, 80).tables
-  expect largest_gap(world.utilizations(tables), best_utilizations(world)) < 0.002
+  _ = world.run(edit balancer, 80)
+  expect distance_from_best(world, balancer) < 0.002
 }
 
 test "a drain finishes despite a least weight, and the rest balance as far as that allows" {
@@ -71,9 +72,8 @@ test "a drain finishes despite a least weight, and the rest balance as far as th
   expect largest_gap(world.utilizations(round.tables)[1..], best_utilizations(rest)) < 0.002
 
   world.put_back(edit balancer, 0)
-  tables = world.run(edit balancer, 80).tables
-  whole = with_least_weight(world, least_weight, fine_settings.total)
-  expect largest_gap(world.utilizations(tables), best_utilizations(whole)) < 0.002
+  _ = world.run(edit balancer, 80)
+  expect distance_from_best(world, balancer) < 0.002
 }
 
 test "the healthy servers stay level throughout a drain, with noise or without" {
@@ -104,16 +104,5 @@ test "the first round of a fall names the servers that the model finds at its en
   first = world.run(edit balancer, 1)
 
   rest = world.without_first(2, world.run(edit balancer, 50).tables)
-  level = common_level(rest.machines, rest.clients.sum(clients => clients.demand))
-  for at, settled in best_utilizations(rest) {
-    ideal = max(level, rest.machines[at].background)
-    name = rest.machines[at].name
-    if (first.overloaded + first.underloaded).first_where(named => named.server == name)
-        is some(named) {
-      expect (named.within_reach - settled).abs() < 0.01
-        and (named.with_full_reach - ideal).abs() < 0.01
-    } else {
-      expect (settled - ideal).abs() < fine_settings.tolerance + 0.01
-    }
-  }
+  check_names(rest, first, fine_settings.tolerance)
 }

@@ -1,6 +1,7 @@
 // Servers that are drained by hand.
 import loadweights { Balancer, Group, UnknownServer }
 import ../demo/simulation { Clients }
+import ./support/checks { distance }
 import ./support/trio { Trio }
 import ./support/worlds { abc, settings }
 
@@ -39,7 +40,7 @@ test "a draining server falls by the step limit, even if it has long been silent
 
   trio.balancer.restore("c")
   trio.world.machines[2].is_silent = false
-  expect trio.run(30).tables[0].weights.all(weight => (weight - 300).abs() <= 5)
+  expect distance(trio.run(30).tables[0].weights, [300, 300, 300]) <= 5
 }
 
 test "servers drain in the table's order if the healthy one can't take it all" {

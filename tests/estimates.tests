@@ -2,6 +2,7 @@
 import loadweights { Balancer, Settings }
 import random
 import ../demo/simulation { Clients, Machine, World, random_world }
+import ./support/checks { is_measured, is_sound }
 import ./support/worlds { fine_settings }
 
 // Checks every measured estimate after every round, and returns how many there were.
@@ -10,11 +11,8 @@ fn World.check_measured(edit self, edit balancer: Balancer, rounds: Int) -> Int 
   for _ in 0..rounds {
     _ = @run(edit balancer, 1)
     for machine in @machines {
-      estimate = balancer.estimate(machine.name) else panic("it has reported")
-      if not estimate.is_measured { continue }
-      expect estimate.cost_per_request is some(cost) and 0.6 < cost / machine.cost < 1.5
-      expect (estimate.background - machine.background).abs() < 0.15
-      measured += 1
+      expect is_sound(balancer, machine)
+      if is_measured(balancer, machine.name) { measured += 1 }
     }
   }
 
@@ -75,7 +73,7 @@ test "jitter in the traffic measures the servers whose load is mostly requests" 
   for at, utilization in world.utilizations(balancer.tables) {
     machine = world.machines[at]
     if machine.background > utilization / 2.0 { continue }
-    expect balancer.estimate(machine.name)?.is_measured == true
+    expect is_measured(balancer, machine.name)
   }
 }
 

@@ -1,8 +1,8 @@
 // Groups that send nothing, and small ones that could be taken for them.
-import loadweights { Balancer, Report, Settings }
+import loadweights { Balancer, Settings }
 import random
 import ../demo/simulation { Clients, World, random_world }
-import ./support/model { best_utilizations, largest_gap, with_least_weight }
+import ./support/checks { distance, distance_from_best }
 import ./support/schedule { Courier, Schedule }
 import ./support/worlds { abc, equal_world, settings }
 
@@ -15,11 +15,6 @@ fn batch_world(demand: F64) -> World {
 fn World.run_batch(edit self, edit balancer: Balancer, demand: F64, rounds: Int) -> List<Int> {
   @clients[0].demand = demand
   @run(edit balancer, rounds).tables[0].weights
-}
-
-fn distance(weights: [Int], others: [Int]) -> Int {
-  gaps = List.filled_by(weights.size, i => (weights[i] - others[i]).abs())
-  gaps.max() else panic("a table isn't empty")
 }
 
 fn World.peak_after_restart(edit self, edit balancer: Balancer) -> F64 {
@@ -97,9 +92,8 @@ test "in any fleet of tied groups, idle ones keep their weights, and are balance
     world.clients[at].demand = 10.0 * 100.0.pow(world.rng.float())
   }
 
-  best = best_utilizations(with_least_weight(world, least_weight, chosen.total))
-  tables = world.run(edit balancer, 150).tables
-  expect largest_gap(world.utilizations(tables), best) < 0.003
+  _ = world.run(edit balancer, 150)
+  expect distance_from_best(world, balancer) < 0.003
 }
 
 test "an idle group is told from a small one, however the reports are timed" {
@@ -175,5 +169,5 @@ test "a busy group isn't left unbalanced because its clients are slow to get the
     sent.push(balancer.rebalance(world.now).tables)
   }
 
-  expect largest_gap(world.utilizations(balancer.tables), best_utilizations(world)) < 0.02
+  expect distance_from_best(world, balancer) < 0.02
 }

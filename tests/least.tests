@@ -1,6 +1,7 @@
 // The least weight, in small fleets whose answers can be worked out by hand.
 import loadweights { Balancer, Settings, Table, Weight }
 import ../demo/simulation { Clients, Machine, World }
+import ./support/checks { are_named, distance, names_nobody }
 import ./support/trio { Trio }
 import ./support/worlds { abc, settings }
 
@@ -14,10 +15,6 @@ fn hot_trio(
   Trio { world, balancer: world.balancer(Settings { ..settings, least_weight }) }
 }
 
-fn are_within(distance: Int, weights: [Int], expected: [Int]) -> Bool {
-  List.filled_by(expected.size, i => weights[i] - expected[i]).all(gap => gap.abs() <= distance)
-}
-
 expect settings.least_weight == 0
 
 expect [-1, 0, 0xffff_ffff, 0x1_0000_0000].map(number => Weight.of(number) is not none)
@@ -29,15 +26,15 @@ test "a hot server keeps the least weight, and nobody is named for it" {
   for _ in 0..99 { expect trio.run().tables[0].weight("c") >= least }
   last = trio.run()
   expect last.tables[0].weight("c") == least
-  expect are_within(5, last.tables[0].weights, [others, others, least])
-  expect last.overloaded.is_empty() and last.underloaded.is_empty()
+  expect distance(last.tables[0].weights, [others, others, least]) <= 5
+  expect names_nobody(last)
 }
 
 test "a server that cools down rises from the least weight" {
   var trio = hot_trio()
   _ = trio.run(100)
   trio.world.machines[2].background = 0.0
-  expect are_within(5, trio.run(100).tables[0].weights, [300, 300, 300])
+  expect distance(trio.run(100).tables[0].weights, [300, 300, 300]) <= 5
 }
 
 test "another group makes up for the traffic that a least weight carries" {
@@ -49,7 +46,7 @@ test "another group makes up for the traffic that a least weight carries" {
 
   var trio = hot_trio(least, clients)
   tables = trio.run(100).tables
-  expect tables[0].weights == [900 - least, least] and are_within(3, tables[1].weights, second)
+  expect tables[0].weights == [900 - least, least] and distance(tables[1].weights, second) <= 3
 }
 
 test "the names' figures suppose no least weight" {
@@ -64,12 +61,8 @@ test "the names' figures suppose no least weight" {
   var balancer = world.balancer(Settings { ..settings, least_weight: 40 })
   round = world.run(edit balancer, 100)
   expect round.tables[0].weights == [860, 40]
-  expect round.overloaded.map(named => named.server) == ["b"]
-  expect round.underloaded.map(named => named.server) == ["a"]
-  for (named, within_reach) in [(round.overloaded[0], 0.9), (round.underloaded[0], 0.45)] {
-    expect (named.within_reach - within_reach).abs() < 0.01
-    expect (named.with_full_reach - 0.675).abs() < 0.01
-  }
+  expect are_named(round.overloaded, ["b"], 0.9, 0.675)
+  expect are_named(round.underloaded, ["a"], 0.45, 0.675)
 }
 
 test "a least weight of an even share or more keeps the weights even" {

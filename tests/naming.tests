@@ -1,11 +1,10 @@
 // Which servers a round names as out of balance.
 import loadweights { Balancer, Imbalance, Round, Settings, Table }
 import ../demo/simulation { Clients, Machine, World, random_world }
+import ./support/checks { is_measured, names, names_nobody }
 import ./support/model { best_utilizations, common_level }
 import ./support/trio { Trio }
 import ./support/worlds { fine_settings, run_dips }
-
-fn names(imbalances: [Imbalance]) -> List<Text> { imbalances.map(imbalance => imbalance.server) }
 
 test "the first round names a server that a group is stuck with, and one that nobody reaches" {
   var world = World {
@@ -29,10 +28,7 @@ test "with full reach nobody is named, however far from balance" {
   world.machines[0].background = 0.99
   world.machines[1].is_silent = true
   var balancer = world.balancer(fine_settings)
-  for _ in 0..30 {
-    round = world.run(edit balancer, 1)
-    expect round.overloaded.is_empty() and round.underloaded.is_empty()
-  }
+  for _ in 0..30 { expect names_nobody(world.run(edit balancer, 1)) }
 }
 
 test "a stale server, and the traffic that goes to it, are left out" {
@@ -129,10 +125,6 @@ fn World.run_waves(edit self, edit balancer: Balancer, waves: Int) -> List<Round
   })
 }
 
-fn names_nobody(round: Round) -> Bool {
-  round.overloaded.is_empty() and round.underloaded.is_empty()
-}
-
 test "a small group doesn't get a server that's busy with background load named" {
   (cost, background, demand) =
     each((0.001, 0.85, 10.0), (0.001, 0.99, 10.0), (0.0003, 0.85, 24.0), (0.01, 0.85, 1.0))
@@ -202,7 +194,7 @@ test "a nearly full server isn't named for requests that are measured to be chea
   var world = tied_to(Machine { name: "c", cost: 0.0001, background: 0.96 }, 100.0)
   var balancer = world.balancer(fine_settings)
   rounds = world.run_waves(edit balancer, 100)
-  expect balancer.estimate("c")?.is_measured == true
+  expect is_measured(balancer, "c")
   expect rounds[100..].all(round => round.overloaded.is_empty())
 }
 

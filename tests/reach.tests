@@ -1,9 +1,8 @@
 // The names are about reach alone, even where a least weight hides how much each group sends.
-import loadweights { Report, Round, Settings }
+import loadweights { Settings }
 import ../demo/simulation { Clients, Machine, World, random_world }
-import ./support/model { best_utilizations, common_level }
+import ./support/checks { are_named, check_names, names_nobody }
 import ./support/schedule { Courier, Schedule }
-import ./support/checks { are_named }
 import ./support/worlds { equal_world, settings }
 
 test "a small group's least weights don't hide that reach keeps two servers apart" {
@@ -32,7 +31,7 @@ test "a server isn't named because a large group's least weight keeps it hot" {
   for rounds in [100, 900] {
     round = world.run(edit balancer, rounds)
     expect round.tables[1].weights == [600, 300]
-    expect round.overloaded.is_empty() and round.underloaded.is_empty()
+    expect names_nobody(round)
   }
 }
 
@@ -51,23 +50,11 @@ fn ambiguous_world(seed: Int) -> World {
   world
 }
 
-fn World.check_names(self, round: Round) {
-  level = common_level(@machines, @clients.sum(clients => clients.demand))
-  everyone = round.overloaded + round.underloaded
-  for at, settled in best_utilizations(self) {
-    if everyone.first_where(named => named.server == @machines[at].name) is some(named) {
-      expect are_named([named], [named.server], settled, level)
-    } else {
-      expect (settled - level).abs() < settings.tolerance + 0.01
-    }
-  }
-}
-
 test "whatever the least weight, the names are those that the model finds from reach alone" {
   var world = ambiguous_world(each(0..30))
   var balancer = world.balancer(Settings { ..settings, least_weight: each(0, 40, 120, 250) })
   round = world.run(edit balancer, 60)
-  world.check_names(round)
+  check_names(world, round, settings.tolerance)
 
   // They're the same after a spike on one server.
   group = 2 + world.rng.below(4)
@@ -75,7 +62,7 @@ test "whatever the least weight, the names are those that the model finds from r
   _ = world.run(edit balancer, each(1, 20))
   world.clients[group].demand -= 2500.0
   later = world.run(edit balancer, 60)
-  world.check_names(later)
+  check_names(world, later, settings.tolerance)
 }
 
 test "and so they are if reports are late, or overlap" {
@@ -84,5 +71,5 @@ test "and so they are if reports are late, or overlap" {
   var balancer = world.balancer(Settings { ..settings, stale_after: 10m, least_weight: 120 })
   var courier = Courier { schedule }
   courier.run(edit world, edit balancer, 100)
-  world.check_names(balancer.rebalance(world.now))
+  check_names(world, balancer.rebalance(world.now), settings.tolerance)
 }

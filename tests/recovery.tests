@@ -2,7 +2,8 @@
 import loadweights { Settings }
 import random
 import ../demo/simulation { Clients, Machine, World, random_world }
-import ./support/model { best_utilizations, is_sound, largest_gap }
+import ./support/checks { is_sound }
+import ./support/model { best_utilizations, largest_gap }
 import ./support/wild { pick }
 import ./support/worlds { abc, settings }
 

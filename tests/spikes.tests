@@ -1,6 +1,5 @@
 // Spikes of traffic that peg a server's readings.
-import ./support/model { is_sound }
-import ./support/checks { are_named }
+import ./support/checks { are_named, is_sound }
 import ./support/worlds { equal_world, settings }
 
 test "a server is named as before once its spike is over" {

@@ -1,6 +1,6 @@
 // Runs the balancer with reports that aren't in step with its rounds.
-import loadweights { Report, Settings }
 import ../demo/simulation { random_world }
+import ./support/checks { distance_from_best }
 import ./support/model { best_utilizations, largest_gap }
 import ./support/schedule { Courier, Schedule }
 import ./support/worlds { patient_settings, ring_world, run_dips }
@@ -61,5 +61,5 @@ test "rounds balance a changed fleet before any report shows the change" {
   world.clients.reverse()
   balancer.set_fleet(world.server_names(), world.groups(), world.now)
   for _ in 0..60 { _ = balancer.rebalance(world.now) }
-  expect largest_gap(world.utilizations(balancer.tables), best_utilizations(world)) < 0.01
+  expect distance_from_best(world, balancer) < 0.01
 }

@@ -1,6 +1,5 @@
 // The best balance that a world allows, worked out from its true numbers by trying every set of
 // servers. It shares no code with the package.
-import loadweights { Balancer }
 import ../../demo/simulation { Machine, World }
 
 // The utilization that these machines rise to when they share a demand freely.
@@ -61,13 +60,4 @@ pub fn largest_gap(actual: [F64], expected: [F64]) -> F64 {
   var gap = 0.0
   for at, value in expected { gap = max(gap, (actual[at] - value).abs()) }
   gap
-}
-
-// A sound estimate is near the truth, or else isn't called measured.
-pub fn is_sound(balancer: Balancer, machine: Machine) -> Bool {
-  estimate = balancer.estimate(machine.name) else panic("it has reported")
-  if not estimate.is_measured { return true }
-  estimate.cost_per_request is some(cost)
-    and 0.6 <= cost / machine.cost <= 1.5
-    and (estimate.background - machine.background).abs() <= 0.15
 }
