@@ -1,10 +1,10 @@
 // Runs the balancer in a closed loop with simulated servers.
 import loadweights { Balancer, Report, Settings, Table, Total }
-import ../demo/simulation { Clients, Machine, World, random_world }
+import ../demo/simulation { Machine, World, random_world }
 import ./support/checks { distance_from_best }
 import ./support/model { best_utilizations, largest_gap, with_least_weight }
 import ./support/schedule { Courier, Schedule }
-import ./support/worlds { fine_settings }
+import ./support/worlds { equal_world, fine_settings }
 
 fn peak(world: World, balancer: Balancer) -> F64 {
   world.utilizations(balancer.tables).max() else panic("the world has servers")
@@ -154,36 +154,21 @@ test "the others balance while one server is silent, and it joins when it report
 }
 
 test "a server whose load is nearly all background isn't taken for a slow one" {
-  var world = World {
-    machines: [
-      Machine { name: "a", cost: 0.001 },
-      Machine { name: "b", cost: 0.001, background: each(0.5, 0.6, 0.65) },
-    ],
-    clients: [Clients { name: "all", demand: 700.0, reaches: ["a", "b"] }],
-  }
-
+  var world = equal_world(["a", "b"], [(700.0, ["a", "b"])])
+  world.machines[1].background = each(0.5, 0.6, 0.65)
   weight = each(0, 1, 5)
-  table = Table { group: "all", servers: ["a", "b"], weights: [10_000 - weight, weight] }
+  table = Table { group: "g0", servers: ["a", "b"], weights: [10_000 - weight, weight] }
   var balancer = Balancer.resume(world.server_names(), [table], fine_settings)
   _ = world.run(edit balancer, 40)
   expect distance_from_best(world, balancer) < 0.002
 }
 
 test "load travels the length of a chain of 100 servers" {
-  // The first half's extra background has to be made up for through every group in between.
-  var world = World {
-    machines: List.filled_by(100, at => Machine {
-      name: "s{at}",
-      cost: 0.001,
-      background: if at < 50 { 0.005 } else { 0.0 },
-    }),
-    clients: List.filled_by(99, at => Clients {
-      name: "g{at}",
-      demand: 500.0,
-      reaches: ["s{at}", "s{at + 1}"],
-    }),
-  }
+  servers = List.filled_by(100, at => "s{at}")
+  var world = equal_world(servers, List.filled_by(99, at => (500.0, copy servers[at..at + 2])))
 
+  // The first half's extra background has to be made up for through every group in between.
+  for edit machine in world.machines[..50] { machine.background = 0.005 }
   var balancer = world.balancer(fine_settings)
   tables = world.run(edit balancer, 60).tables
   expect largest_gap(world.utilizations(tables), List.filled(100, 0.4975)) < 0.001

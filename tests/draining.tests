@@ -1,6 +1,5 @@
 // Servers that are drained by hand.
 import loadweights { Balancer, Group, UnknownServer }
-import ../demo/simulation { Clients }
 import ./support/checks { distance }
 import ./support/trio { Trio }
 import ./support/worlds { abc, settings }
@@ -59,7 +58,7 @@ test "a group is stuck until it has a healthy server" {
   expect trio.run(4).stale == ["a", "b"]
   trio.balancer.drain("c")
   stuck = trio.run()
-  expect stuck.tables[0].weights == [300, 300, 300] and stuck.stuck == ["all"]
+  expect stuck.tables[0].weights == [300, 300, 300] and stuck.stuck == ["g0"]
 
   trio.world.machines[0].is_silent = false
   freed = trio.run()
@@ -67,15 +66,10 @@ test "a group is stuck until it has a healthy server" {
 }
 
 test "a server isn't drained while any group has weight on it" {
-  clients = [
-    Clients { name: "free", demand: 300.0, reaches: ["c", "a"] },
-    Clients { name: "tied", demand: 300.0, reaches: ["c"] },
-  ]
-
-  var trio = Trio(clients: clients)
+  var trio = Trio(groups: [(300.0, ["c", "a"]), (300.0, ["c"])])
   for server in ["b", "c"] { trio.balancer.drain(server) }
   round = trio.run(20)
-  expect round.tables[0].weight("c") == 0 and round.drained == ["b"] and round.stuck == ["tied"]
+  expect round.tables[0].weight("c") == 0 and round.drained == ["b"] and round.stuck == ["g1"]
 }
 
 test "a round's lists are in the fleet's order, whatever order things happened in" {
@@ -106,7 +100,7 @@ test "a change of fleet gives a draining server nothing, and is refused if nobod
   expect trio.balancer.tables[0].weights == [600, 300]
 
   before = copy trio.balancer
-  expect trio.keep(["c"]) fails :reaches_only_unhealthy("all")
+  expect trio.keep(["c"]) fails :reaches_only_unhealthy("g0")
   expect trio.balancer == before
   expect trio.balancer.rebalance(trio.world.now).tables[0].weights == [650, 250]
   expect trio.balancer.drain("b") fails UnknownServer { name: "b" }
@@ -124,7 +118,7 @@ test "a server that has never reported doesn't gain just because the fresh one i
   trio.balancer = trio.world.balancer(settings)
   trio.report("c", 0, 3000)
   trio.balancer.drain("c")
-  expect trio.keep(["a", "c"]) fails :reaches_only_unhealthy("all")
+  expect trio.keep(["a", "c"]) fails :reaches_only_unhealthy("g0")
 }
 
 test "a server that remains keeps both states, and removal or resuming forgets them" {

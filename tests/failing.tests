@@ -86,7 +86,7 @@ test "a change of fleet gives a failing server nothing, and is refused if nobody
   trio.report("c", 5, 5)
   trio.keep(["a", "c"])
   expect trio.balancer.tables[0].weights == [600, 300]
-  expect trio.keep(["c"]) fails :reaches_only_unhealthy("all")
+  expect trio.keep(["c"]) fails :reaches_only_unhealthy("g0")
 }
 
 test "a failing server falls to a trickle, and regains weight once it's mended" {

@@ -1,16 +1,12 @@
 // The least weight, in small fleets whose answers can be worked out by hand.
 import loadweights { Balancer, Settings, Table, Weight }
-import ../demo/simulation { Clients, Machine, World }
 import ./support/checks { are_named, distance, names_nobody }
 import ./support/trio { Trio }
-import ./support/worlds { abc, settings }
+import ./support/worlds { abc, equal_world, settings }
 
 // No round has run, and c has a background load of 0.9.
-fn hot_trio(
-  least_weight: Weight = 40,
-  clients: [Clients] = [Clients { name: "all", demand: 900.0, reaches: abc }],
-) -> Trio {
-  var world = World { machines: abc.map(name => Machine { name, cost: 0.001 }), clients }
+fn hot_trio(least_weight: Weight = 40, groups: [(F64, List<Text>)] = [(900.0, abc)]) -> Trio {
+  var world = equal_world(abc, groups)
   world.machines[2].background = 0.9
   Trio { world, balancer: world.balancer(Settings { ..settings, least_weight }) }
 }
@@ -39,25 +35,13 @@ test "a server that cools down rises from the least weight" {
 
 test "another group makes up for the traffic that a least weight carries" {
   (least, second) = each((40, [235, 665]), (0, [225, 675]))
-  clients = [
-    Clients { name: "first", demand: 450.0, reaches: ["a", "c"] },
-    Clients { name: "second", demand: 900.0, reaches: ["a", "b"] },
-  ]
-
-  var trio = hot_trio(least, clients)
+  var trio = hot_trio(least, [(450.0, ["a", "c"]), (900.0, ["a", "b"])])
   tables = trio.run(100).tables
   expect tables[0].weights == [900 - least, least] and distance(tables[1].weights, second) <= 3
 }
 
 test "the names' figures suppose no least weight" {
-  var world = World {
-    machines: ["a", "b"].map(name => Machine { name, cost: 0.001 }),
-    clients: [
-      Clients { name: "free", demand: 450.0, reaches: ["a", "b"] },
-      Clients { name: "tied", demand: 900.0, reaches: ["b"] },
-    ],
-  }
-
+  var world = equal_world(["a", "b"], [(450.0, ["a", "b"]), (900.0, ["b"])])
   var balancer = world.balancer(Settings { ..settings, least_weight: 40 })
   round = world.run(edit balancer, 100)
   expect round.tables[0].weights == [860, 40]
@@ -71,19 +55,14 @@ test "a least weight of an even share or more keeps the weights even" {
 }
 
 test "each group has its own even share, which is rounded down" {
-  clients = [
-    Clients { name: "wide", demand: 300.0, reaches: abc },
-    Clients { name: "narrow", demand: 300.0, reaches: ["a", "c"] },
-  ]
-
-  var trio = hot_trio(clients: clients)
+  var trio = hot_trio(groups: [(300.0, abc), (300.0, ["a", "c"])])
   trio.balancer = trio.world.balancer(Settings { ..settings, total: 1001, least_weight: 400 })
   expect trio.run(50).tables.map(table => table.weights) == [[333, 335, 333], [601, 400]]
 }
 
 fn resumed(weights: [Int], least_weight: Weight = 40) -> Trio {
   var trio = hot_trio(least_weight)
-  table = Table { group: "all", servers: abc, weights }
+  table = Table { group: "g0", servers: abc, weights }
   trio.balancer = Balancer.resume(abc, [table], trio.balancer.settings)
   trio
 }
@@ -96,7 +75,7 @@ test "resuming moves nothing, and the first round raises, with traffic or withou
 }
 
 test "a server that joins starts at zero, and the next round raises it" {
-  var trio = hot_trio(clients: [Clients { name: "all", demand: 900.0, reaches: ["a", "b"] }])
+  var trio = hot_trio(groups: [(900.0, ["a", "b"])])
   c = trio.world.machines.remove(2)
   trio.balancer = trio.world.balancer(trio.balancer.settings)
   _ = trio.run(5)

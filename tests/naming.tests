@@ -4,17 +4,10 @@ import ../demo/simulation { Clients, Machine, World, random_world }
 import ./support/checks { is_measured, names, names_nobody }
 import ./support/model { best_utilizations, common_level }
 import ./support/trio { Trio }
-import ./support/worlds { fine_settings, run_dips }
+import ./support/worlds { abc, equal_world, fine_settings, run_dips }
 
 test "the first round names a server that a group is stuck with, and one that nobody reaches" {
-  var world = World {
-    machines: ["a", "b", "c", "d"].map(name => Machine { name, cost: 0.001 }),
-    clients: [
-      Clients { name: "stuck", demand: 800.0, reaches: ["a"] },
-      Clients { name: "free", demand: 800.0, reaches: ["a", "b", "c"] },
-    ],
-  }
-
+  var world = equal_world(["a", "b", "c", "d"], [(800.0, ["a"]), (800.0, ["a", "b", "c"])])
   var balancer = world.balancer(fine_settings)
   round = world.run(edit balancer, 1)
   expect names(round.overloaded) == ["a"] and names(round.underloaded) == ["d"]
@@ -32,14 +25,8 @@ test "with full reach nobody is named, however far from balance" {
 }
 
 test "a stale server, and the traffic that goes to it, are left out" {
-  var world = World {
-    machines: ["a", "b", "c"].map(name => Machine { name, cost: 0.001, is_silent: name == "c" }),
-    clients: [
-      Clients { name: "large", demand: 1600.0, reaches: ["a", "c"] },
-      Clients { name: "small", demand: 200.0, reaches: ["b"] },
-    ],
-  }
-
+  var world = equal_world(abc, [(1600.0, ["a", "c"]), (200.0, ["b"])])
+  world.machines[2].is_silent = true
   var balancer = world.balancer(fine_settings)
   round = world.run(edit balancer, 1)
   expect names(round.overloaded) == ["a"] and names(round.underloaded) == ["b"]
@@ -48,14 +35,7 @@ test "a stale server, and the traffic that goes to it, are left out" {
 }
 
 // One group sends 800 requests a second to a and c, and another sends 400 to b.
-fn split_trio() -> Trio {
-  clients = [
-    Clients { name: "large", demand: 800.0, reaches: ["a", "c"] },
-    Clients { name: "small", demand: 400.0, reaches: ["b"] },
-  ]
-
-  Trio(clients: clients)
-}
+fn split_trio() -> Trio { Trio(groups: [(800.0, ["a", "c"]), (400.0, ["b"])]) }
 
 // Each named server, with its two figures as percentages.
 fn figures(imbalances: [Imbalance]) -> List<(Text, F64, F64)> {
@@ -106,13 +86,10 @@ test "servers that have had no requests are supposed to be like the draining one
 
 // One group shares a and b, and another is tied to c.
 fn tied_to(c: Machine, demand: F64) -> World {
-  World {
-    machines: ["a", "b"].map(name => Machine { name, cost: 0.001, background: 0.05 }) + [c],
-    clients: [
-      Clients { name: "free", demand: 800.0, reaches: ["a", "b"] },
-      Clients { name: "tied", demand, reaches: ["c"] },
-    ],
-  }
+  var world = equal_world(["a", "b"], [(800.0, ["a", "b"]), (demand, ["c"])])
+  for edit machine in world.machines { machine.background = 0.05 }
+  world.machines.push(c)
+  world
 }
 
 // Runs three rounds for each wave, at a half, one and a half, and one times the demands.

@@ -1,16 +1,15 @@
 // A server that was very slow, and has recovered.
 import loadweights { Settings }
 import random
-import ../demo/simulation { Clients, Machine, World, random_world }
+import ../demo/simulation { World, random_world }
 import ./support/checks { is_sound }
 import ./support/model { best_utilizations, largest_gap }
 import ./support/wild { pick }
-import ./support/worlds { abc, settings }
+import ./support/worlds { abc, equal_world, settings }
 
 test "a server that was 10,000 times slower gets its share back, though readings are noisy" {
   var world = World {
-    machines: abc.map(name => Machine { name, cost: 0.001 }),
-    clients: [Clients { name: "all", demand: 900.0, reaches: abc }],
+    ..equal_world(abc, [(900.0, abc)]),
     noise: 0.01,
     is_steady: true,
     rng: random.new(u64(each(0..20))),

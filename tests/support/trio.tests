@@ -1,16 +1,13 @@
-// Small fleets of equal servers.
+// A fleet of three equal servers, together with its balancer.
 import loadweights { Balancer, Group, Report, Round, Settings }
-import ../../demo/simulation { Clients, Machine, World, period }
-import ./worlds { abc, settings }
+import ../../demo/simulation { World, period }
+import ./worlds { abc, equal_world, settings }
 
-// One group that sends 900 requests a second to three equal servers, after five rounds.
 pub data Trio { world: World, balancer: Balancer }
 
-pub fn Trio.new(
-  chosen: Settings = settings,
-  clients: [Clients] = [Clients { name: "all", demand: 900.0, reaches: abc }],
-) -> Trio {
-  world = World { machines: abc.map(name => Machine { name, cost: 0.001 }), clients }
+// Returns the fleet after five rounds. By default, one group sends 900 requests a second to it all.
+pub fn Trio.new(chosen: Settings = settings, groups: [(F64, List<Text>)] = [(900.0, abc)]) -> Trio {
+  world = equal_world(abc, groups)
   var trio = Trio { world, balancer: world.balancer(chosen) }
   _ = trio.run(5)
   trio
@@ -20,7 +17,7 @@ pub fn Trio.run(edit self, rounds: Int = 1) -> Round { @world.run(edit @balancer
 
 // Leaves just these servers, which the one group all reaches.
 pub fn Trio.keep(edit self, servers: [Text]) {
-  @balancer.set_fleet(servers, [Group { name: "all", reaches: servers }], @world.now)
+  @balancer.set_fleet(servers, [Group { name: "g0", reaches: servers }], @world.now)
 }
 
 // Lets a period pass, in which only this server reports.

@@ -13,7 +13,7 @@ pub const patient_settings = Settings { ..fine_settings, stale_after: 10m }
 
 pub const abc: List<Text> = ["a", "b", "c"]
 
-// Equal servers, and a group for each demand and reach.
+// Equal servers, and a group for each demand and reach. The groups are named g0, g1 and so on.
 pub fn equal_world(servers: [Text], groups: [(F64, List<Text>)]) -> World {
   World {
     machines: servers.map(name => Machine { name, cost: 0.001 }),
