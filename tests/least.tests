@@ -1,8 +1,11 @@
-// The least weight, in small fleets whose answers can be worked out by hand.
+// The least weight, first in small fleets whose answers can be worked out by hand, and then in
+// random ones.
 import loadweights { Balancer, Settings, Table, Weight }
-import ./support/checks { are_named, distance, names_nobody }
+import ../demo/simulation { Machine, random_world }
+import ./support/checks { are_named, distance, distance_from_best, names_nobody }
+import ./support/model { best_utilizations, largest_gap, with_least_weight }
 import ./support/trio { Trio }
-import ./support/worlds { abc, equal_world, settings }
+import ./support/worlds { abc, equal_world, fine_settings, settings }
 
 // No round has run, and c has a background load of 0.9.
 fn hot_trio(least_weight: Weight = 40, groups: [(F64, List<Text>)] = [(900.0, abc)]) -> Trio {
@@ -133,4 +136,37 @@ test "the weight that a fall frees can be used for a raise in the same round" {
   trio.world.clients[0].demand = each(900.0, 0.0)
   trio.balancer.drain("a")
   expect trio.run().tables[0].weights == [810, 50, 40]
+}
+
+fn all_on_first(table: Table) -> Table {
+  weights = List.filled_by(table.servers.size, at => if at == 0 { fine_settings.total } else { 0 })
+  Table { ..table, weights }
+}
+
+test "random fleets reach the best balance that a least weight allows, and stay there" {
+  var world = random_world(u64(each(0..4)), 6, each(2, 12), each(2, 3, 6))
+  chosen = Settings { ..fine_settings, least_weight: each(100, 1000, 2000) }
+  var balancer = world.balancer(chosen)
+  if each(false, true) {
+    balancer = Balancer.resume(world.server_names(), balancer.tables.map(all_on_first), chosen)
+  }
+
+  best = best_utilizations(with_least_weight(world, chosen.least_weight, chosen.total))
+  _ = world.run(edit balancer, 100)
+  for _ in 0..40 {
+    tables = world.run(edit balancer, 1).tables
+    expect largest_gap(world.utilizations(tables), best) < 0.002
+  }
+}
+
+test "the rest balance around a server that's held at the least weight, until it recovers" {
+  var world = random_world(u64(each(0..4)), 6, 4, each(3, 6))
+  var balancer = world.balancer(Settings { ..fine_settings, least_weight: each(10, 1000) })
+  usual = copy world.machines[0]
+  upset = each(Machine { ..usual, background: 1.5 }, Machine { ..usual, cost: 1e4 * usual.cost })
+  for machine in [upset, usual] {
+    world.machines[0] = machine
+    _ = world.run(edit balancer, 60)
+    expect distance_from_best(world, balancer) < 0.002
+  }
 }
