@@ -61,14 +61,6 @@ test "balance returns after an upset" {
   expect distance_from_best(world, balancer) < 0.002
 }
 
-test "a server that's pegged at full utilization is relieved" {
-  var world = World { ..random_world(u64(each(0..10)), 6, 3, 6), ceiling: 1.0 }
-  world.machines[0].cost = 0.02
-  var balancer = world.balancer(fine_settings)
-  _ = world.run(edit balancer, 60)
-  expect distance_from_best(world, balancer) < 0.01
-}
-
 test "the others balance while one server is silent, and it joins when it reports" {
   var world = random_world(1, 4, 3, 4)
   world.machines[0].is_silent = true

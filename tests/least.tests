@@ -2,7 +2,7 @@
 // random ones.
 import loadweights { Balancer, Settings, Table, Weight }
 import ../demo/simulation { Machine, random_world }
-import ./support/checks { are_named, distance, distance_from_best, names_nobody }
+import ./support/checks { distance, distance_from_best, names_nobody }
 import ./support/model { best_utilizations, largest_gap, with_least_weight }
 import ./support/trio { Trio }
 import ./support/worlds { abc, equal_world, fine_settings, settings }
@@ -41,15 +41,6 @@ test "another group makes up for the traffic that a least weight carries" {
   var trio = hot_trio(least, [(450.0, ["a", "c"]), (900.0, ["a", "b"])])
   tables = trio.run(100).tables
   expect tables[0].weights == [900 - least, least] and distance(tables[1].weights, second) <= 3
-}
-
-test "the names' figures suppose no least weight" {
-  var world = equal_world(["a", "b"], [(450.0, ["a", "b"]), (900.0, ["b"])])
-  var balancer = world.balancer(Settings { ..settings, least_weight: 40 })
-  round = world.run(edit balancer, 100)
-  expect round.tables[0].weights == [860, 40]
-  expect are_named(round.overloaded, ["b"], 0.9, 0.675)
-  expect are_named(round.underloaded, ["a"], 0.45, 0.675)
 }
 
 test "a least weight of an even share or more keeps the weights even" {

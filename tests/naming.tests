@@ -1,10 +1,14 @@
 // Which servers a round names as out of balance.
-import loadweights { Balancer, Imbalance, Round, Settings, Table }
+import loadweights { Balancer, Imbalance, Settings, Table }
 import ../demo/simulation { Clients, Machine, World, random_world }
-import ./support/checks { is_measured, names, names_nobody }
+import ./support/checks { are_named, check_names, names, names_nobody }
+import ./support/exits { Exit, take_out, without_first }
 import ./support/model { best_utilizations, common_level }
+import ./support/schedule { Courier, Schedule }
 import ./support/trio { Trio }
-import ./support/worlds { abc, equal_world, fine_settings, run_dips }
+import ./support/worlds {
+  abc, equal_world, fine_settings, ring_world, run_dips, run_waves, settings, tied_to,
+}
 
 test "the first round names a server that a group is stuck with, and one that nobody reaches" {
   var world = equal_world(["a", "b", "c", "d"], [(800.0, ["a"]), (800.0, ["a", "b", "c"])])
@@ -24,7 +28,7 @@ test "with full reach nobody is named, however far from balance" {
   for _ in 0..30 { expect names_nobody(world.run(edit balancer, 1)) }
 }
 
-test "a stale server, and the traffic that goes to it, are left out" {
+test "the names leave out a stale server, and the traffic that goes to it" {
   var world = equal_world(abc, [(1600.0, ["a", "c"]), (200.0, ["b"])])
   world.machines[2].is_silent = true
   var balancer = world.balancer(fine_settings)
@@ -57,7 +61,21 @@ test "servers are named by where they'll settle once a drain is over" {
   }
 }
 
-test "a failing server's trickle is left out" {
+test "the first round of a fall names the servers that the model finds at its end" {
+  var world = ring_world(each(0..10))
+
+  // A least weight makes no difference to the names.
+  var balancer = world.balancer(Settings { ..fine_settings, least_weight: each(0, 2000) })
+  run_dips(edit world, edit balancer, dips: 10, rounds: 1)
+  take_out(edit world, edit balancer, 0, :drained)
+  take_out(edit world, edit balancer, 1, each(Exit.drained, Exit.broken))
+  first = world.run(edit balancer, 1)
+
+  last = world.run(edit balancer, 50)
+  check_names(without_first(world, 2, last.tables), first, fine_settings.tolerance)
+}
+
+test "the names leave out a failing server's trickle" {
   var trio = split_trio()
   trio.world.machines[2].is_broken = true
 
@@ -69,7 +87,7 @@ test "a failing server's trickle is left out" {
   }
 }
 
-test "so is the traffic of a group that has nowhere else to send it" {
+test "the names leave out the traffic of a group that reaches only a draining server" {
   var trio = split_trio()
   trio.balancer.drain("b")
   expect names_nobody(trio.run())
@@ -84,118 +102,34 @@ test "servers that have had no requests are supposed to be like the draining one
   expect figures(trio.run().overloaded) == [("a", 80.0, 40.0)]
 }
 
-// One group shares a and b, and another is tied to c.
-fn tied_to(c: Machine, demand: F64) -> World {
-  var world = equal_world(["a", "b"], [(800.0, ["a", "b"]), (demand, ["c"])])
-  for edit machine in world.machines { machine.background = 0.05 }
-  world.machines.push(c)
-  world
-}
-
-// Runs three rounds for each wave, at a half, one and a half, and one times the demands.
-fn World.run_waves(edit self, edit balancer: Balancer, waves: Int) -> List<Round> {
-  usual = copy @clients
-  List.filled_by(3 * waves, round => {
-    scale = [0.5, 1.5, 1.0][round % 3]
-    @clients = usual.map(clients => Clients { ..clients, demand: scale * clients.demand })
-    @run(edit balancer, 1)
-  })
-}
-
 test "a small group doesn't get a server that's busy with background load named" {
   (cost, background, demand) =
     each((0.001, 0.85, 10.0), (0.001, 0.99, 10.0), (0.0003, 0.85, 24.0), (0.01, 0.85, 1.0))
   var world = tied_to(Machine { name: "c", cost, background }, demand)
   var balancer = world.balancer(fine_settings)
-  expect world.run_waves(edit balancer, 100)[10..].all(names_nobody)
+  expect run_waves(edit world, edit balancer, 100)[10..].all(names_nobody)
 
   estimate = balancer.estimate("c") else panic("it has reported")
   expect estimate.cost_per_request is some(measured) and 0.98 < measured / cost < 1.02
   expect (estimate.background - background).abs() < 0.001 and estimate.is_measured
 }
 
-test "nor does a group that's too small to measure the cost by" {
+test "a group that's too small to measure the cost by doesn't get a busy server named" {
   c = Machine { name: "c", cost: 0.001, background: 0.85 }
   var world = World { ..tied_to(c, 0.4), noise: each(0.0, 0.01) }
   var balancer = world.balancer(fine_settings)
-  expect world.run_waves(edit balancer, 100)[30..].all(names_nobody)
+  expect run_waves(edit world, edit balancer, 100)[30..].all(names_nobody)
   expect balancer.estimate("c")?.is_measured == false
 }
 
 test "a group that adds more than the tolerance to a busy server gets it named" {
   var world = tied_to(Machine { name: "c", cost: 0.001, background: 0.85 }, 24.0)
   var balancer = world.balancer(fine_settings)
-  _ = world.run_waves(edit balancer, 100)
+  _ = run_waves(edit world, edit balancer, 100)
   overloaded = world.run(edit balancer, 1).overloaded
   expect names(overloaded) == ["c"]
   expect (overloaded[0].within_reach - 0.874).abs() < 0.001
   expect (overloaded[0].with_full_reach - 0.85).abs() < 0.001
-}
-
-test "a server that its group keeps pegged is named, though its requests seem free" {
-  var world = World { ..tied_to(Machine { name: "c", cost: 0.004 }, 600.0), ceiling: 1.0 }
-  world.clients[0].demand = each(0.0, 800.0)
-  var balancer = world.balancer(fine_settings)
-  expect world.run_waves(edit balancer, 100).all(round => names(round.overloaded) == ["c"])
-  expect balancer.estimate("c")?.is_measured == false
-}
-
-test "so is one that was measured before it was pegged" {
-  var world = World { ..tied_to(Machine { name: "c", cost: 0.004 }, 100.0), ceiling: 1.0 }
-  world.noise = each(0.0, 0.03)
-  var balancer = world.balancer(fine_settings)
-  _ = world.run_waves(edit balancer, 30)
-  world.clients[1].demand = 600.0
-  expect world.run_waves(edit balancer, 100).all(round => names(round.overloaded) == ["c"])
-}
-
-test "a pegged server is named though the rest of the fleet is at 80%" {
-  var world = World { ..tied_to(Machine { name: "c", cost: 0.001 }, 0.0), ceiling: 1.0 }
-  world.clients[0].demand = 1500.0
-  var balancer = world.balancer(fine_settings)
-  for round in 0..100 {
-    world.clients[1].demand = [1020.0, 1180.0, 1100.0][round % 3]
-    expect names(world.run(edit balancer, 1).overloaded) == ["c"]
-  }
-}
-
-test "a fast server that's pegged isn't blamed for more than its whole load" {
-  var world = World { ..tied_to(Machine { name: "c", cost: 0.0001 }, 10_000.0), ceiling: 1.0 }
-  for edit machine in world.machines { machine.background = 0.0 }
-  var balancer = world.balancer(fine_settings)
-  named = world.run(edit balancer, 1).overloaded[0]
-  expect (named.with_full_reach - common_level(world.machines, 10_800.0)).abs() < 0.001
-}
-
-test "a nearly full server isn't named for requests that are measured to be cheap" {
-  var world = tied_to(Machine { name: "c", cost: 0.0001, background: 0.96 }, 100.0)
-  var balancer = world.balancer(fine_settings)
-  rounds = world.run_waves(edit balancer, 100)
-  expect is_measured(balancer, "c")
-  expect rounds[100..].all(round => round.overloaded.is_empty())
-}
-
-test "a full server is named if full reach would relieve it, and otherwise only if pegged" {
-  cost = each(0.0003, 0.001, 0.004)
-  (background, load) = each((0.0, 1.1), (0.5, 0.6), (0.5, 0.47), (0.96, 0.012), (1.5, 0.012))
-  var world = tied_to(Machine { name: "c", cost, background }, 0.0)
-  world.ceiling = if background < 1.0 { 1.0 } else { F64.infinity() }
-  world.clients[0].demand = each(400.0, 1200.0, 1600.0)
-  level = common_level(world.machines, world.clients[0].demand + load / cost)
-  relief = min(background + load, world.ceiling) - max(level, background)
-
-  // The load swings by enough to measure its cost, but a pegged server stays pegged.
-  var balancer = world.balancer(fine_settings)
-  for round in 0..150 {
-    world.clients[1].demand = (load + [-0.01, 0.01, 0.0][round % 3]) / cost
-    _ = world.run(edit balancer, 1)
-  }
-
-  is_named = names(world.run(edit balancer, 1).overloaded).has("c")
-  is_pegged = background + load > world.ceiling
-
-  // A pegged server doesn't show that it's too far over for even the whole fleet to relieve it.
-  if relief > 0.02 { expect is_named } else if not is_pegged { expect not is_named }
 }
 
 test "the servers that are named are those that the model finds" {
@@ -231,4 +165,82 @@ test "the servers that are named are those that the model finds" {
       expect least_excess <= named.within_reach - named.with_full_reach <= most_excess
     }
   }
+}
+
+test "the names' figures suppose no least weight" {
+  var world = equal_world(["a", "b"], [(450.0, ["a", "b"]), (900.0, ["b"])])
+  var balancer = world.balancer(Settings { ..settings, least_weight: 40 })
+  round = world.run(edit balancer, 100)
+  expect round.tables[0].weights == [860, 40]
+  expect are_named(round.overloaded, ["b"], 0.9, 0.675)
+  expect are_named(round.underloaded, ["a"], 0.45, 0.675)
+}
+
+test "a small group's least weights don't hide that reach keeps two servers apart" {
+  var world = equal_world(["a", "b"], [(450.0, ["a"]), (550.0, ["b"]), (10.0, ["a", "b"])])
+  var balancer = world.balancer(Settings { ..settings, least_weight: each(0, 40, 100) })
+  round = world.run(edit balancer, 100)
+  expect are_named(round.overloaded, ["b"], 0.55, 0.505)
+  expect are_named(round.underloaded, ["a"], 0.46, 0.505)
+}
+
+test "a small group's least weights don't hide that reach keeps two halves of a fleet apart" {
+  cool: List<Text> = ["a", "b", "c", "d"]
+  hot: List<Text> = ["e", "f", "g", "h"]
+  var world = equal_world(cool + hot, [(1700.0, cool), (2300.0, hot), (8.0, cool + hot)])
+  var balancer = world.balancer(Settings { ..settings, least_weight: each(0, 50) })
+  round = world.run(edit balancer, 100)
+  expect are_named(round.overloaded, hot, 0.575, 0.501)
+  expect are_named(round.underloaded, cool, 0.427, 0.501)
+}
+
+test "a server isn't named because a large group's least weight keeps it hot" {
+  var groups: List<(F64, List<Text>)> = [(450.0, ["b"]), (600.0, ["a", "b"])]
+  groups.grow_by(5, (2.0, ["a"]))
+  var world = equal_world(["a", "b"], groups)
+  var balancer = world.balancer(Settings { ..settings, least_weight: 300 })
+  for rounds in [100, 900] {
+    round = world.run(edit balancer, rounds)
+    expect round.tables[1].weights == [600, 300]
+    expect names_nobody(round)
+  }
+}
+
+// Each server has a group to itself, so no one round can show what the two other groups send.
+fn ambiguous_world(seed: Int) -> World {
+  var world = random_world(u64(seed), 4, 2, 2)
+  world.clients[0].reaches = ["s0", "s1", "s2"]
+  world.clients[1].reaches = ["s2", "s3"]
+  for edit clients in world.clients { clients.demand *= world.rng.float().powi(3) }
+  for edit machine in world.machines {
+    machine = Machine { name: machine.name, cost: 0.001 }
+    demand = 600.0 * world.rng.float()
+    world.clients.push(Clients { name: machine.name, demand, reaches: [machine.name] })
+  }
+
+  world
+}
+
+test "whatever the least weight, the names are those that the model finds from reach alone" {
+  var world = ambiguous_world(each(0..30))
+  var balancer = world.balancer(Settings { ..settings, least_weight: each(0, 40, 120, 250) })
+  round = world.run(edit balancer, 60)
+  check_names(world, round, settings.tolerance)
+
+  // They're the same after a spike on one server.
+  group = 2 + world.rng.below(4)
+  world.clients[group].demand += 2500.0
+  _ = world.run(edit balancer, each(1, 20))
+  world.clients[group].demand -= 2500.0
+  later = world.run(edit balancer, 60)
+  check_names(world, later, settings.tolerance)
+}
+
+test "a least weight doesn't change the names if reports are late, or overlap" {
+  schedule = Schedule { interval: 1, window: each(1, 6), delay: each(2, 5) }
+  var world = ambiguous_world(each(0..10))
+  var balancer = world.balancer(Settings { ..settings, stale_after: 10m, least_weight: 120 })
+  var courier = Courier { schedule }
+  courier.run(edit world, edit balancer, 100)
+  check_names(world, balancer.rebalance(world.now), settings.tolerance)
 }

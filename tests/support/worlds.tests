@@ -1,5 +1,5 @@
 // The settings and the simulated fleets that the tests share.
-import loadweights { Balancer, Settings }
+import loadweights { Balancer, Round, Settings }
 import ../../demo/simulation { Clients, Machine, World, random_world }
 
 // For small fleets whose weights can be worked out by hand.
@@ -43,4 +43,22 @@ pub fn run_dips(edit world: World, edit balancer: Balancer, dips: Int = 1, round
       _ = world.run(edit balancer, rounds)
     }
   }
+}
+
+// One group shares a and b, and another is tied to c.
+pub fn tied_to(c: Machine, demand: F64) -> World {
+  var world = equal_world(["a", "b"], [(800.0, ["a", "b"]), (demand, ["c"])])
+  for edit machine in world.machines { machine.background = 0.05 }
+  world.machines.push(c)
+  world
+}
+
+// Runs three rounds for each wave, at a half, one and a half, and one times the demands.
+pub fn run_waves(edit world: World, edit balancer: Balancer, waves: Int) -> List<Round> {
+  usual = copy world.clients
+  List.filled_by(3 * waves, round => {
+    scale = [0.5, 1.5, 1.0][round % 3]
+    world.clients = usual.map(clients => Clients { ..clients, demand: scale * clients.demand })
+    world.run(edit balancer, 1)
+  })
 }
