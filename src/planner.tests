@@ -57,7 +57,7 @@ test "a group doesn't count on room that the falls have used" {
   expect percentages(shifts)[1] == [-5.0, 5.0]
 }
 
-test "nor on room that the raises have used" {
+test "a group doesn't count on room that the raises have used" {
   small = Source { ..halves(200.0, 1, 2), gained: [-0.005, 0.0] }
   shifts = plan(servers_at([0.9, 0.9, 0.1]), [halves(2000.0, 0, 1), small], 0.1, damping)
   expect percentages(shifts)[1] == [-5.0, 5.0]

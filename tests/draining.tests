@@ -106,7 +106,7 @@ test "a change of fleet gives a draining server nothing, and is refused if nobod
   expect trio.balancer.drain("b") fails UnknownServer { name: "b" }
 }
 
-test "nor does a new group give it any, even before any report" {
+test "a new group gives a draining server nothing, even before any report" {
   var balancer = Trio().world.balancer(settings)
   balancer.drain("c")
   balancer.set_fleet(abc, [Group { name: "new", reaches: abc }], Moment.epoch())

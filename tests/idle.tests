@@ -37,7 +37,7 @@ test "a group that pauses keeps its weights" {
   expect world.peak_after_restart(edit balancer) <= 0.8
 }
 
-test "so no server is overloaded when it starts again, though reports are noisy" {
+test "a paused group seldom overloads a server as it restarts, though reports are noisy" {
   var overloads = 0
   for seed in 0..20 {
     var world = World { ..batch_world(1200.0), noise: 0.01, rng: random.new(u64(seed)) }

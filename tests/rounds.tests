@@ -1,8 +1,9 @@
-// Drains, restores and fails servers at random, and compares each round with a plain model of the
-// rules that shares no code with the package.
+// Checks whole rounds from outside, under reports that no real fleet would send. The model of the
+// rules shares no code with the package. No proof says that the estimates and the imbalances stay
+// finite, so this checks that too.
 import loadweights { Balancer, Report, Round, Settings, Table }
 import random
-import ./support/wild { pick, random_groups, servers, wild_report }
+import ./support/wild { pick, random_groups, servers, wild_report, wild_settings }
 
 type Model {
   settings: Settings,
@@ -104,10 +105,7 @@ fn Model.check_change(self, before: [Table], after: [Table]) {
 test "rounds follow the model, whatever is drained or reported" (seed: u64) {
   var rng = random.new(seed)
   settings = Settings {
-    total: pick(edit rng, [1, 3, 100, 10_000, 0xffff_ffff]),
-    step_limit: pick(edit rng, [1, 7, 500, 0xffff_ffff]),
-    step_percent: pick(edit rng, [1, 30, 100]),
-    stale_after: 10s,
+    ..wild_settings(edit rng),
     failure_limit: pick(edit rng, [0, 10, 100]),
     least_weight: each(0, pick(edit rng, [1, 20, 1500, 1 << 29, 0xffff_ffff])),
   }
@@ -147,5 +145,49 @@ test "rounds follow the model, whatever is drained or reported" (seed: u64) {
 
     before = copy balancer.tables
     model.check(before, balancer.rebalance(model.now))
+  }
+}
+
+test "the rules hold whatever is reported" (seed: u64) {
+  var rng = random.new(seed)
+  settings = wild_settings(edit rng)
+  var groups = random_groups(edit rng), heard_in = Map<Text, Int>()
+  var balancer = Balancer(servers, groups, settings)
+  for turn in 0..30 {
+    now = Moment.from_seconds(10 * turn)
+    for server in servers {
+      if rng.chance(0.4) { continue }
+      balancer.record(wild_report(edit rng, server, now), now)
+      heard_in[server] = turn
+
+      estimate = balancer.estimate(server) else panic("it has reported")
+      expect estimate.background.is_finite()
+      if estimate.cost_per_request is some(cost) { expect cost > 0.0 and cost.is_finite() }
+    }
+
+    if rng.chance(0.1) {
+      changed = random_groups(edit rng)
+      balancer.set_fleet(servers, changed, now) catch :reaches_only_stale(_) { continue }
+      groups = changed
+    }
+
+    before = copy balancer.tables
+    round = balancer.rebalance(now)
+    stale = servers.filter(server => not (heard_in.get(server) is some(at) and turn - at <= 1))
+    expect round.stale == stale
+
+    for at, table in round.tables {
+      expect servers.sum(server => table.weight(server)) == settings.total
+      for server in servers {
+        weight = table.weight(server)
+        expect weight >= 0 and (weight - before[at].weight(server)).abs() <= settings.step_limit
+        if not groups[at].reaches.has(server) { expect weight == 0 }
+        if stale.has(server) { expect weight == before[at].weight(server) }
+      }
+    }
+
+    for named in round.overloaded + round.underloaded {
+      expect named.within_reach.is_finite() and named.with_full_reach.is_finite()
+    }
   }
 }
