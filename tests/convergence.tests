@@ -1,9 +1,9 @@
 // Runs the balancer in a closed loop with simulated servers.
 import loadweights { Balancer, Table }
 import ../demo/simulation { World, random_world }
-import ./support/checks { distance_from_best }
+import ./support/checks { distance, distance_from_best, runs_at }
 import ./support/model { best_utilizations, largest_gap }
-import ./support/worlds { equal_world, fine_settings }
+import ./support/worlds { abc, equal_world, fine_settings, settings }
 
 fn peak(world: World, balancer: Balancer) -> F64 {
   world.utilizations(balancer.tables).max() else panic("the world has servers")
@@ -112,4 +112,19 @@ test "many groups of very unequal size each settle on their coolest servers" {
       expect table.servers.all(other => utilizations[used] < utilizations[other] + 0.02)
     }
   }
+}
+
+test "a quiet spell can put all the weight on the slowest server, until the traffic is back" {
+  var world = equal_world(abc, [(900.0, abc)])
+  for edit machine in world.machines[..2] { machine.background = 0.05 }
+  world.machines[2].cost = 0.004
+  var balancer = world.balancer(settings)
+  expect distance(world.run(edit balancer, 100).tables[0].weights, [394, 395, 111]) <= 1
+
+  world.clients[0].demand = 9.0
+  expect world.run(edit balancer, 30).tables[0].weights == [0, 0, 900]
+
+  world.clients[0].demand = 900.0
+  expect runs_at(world, balancer, [0.05, 0.05, 3.6])
+  expect distance(world.run(edit balancer, 100).tables[0].weights, [394, 395, 111]) <= 1
 }

@@ -1,6 +1,6 @@
 // Servers that are drained by hand.
 import loadweights { Balancer, Group, UnknownServer }
-import ./support/checks { distance }
+import ./support/checks { distance, names_nobody, runs_at }
 import ./support/trio { Trio }
 import ./support/worlds { abc, settings }
 
@@ -132,4 +132,13 @@ test "a server that remains keeps both states, and removal or resuming forgets t
   trio.keep(["b"])
   trio.keep(abc)
   expect not trio.balancer.is_withdrawn("c")
+}
+
+test "a drain can overload the rest, and nobody is named for it" {
+  var trio = Trio(groups: [(2400.0, abc)])
+  trio.balancer.drain("c")
+  round = trio.run(6)
+  expect round.tables[0].weights == [450, 450, 0]
+  expect runs_at(trio.world, trio.balancer, [1.2, 1.2, 0.0])
+  expect round.drained == ["c"] and names_nobody(round) and round.stuck.is_empty()
 }

@@ -116,3 +116,15 @@ test "failing servers keep their weights if the trouble is shared, unless they'r
   trio.balancer.drain("b")
   expect trio.run().tables[0].weights == [350, 250, 300]
 }
+
+test "a silent server counts toward shared trouble, so a failing one can keep its traffic" {
+  var trio = Trio()
+  trio.world.machines[0].is_silent = true
+  expect trio.run(4).stale == ["a"]
+  trio.world.machines[2].is_broken = true
+  round = trio.run(100)
+  expect round.failing == ["c"] and round.tables[0].weights == [300, 300, 300]
+
+  trio.world.machines[0].is_silent = false
+  expect trio.run().tables[0].weight("c") == 250
+}

@@ -59,6 +59,15 @@ test "a group that has never sent anything keeps even weights" {
   }
 }
 
+test "a group that has never sent anything takes one step out, and one step back" {
+  var world = equal_world(abc, [(250.0, ["a"]), (300.0, ["b"]), (350.0, ["c"]), (0.0, abc)])
+  var balancer = world.balancer(settings)
+  expect world.run(edit balancer, 1).tables[3].weights == [350, 300, 250]
+  for _ in 0..3 {
+    expect world.run(edit balancer, 1).tables[3].weights == [300, 300, 300]
+  }
+}
+
 test "a small group is balanced" {
   var world = batch_world(30.0)
   var balancer = world.balancer(settings)

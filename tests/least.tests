@@ -2,7 +2,7 @@
 // random ones.
 import loadweights { Balancer, Settings, Table, Weight }
 import ../demo/simulation { Machine, random_world }
-import ./support/checks { distance, distance_from_best, names_nobody }
+import ./support/checks { distance, distance_from_best, names_nobody, runs_at }
 import ./support/model { best_utilizations, largest_gap, with_least_weight }
 import ./support/trio { Trio }
 import ./support/worlds { abc, equal_world, fine_settings, settings }
@@ -27,6 +27,15 @@ test "a hot server keeps the least weight, and nobody is named for it" {
   expect last.tables[0].weight("c") == least
   expect distance(last.tables[0].weights, [others, others, least]) <= 5
   expect names_nobody(last)
+}
+
+test "a least weight can overload a slow server, and nobody is named for it" {
+  var world = equal_world(abc, [(900.0, abc)])
+  world.machines[2].cost = 0.05
+  var balancer = world.balancer(Settings { ..settings, least_weight: 40 })
+  round = world.run(edit balancer, 100)
+  expect round.tables[0].weights == [430, 430, 40] and runs_at(world, balancer, [0.43, 0.43, 2.0])
+  expect names_nobody(round)
 }
 
 test "a server that cools down rises from the least weight" {

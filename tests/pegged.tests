@@ -1,8 +1,9 @@
 // Servers whose readings stop at a maximum, in a spike of traffic or for good.
+import loadweights { Balancer }
 import ../demo/simulation { Machine, World, random_world }
 import ./support/checks { are_named, distance_from_best, is_measured, is_sound, names }
 import ./support/model { common_level }
-import ./support/worlds { equal_world, fine_settings, run_waves, settings, tied_to }
+import ./support/worlds { equal_world, fine_settings, run_dips, run_waves, settings, tied_to }
 
 test "a server is named as before once its spike is over" {
   var world = equal_world(["a", "b"], [(850.0, ["a"]), (550.0, ["b"])])
@@ -130,4 +131,25 @@ test "a full server is named if full reach would relieve it, and otherwise only 
 
   // A pegged server doesn't show that it's too far over for even the whole fleet to relieve it.
   if relief > 0.02 { expect is_named } else if not is_pegged { expect not is_named }
+}
+
+fn is_measured_within_a_percent(balancer: Balancer, machine: Machine) -> Bool {
+  cost = balancer.estimate(machine.name)?.cost_per_request else panic("it has had requests")
+  is_measured(balancer, machine.name) and (cost / machine.cost - 1.0).abs() <= 0.01
+}
+
+test "a cost isn't measured while a reading is pegged, and is again with the next report" {
+  var world = World { ..equal_world(["a"], [(600.0, ["a"])]), ceiling: 1.0 }
+  var balancer = world.balancer(settings)
+  _ = world.run(edit balancer, 20)
+  run_dips(edit world, edit balancer)
+  expect is_measured_within_a_percent(balancer, world.machines[0])
+
+  world.clients[0].demand = 3000.0
+  _ = world.run(edit balancer, 1)
+  expect not is_measured(balancer, "a")
+
+  world.clients[0].demand = 600.0
+  _ = world.run(edit balancer, 1)
+  expect is_measured_within_a_percent(balancer, world.machines[0])
 }

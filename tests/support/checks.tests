@@ -9,6 +9,11 @@ pub fn distance(weights: [Int], others: [Int]) -> Int {
   gaps.max() else panic("a table isn't empty")
 }
 
+// Whether the servers' true utilizations are these, apart from rounding.
+pub fn runs_at(world: World, balancer: Balancer, expected: [F64]) -> Bool {
+  largest_gap(world.utilizations(balancer.tables), expected) < 1e-9
+}
+
 // How far the servers are from the best balance that reach and the least weight allow.
 pub fn distance_from_best(world: World, balancer: Balancer) -> F64 {
   movable = with_least_weight(world, balancer.settings.least_weight, balancer.settings.total)
