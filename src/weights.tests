@@ -41,7 +41,7 @@ test "what a weight has already gained in the round counts toward its limit" {
   expect step([500, 300, 200], [500, 308, 192], [-200, 100, 0], 100, 10, 0) == [498, 310, 192]
 }
 
-test "so does what it has already lost" {
+test "what a weight has already lost in the round counts toward its limit" {
   expect step([500, 300, 0], [492, 300, 8], [-100, 100, 0], 100, 10, 8) == [490, 302, 8]
 }
 
