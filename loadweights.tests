@@ -154,7 +154,7 @@ test "a round that's far from balance uses the whole step limit, whatever step_p
   expect balancer.rebalance(second(10)).tables[0].weights == [380, 420, 200]
 }
 
-test "an idle server gains nothing once its report is stale" {
+test "a cool server gains nothing once its report is stale" {
   var balancer = one_group([400, 400, 200])
   balancer.record(report("c", 9, 0.01), second(40))
   balancer.record(report("a", 40, 0.9), second(40))

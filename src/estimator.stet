@@ -55,8 +55,8 @@ const relieved = 0.9
 const steep_reports_to_doubt = 16
 const steep_reports_canceled = 3
 
-// A server is idle after this many reports in a row without requests, however busy it was before.
-const empty_reports_to_idle = 16
+// A server is unused after this many reports in a row without requests, however busy it was before.
+const empty_reports_to_forget = 16
 
 // The cost is checked once the reports have moved by this many standard deviations of a reading, so
 // that noise seldom puts the slope out by a quarter.
@@ -67,7 +67,7 @@ const most_background_creep = 0.1
 
 type Point { rate: F64, utilization: F64 }
 type SteepCount = Int where 0 <= it < steep_reports_to_doubt
-type EmptyCount = Int where 0 <= it <= empty_reports_to_idle
+type EmptyCount = Int where 0 <= it <= empty_reports_to_forget
 
 pub type Estimator {
   // This is none until the server has handled a request.
@@ -168,7 +168,7 @@ pub fn Estimator.observe(edit self, rate: F64, utilization: F64) {
     }
   }
 
-  @watch_for_idleness(rate, utilization)
+  @watch_for_disuse(rate, utilization)
   @check_cost(rate, utilization)
   if was_precise { @watch_for_creep() } else { @confirmed = Point { rate, utilization } }
 }
@@ -208,9 +208,9 @@ fn Estimator.watch_for_creep(edit self) {
 
 // A very slow server's readings are huge, and so is their noise. The anchor would take hundreds of
 // reports to forget them, and that much noise would explain away a report that shows a recovery.
-fn Estimator.watch_for_idleness(edit self, rate: F64, utilization: F64) {
-  @empty_reports = if rate > 0.0 { 0 } else { min(@empty_reports + 1, empty_reports_to_idle) }
-  if @empty_reports < empty_reports_to_idle or @is_idle() { return }
+fn Estimator.watch_for_disuse(edit self, rate: F64, utilization: F64) {
+  @empty_reports = if rate > 0.0 { 0 } else { min(@empty_reports + 1, empty_reports_to_forget) }
+  if @empty_reports < empty_reports_to_forget or @is_unused() { return }
 
   @anchor_rate = 0.0
   @anchor_utilization = utilization
@@ -319,14 +319,14 @@ pub fn Estimator.utilization_at(self, rate: F64) -> F64 {
 pub fn Estimator.background(self) -> F64 { max(@utilization_at(0.0), 0.0) }
 
 // Whether requests have lately added so little that the reports wouldn't show a change of cost.
-pub fn Estimator.is_idle(self) -> Bool {
+pub fn Estimator.is_unused(self) -> Bool {
   cost = @cost else return true
   cost * @anchor_rate <= resolution
 }
 
 // Whether the cost is more than a guess, and no report since has put it in doubt.
 pub fn Estimator.is_cost_measured(self) -> Bool {
-  if @is_idle() or @is_pegged { return false }
+  if @is_unused() or @is_pegged { return false }
   @is_cost_precise() and @cost is some(cost) and @suspected_error < cost / 8.0
 }
 

@@ -27,7 +27,7 @@ test "one report blames everything on requests" {
   expect not estimator.is_cost_measured()
 }
 
-test "an idle server shows its background, and its first requests show their cost" {
+test "an unused server shows its background, and its first requests show their cost" {
   var estimator = Estimator(0.0, 0.2)
   expect estimator.cost is none and estimator.background() == 0.2
   estimator.observe(300.0, 0.5)

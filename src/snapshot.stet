@@ -113,8 +113,8 @@ pub fn Snapshot.likely_sources(self) -> List<Source> {
 fn planned_server(load: Load, typical: F64, demand_in_reach: F64, total: Total) -> Server {
   cost = planning_cost(load, typical, demand_in_reach / F64(total))
 
-  // An idle server may be as slow as it last was, so one unit of weight is risked to find out.
-  is_on_trial = load.estimator.is_idle() and load.estimator.cost is some(last) and cost < last
+  // An unused server may be as slow as it last was, so one unit of weight is risked to find out.
+  is_on_trial = load.estimator.is_unused() and load.estimator.cost is some(last) and cost < last
   Server {
     utilization: load.estimator.utilization_at(load.rate),
     cost,
@@ -127,7 +127,7 @@ fn planned_server(load: Load, typical: F64, demand_in_reach: F64, total: Total) 
 // guess that's above the typical cost is believed only as far as lets them move.
 fn planning_cost(load: Load, typical: F64, rate_per_weight: F64) -> F64 {
   cost = cautious_cost(load, typical) else return typical
-  is_guess = load.estimator.is_idle() or not load.estimator.is_cost_precise()
+  is_guess = load.estimator.is_unused() or not load.estimator.is_cost_precise()
   if not is_guess or rate_per_weight == 0.0 { return cost }
   min(cost, max(typical, gap_worth_trying / rate_per_weight))
 }

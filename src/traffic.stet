@@ -25,7 +25,7 @@ const max_passes = 100
 const precision = 1e-4
 
 // A demand below this is taken as none, so that nothing is divided by a vanishing number.
-const idle_demand = 1e-9
+const least_demand = 1e-9
 
 // Every link is to one of this many servers.
 pub spec fn links_fit(sources: [Source], server_count: Int) -> Bool {
@@ -143,7 +143,7 @@ fn rescale_demands(edit sources: List<Source>, shares: [F64], handled: [F64]) ->
     }
 
     factor = source.links.sum(link => link.share * ratios[link.server]) / share
-    source.demand = if source.demand * factor < idle_demand { 0.0 } else { source.demand * factor }
+    source.demand = if source.demand * factor < least_demand { 0.0 } else { source.demand * factor }
     largest_change = max(largest_change, (factor - 1.0).abs())
   }
 
