@@ -8,7 +8,6 @@ pub module
 must not panic
 must terminate
 
-import ./src/bottlenecks
 import ./src/falls { Condition }
 import ./src/fleet
 import ./src/raises
@@ -795,7 +794,7 @@ fn imbalances(snapshot: Snapshot, names: [Text], tolerance: Tolerance) -> List<I
   proved require names.size == snapshot.likely_servers.size
   claim every named in result { names.has(named.server) }
 
-  outlook = bottlenecks.outlook(snapshot.likely_servers, snapshot.likely_sources())
+  outlook = snapshot.outlook()
   servers = List.filled_by(names.size, at => Imbalance {
     server: names[at],
     within_reach: outlook.within_reach[at],

@@ -31,12 +31,16 @@ pub data Outlook { within_reach: List<F64>, with_full_reach: List<F64> }
 
 // Tries to bring a region to one level. If some servers have to take more than that, no group that
 // has a choice should use them, so they and the rest are solved as two separate regions.
-pub fn outlook(servers: [Server], sources: [Source]) -> Outlook {
-  proved require links_fit(sources, servers.size)
+// `incoming` has the share that later falls will bring to each source's links.
+pub fn outlook(servers: [Server], sources: [Source], incoming: [F64]) -> Outlook {
+  proved require links_fit(sources, servers.size), incoming.size == sources.size
   claim result.within_reach.size == servers.size and result.with_full_reach.size == servers.size
 
   arrivals = traffic.arrivals(sources, servers.size)
-  supplies = sources.map(source => source.demand * (source.total_share() + source.incoming))
+  supplies = List.filled_by(sources.size, at => {
+    sources[at].demand * (sources[at].total_share() + incoming[at])
+  })
+
   everything = Region {
     servers: List.filled_by(servers.size, at => at),
     sources: List.filled_by(sources.size, at => at),

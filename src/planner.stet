@@ -14,6 +14,15 @@ pub data Server { utilization: F64, cost: F64, max_gain: F64 = 1.0 }
 
 pub fn Server.add_rate(edit self, rate: F64) { @utilization += @cost * rate }
 
+// What limits one source's changes, apart from the limits that all of them have.
+pub data Leeway {
+  // Balancing takes no link's share below this.
+  least_share: F64 = 0.0,
+  // The share that each link got or gave in this round's falls and raises, or empty if there were
+  // none. As a field of Link, this made every round a sixth slower.
+  gained: List<F64> = [],
+}
+
 // A plan that stops short is continued in the next round.
 const max_passes = 100
 const precision = 1e-5
@@ -29,11 +38,17 @@ pub spec fn has_one_per_link<T: Exact>(rows: [List<T>], sources: [Source]) -> Bo
 //
 // The limit has to be part of the plan. If it were applied afterward, one group could fill a server
 // faster than another is allowed to leave it. `damping` is the part of the plan that will be taken.
-pub fn plan(servers: [Server], sources: [Source], max_shift: F64, damping: F64) -> List<List<F64>> {
-  proved require links_fit(sources, servers.size)
+pub fn plan(
+  servers: [Server],
+  sources: [Source],
+  leeways: [Leeway],
+  max_shift: F64,
+  damping: F64,
+) -> List<List<F64>> {
+  proved require links_fit(sources, servers.size), leeways.size == sources.size
   claim has_one_per_link(result, sources)
 
-  solve(servers, sources, List.filled(sources.size, 0.0), max_shift, max_shift, damping)
+  solve(servers, sources, leeways, List.filled(sources.size, 0.0), max_shift, max_shift, damping)
 }
 
 // Divides each source's freed share among its links. None of them loses, or gains over max_gain.
@@ -47,19 +62,21 @@ pub fn place(
   proved require links_fit(sources, servers.size), freed.size == sources.size
   claim has_one_per_link(result, sources)
 
-  solve(servers, sources, freed, 0.0, max_gain, damping)
+  solve(servers, sources, List.filled(sources.size, Leeway {}), freed, 0.0, max_gain, damping)
 }
 
 // Each source's changes add up to its freed share.
 fn solve(
   servers: [Server],
   sources: [Source],
+  leeways: [Leeway],
   freed: [F64],
   max_loss: F64,
   max_gain: F64,
   damping: F64,
 ) -> List<List<F64>> {
-  proved require links_fit(sources, servers.size), freed.size == sources.size
+  proved require links_fit(sources, servers.size)
+  proved require leeways.size == sources.size, freed.size == sources.size
   claim has_one_per_link(result, sources)
 
   in_reach = traffic.demand_in_reach(sources, servers.size)
@@ -77,26 +94,19 @@ fn solve(
       if source.demand == 0.0 or source.links.is_empty() { continue }
       if freed[at] == 0.0 and max_loss == 0.0 { continue }
 
+      leeway = leeways[at]
       vessels.clear()
       for i, link in source.links {
         full_load = servers[link.server].cost * in_reach[link.server]
         vessels.push(Vessel {
           base: utilizations[link.server] - shifts[at][i].ahead * full_load,
           width: 1.0 / (full_load + servers[link.server].cost * margins[at]),
-          least: -min(max(link.share - source.least_share, 0.0), max_loss),
+          least: -min(max(link.share - leeway.least_share, 0.0), max_loss),
           most: min(servers[link.server].max_gain, max_gain),
         })
       }
 
-      for i, edit vessel in vessels {
-        gained = source.gained.get(i) else break
-        if gained < 0.0 {
-          vessel.least = max(vessel.least, min(-max_loss - gained / damping, 0.0))
-        } else {
-          vessel.most = max(vessel.most - gained / damping, 0.0)
-        }
-      }
-
+      deduct_used_room(edit vessels, leeway.gained, max_loss, damping)
       level = find_level(vessels, freed[at])
       for i, edit shift in shifts[at] {
         planned = vessels[i].amount(level)
@@ -114,6 +124,20 @@ fn solve(
   }
 
   shifts.map(row => row.map(shift => shift.planned))
+}
+
+// The step limit counts from the start of the round, so a link that the falls and raises have moved
+// has that much less room to go the same way. They aren't damped and the plan will be, so each
+// share of theirs uses up 1 / damping of the plan's room.
+fn deduct_used_room(edit vessels: [Vessel], gained: [F64], max_loss: F64, damping: F64) {
+  for i, edit vessel in vessels {
+    share = gained.get(i) else break
+    if share < 0.0 {
+      vessel.least = max(vessel.least, min(-max_loss - share / damping, 0.0))
+    } else {
+      vessel.most = max(vessel.most - share / damping, 0.0)
+    }
+  }
 }
 
 // Where the reports can't tell groups apart, one may send many times what was inferred, and would

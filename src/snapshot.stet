@@ -1,8 +1,9 @@
 // Turns named servers and whole-number weights into the numbers that a round is planned with, and
 // turns the plan back into whole numbers.
+import ./bottlenecks { Outlook }
 import ./estimator { nearly_full }
 import ./fleet { Table, least_in }
-import ./planner { Server, has_one_per_link }
+import ./planner { Leeway, Server, has_one_per_link }
 import ./reports { History, Load }
 import ./traffic { Link, Source, links_fit }
 import ./weights { Change, Percent, Total, Weight, max_total }
@@ -22,10 +23,14 @@ pub type Snapshot {
   pub readonly sources: List<Source>,
   // The demands that the servers are named by.
   likely_demands: List<F64>,
+  leeways: List<Leeway>,
+  // The share of each table that later rounds' falls will free.
+  incoming: List<F64>,
   total: Total,
 }
   claim @likely_servers.size == @servers.size and links_fit(@sources, @servers.size)
   claim @likely_demands.size == @sources.size
+  claim @leeways.size == @sources.size and @incoming.size == @sources.size
 
 // There's a server for each of these, and a link for each place where a table lists one.
 pub spec fn Snapshot.is_of(self, loads: Map<Text, Load>, tables: [Table]) -> Bool {
@@ -72,7 +77,6 @@ fn relinked<T>(
   List.filled_by(tables.size, at => Source {
     demand: sources[at].demand,
     links: links_of(tables[at], servers, total),
-    least_share: sources[at].least_share,
   })
 }
 
@@ -89,10 +93,10 @@ pub fn Snapshot.new(
   proved require inferred.size == tables.size, likely_demands.size == tables.size
   claim result.is_of(loads, tables)
 
-  var sources = relinked(inferred, tables, loads, total)
-  for at, edit source in sources {
-    source.least_share = F64(least_in(tables[at], least_weight, total)) / F64(total)
-  }
+  sources = relinked(inferred, tables, loads, total)
+  leeways = tables.map(table => Leeway {
+    least_share: F64(least_in(table, least_weight, total)) / F64(total),
+  })
 
   in_reach = traffic.demand_in_reach(sources, loads.size)
   servers = List.filled_by(loads.size, at => {
@@ -101,13 +105,16 @@ pub fn Snapshot.new(
 
   likely_servers =
     List.filled_by(loads.size, at => likely_server(servers[at], loads.value_at(at), typical))
-  Snapshot { servers, likely_servers, sources, likely_demands, total }
+  incoming = List.filled(tables.size, 0.0)
+  Snapshot { servers, likely_servers, sources, likely_demands, leeways, incoming, total }
 }
 
-pub fn Snapshot.likely_sources(self) -> List<Source> {
-  claim links_fit(result, @likely_servers.size)
+// Where the servers would settle, with and without the limits on reach.
+pub fn Snapshot.outlook(self) -> Outlook {
+  claim result.within_reach.size == @likely_servers.size
+  claim result.with_full_reach.size == @likely_servers.size
 
-  traffic.with_demands(@sources, @likely_demands)
+  bottlenecks.outlook(@likely_servers, traffic.with_demands(@sources, @likely_demands), @incoming)
 }
 
 fn planned_server(load: Load, typical: F64, demand_in_reach: F64, total: Total) -> Server {
@@ -185,7 +192,7 @@ pub fn Snapshot.plan(self, percent: Percent, step_limit: Total) -> List<List<Cha
 
   damping = F64(percent) / 100.0
   max_shift = min(F64(step_limit) / F64(@total) / damping, 1.0)
-  shifts = planner.plan(@servers, @sources, max_shift, damping)
+  shifts = planner.plan(@servers, @sources, @leeways, max_shift, damping)
   shifts.map(row => round_together(row.map(shift => shift * F64(@total))))
 }
 
@@ -231,12 +238,12 @@ pub fn Snapshot.advance(edit self, loads: Map<Text, Load>, tables: [Table], inco
   proved require @is_of(loads, tables), incoming.size == tables.size
   claim @is_of(loads, tables)
 
-  var sources = relinked(@sources, tables, loads, @total)
-  for at, edit source in sources {
-    source.incoming = F64(incoming[at]) / F64(@total)
+  sources = relinked(@sources, tables, loads, @total)
+  for at, source in sources {
+    @incoming[at] = F64(incoming[at]) / F64(@total)
     for i, link in source.links {
       gained = link.share - @sources[at].links[i].share
-      source.gained.push(gained)
+      @leeways[at].gained.push(gained)
       @servers[link.server].add_rate(source.demand * gained)
       @likely_servers[link.server].add_rate(@likely_demands[at] * gained)
     }

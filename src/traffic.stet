@@ -9,13 +9,6 @@ pub data Link { server: Size, share: F64 }
 pub data Source {
   demand: F64,
   links: List<Link>,
-  // The share that each link got or gave in this round's falls and raises, or empty if there were
-  // none. As a field of Link, this made every round a sixth slower.
-  gained: List<F64> = [],
-  // The share that later falls will bring.
-  incoming: F64 = 0.0,
-  // Balancing takes no link's share below this.
-  least_share: F64 = 0.0,
   // Whether its moves have shown that it sends nothing.
   is_idle: Bool = false,
 }
