@@ -66,8 +66,6 @@ pub fn Reading.doubt(self, unexplained: F64) -> F64 {
 
 pub fn Meter.new(first: Count) -> Meter { Meter { last: first } }
 
-pub fn Meter.is_new(self) -> Bool { @noise.sizes.is_empty() }
-
 // How much the server's latest change of rate differed from the one that was expected.
 pub fn Meter.surprise(self, count: Count, expected: F64) -> F64 {
   if count.ended_at == @last.ended_at { @last_surprise } else { count.rate - @last.rate - expected }
@@ -97,13 +95,23 @@ pub fn Meter.read(edit self, count: Count, surprise: F64, noise: F64) -> Reading
   reading
 }
 
-// Notes what a reading left unexplained. Returns how much the traffic has changed, once that's
-// clear.
-pub fn Meter.add_drift(edit self, unexplained: F64, reading: Reading) -> F64? {
-  @drift += unexplained
-  if @drift.abs() > change_distance * reading.usual_noise {
-    replace(edit @drift, 0.0)
-  } else {
-    none
+// What has happened to a server's traffic, apart from the groups' moves. It's unknown if the server
+// has only just become fresh, since it may have changed by any amount before that.
+pub type TrafficChange = steady | changed(F64) | unknown
+
+pub fn TrafficChange.known_part(self) -> F64 {
+  match self {
+    :changed(amount) => amount
+    :steady | :unknown => 0.0
   }
+}
+
+// Notes how much of any new reading the moves don't explain. The traffic counts as steady until
+// those amounts add up to a clear change.
+pub fn Meter.follow_traffic(edit self, latest: Reading?, explained: F64) -> TrafficChange {
+  if @noise.sizes.is_empty() { return :unknown }
+  reading = latest else return :steady
+  @drift += reading.change - explained
+  is_clear = @drift.abs() > change_distance * reading.usual_noise
+  if is_clear { :changed(replace(edit @drift, 0.0)) } else { :steady }
 }

@@ -6,7 +6,7 @@
 import ./equations { Equation, Term, Unknown, terms_fit }
 import ./fleet { Table }
 import ./idleness { Activity, Outcome }
-import ./meter { Meter, Reading }
+import ./meter { Meter, Reading, TrafficChange }
 import ./reports { Count, History }
 import ./traffic { Link, Source, links_fit }
 import ./weights { Total }
@@ -105,11 +105,11 @@ pub fn Tracker.learn(
 
 // Puts changes in traffic down to the groups that have most of their weight where they happened.
 // Otherwise a spike would spoil what's been learned about all the groups near it.
-fn attribute_changes(edit sources: List<Source>, changes: [F64?], rates: [F64]) {
+fn attribute_changes(edit sources: List<Source>, changes: [TrafficChange], rates: [F64]) {
   proved require links_fit(sources, rates.size), changes.size == rates.size
   claim sources.size == old sources.size and links_fit(sources, rates.size)
 
-  if changes.all(change => change is none) { return }
+  if changes.all(change => change is :steady) { return }
   var rest = copy rates
   var suspects = List.filled(sources.size, Source { demand: 0.0, links: [] })
   for at, source in sources {
@@ -126,10 +126,10 @@ fn attribute_changes(edit sources: List<Source>, changes: [F64?], rates: [F64]) 
   }
 }
 
-fn changed_share(source: Source, changes: [F64?]) -> F64 {
+fn changed_share(source: Source, changes: [TrafficChange]) -> F64 {
   proved require every link in source.links { link.server < changes.size }
 
-  source.links.sum(link => if changes[link.server] is none { 0.0 } else { link.share })
+  source.links.sum(link => if changes[link.server] is :steady { 0.0 } else { link.share })
 }
 
 fn Tracker.take_sender(edit self, table: Table) -> Sender {
@@ -305,20 +305,23 @@ fn terms_by_server(sources: [Source], server_count: Size) -> List<List<Term>> {
 }
 
 // Any change in each server's traffic, if the groups that moved have these demands.
-fn Evidence.traffic_changes(self, demands: [F64], edit meters: List<Meter>) -> List<F64?> {
+fn Evidence.traffic_changes(self, demands: [F64], edit meters: List<Meter>) -> List<TrafficChange> {
   proved require demands.size == @moves.size, meters.size == @rates.size
   claim result.size == @rates.size and meters.size == @rates.size
 
   explained = traffic.arrivals(traffic.with_demands(@moves, demands), @rates.size)
   List.filled_by(@rates.size, server => {
-    // It may have changed by any amount while the server was stale.
-    if meters[server].is_new() { return 0.0 }
-    reading = try @readings[server]
-    meters[server].add_drift(reading.change - explained[server], reading)
+    meters[server].follow_traffic(@readings[server], explained[server])
   })
 }
 
-fn Sender.update(edit self, evidence: Evidence, group: Size, source: Source, changes: [F64?]) {
+fn Sender.update(
+  edit self,
+  evidence: Evidence,
+  group: Size,
+  source: Source,
+  changes: [TrafficChange],
+) {
   proved require group < evidence.moves.size, changes.size == evidence.rates.size
   proved require every link in source.links { link.server < evidence.rates.size }
 
@@ -336,7 +339,7 @@ fn Sender.update(edit self, evidence: Evidence, group: Size, source: Source, cha
   if @disturbed > 0.0
       and @disturbed >= source.total_share() / 2.0
       and @activity.destination() is none {
-    change = source.links.sum(link => link.share * (changes[link.server] else 0.0))
+    change = source.links.sum(link => link.share * changes[link.server].known_part())
       / source.links.sum(link => link.share * link.share)
     @disturbed = 0.0
     @doubt = if change.abs() < scale { min(@doubt + change.abs() / scale, 1.0) } else { 1.0 }
