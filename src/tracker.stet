@@ -5,35 +5,16 @@
 // tenth of a group's weight moves a tenth of its demand, so each move says more of which that is.
 import ./equations { Equation, Term, Unknown, terms_fit }
 import ./fleet { Table }
-import ./idleness { Activity, Outcome }
+import ./idleness { Outcome }
 import ./meter { Meter, Reading, TrafficChange }
 import ./reports { Count, History }
-import ./traffic { Link, Source, links_fit }
+import ./sender { Sender, changed_share }
+import ./traffic { Source, links_fit }
 import ./weights { Total }
 
 // Moves are only learned from if their likely effect has this many times the noise's variance.
 // Smaller ones are mostly answers to noise, and would get the credit as it passed.
 const least_signal = 2.0
-
-// Small changes in traffic go unnoticed, so no demand is taken as known to better than 1%.
-const least_doubt = 0.01
-
-// One round's change to each of a table's shares.
-type Step { made_at: Moment, shares: List<F64> }
-
-// What's remembered about a group.
-type Sender {
-  weights: List<Int>,
-  // Those that some fresh server hasn't yet reported on in full.
-  steps: List<Step> = [],
-  demand: F64 = 0.0,
-  // How far off the demand may be, compared with a first guess.
-  doubt: F64 = 1.0,
-  // The share of its weight that's on servers whose traffic has lately changed.
-  disturbed: F64 = 0.0,
-  activity: Activity,
-}
-  claim every step in @steps { step.shares.size == @weights.size }
 
 pub type Tracker { meters: Map<Text, Meter>, senders: Map<Text, Sender> }
 
@@ -54,14 +35,6 @@ pub fn Tracker.note_round(edit self, tables: [Table], total: Total, now: Moment)
     edit sender = @senders.get(table.group) else continue
     sender.note_step(table.weights, total, now)
   }
-}
-
-fn Sender.note_step(edit self, weights: [Int], total: Total, now: Moment) {
-  @activity.note_step(@weights, weights)
-  if weights == @weights or weights.size != @weights.size { return }
-  shares = List.filled_by(weights.size, i => (F64(weights[i]) - F64(@weights[i])) / F64(total))
-  @steps.push(Step { made_at: now, shares })
-  @weights = weights
 }
 
 // Takes in the reports since the last round, and returns each group's likely demand. `sources`
@@ -85,20 +58,19 @@ pub fn Tracker.learn(
 
   var likely = copy sources
   for at, edit sender in senders {
-    sender.update(evidence, at, sources[at], changes)
+    update_sender(edit sender, evidence, at, sources[at], changes)
     likely[at].demand = demands[at]
     likely[at].is_idle = sender.activity.is_idle()
   }
 
   attribute_changes(edit likely, changes, evidence.rates)
   traffic.fit_demands(edit likely, evidence.rates)
+  for at, edit sender in senders { sender.learned_demand = likely[at].demand }
 
   // Whatever is left in the maps has gone stale, or left the fleet.
   self = Tracker()
   for at, meter in take meters { @meters[fresh.key_at(at)] = meter }
-  for at, sender in take senders {
-    @senders[tables[at].group] = Sender { ..sender, demand: likely[at].demand }
-  }
+  for at, sender in take senders { @senders[tables[at].group] = sender }
 
   likely.map(source => source.demand)
 }
@@ -126,56 +98,12 @@ fn attribute_changes(edit sources: List<Source>, changes: [TrafficChange], rates
   }
 }
 
-fn changed_share(source: Source, changes: [TrafficChange]) -> F64 {
-  proved require every link in source.links { link.server < changes.size }
-
-  source.links.sum(link => if changes[link.server] is :steady { 0.0 } else { link.share })
-}
-
 fn Tracker.take_sender(edit self, table: Table) -> Sender {
   claim result.weights.size == table.weights.size
 
-  var sender = @senders.swap_remove(table.group)
-    else return Sender { weights: table.weights, activity: Activity(table.weights) }
-
-  if sender.weights == table.weights { return sender }
-
-  // set_fleet has changed the table.
-  sender.activity.refit(table.weights)
-  Sender { ..sender, weights: table.weights, steps: [] }
-}
-
-// Returns the group as a source whose shares are the changes that the newest reports show, and the
-// ones before them didn't. Forgets the steps that they all show in full.
-fn Sender.shown_moves(
-  edit self,
-  table: Table,
-  fresh: Map<Text, History>,
-  meters: [Meter],
-  now: Moment,
-) -> Source {
-  proved require @weights.size == table.weights.size, meters.size == fresh.size
-  claim every link in result.links { link.server < fresh.size }
-  claim @weights == old @weights
-
-  var moves = Source { demand: @demand, links: [] }
-  moves.is_idle = @activity.is_idle()
-  if @steps.is_empty() { return moves }
-
-  var shown_until = now
-  for i, name in table.servers {
-    server = fresh.position(name) else continue
-    (before, after) = (meters[server].last, fresh.value_at(server).count())
-    share = @steps.sum(step => {
-      step.shares[i] * (before.part_before(step.made_at) - after.part_before(step.made_at))
-    })
-
-    if share != 0.0 { moves.links.push(Link { server, share }) }
-    shown_until = min(shown_until, after.ended_at - after.period)
-  }
-
-  @steps.retain(step => shown_until < step.made_at <= now)
-  moves
+  var sender = @senders.swap_remove(table.group) else return Sender(table.weights)
+  sender.refit(table.weights)
+  sender
 }
 
 // What the reports since the last round show.
@@ -272,7 +200,7 @@ fn Evidence.corrected_demands(self, sources: [Source], senders: [Sender]) -> Lis
     known.push(Equation { terms, total: reading.change, noise: reading.noise })
   }
 
-  if known.is_empty() { return senders.map(sender => sender.demand) }
+  if known.is_empty() { return senders.map(sender => sender.learned_demand) }
   for server, terms in take terms_by_server(sources, @rates.size) {
     invariant every equation in known { terms_fit(equation.terms, senders.size) }
 
@@ -282,7 +210,10 @@ fn Evidence.corrected_demands(self, sources: [Source], senders: [Sender]) -> Lis
 
   unknowns = List.filled_by(senders.size, at => {
     if @moves[at].is_idle { return Unknown { value: 0.0, variance: 0.0 } }
-    Unknown { value: senders[at].demand, variance: (senders[at].doubt * @scale(at)).powi(2) }
+    Unknown {
+      value: senders[at].learned_demand,
+      variance: (senders[at].doubt * @scale(at)).powi(2),
+    }
   })
 
   equations.solve(unknowns, known)
@@ -315,8 +246,8 @@ fn Evidence.traffic_changes(self, demands: [F64], edit meters: List<Meter>) -> L
   })
 }
 
-fn Sender.update(
-  edit self,
+fn update_sender(
+  edit sender: Sender,
   evidence: Evidence,
   group: Size,
   source: Source,
@@ -325,36 +256,28 @@ fn Sender.update(
   proved require group < evidence.moves.size, changes.size == evidence.rates.size
   proved require every link in source.links { link.server < evidence.rates.size }
 
-  scale = evidence.scale(group)
-  precision = evidence.moves[group].links.sum(link => {
-    reading = evidence.clear_reading(link.server) else return 0.0
-    own = (link.share * scale).powi(2)
-    own / (max(evidence.signals[link.server] - own, 0.0) + reading.noise.powi(2))
-  })
-
-  @doubt = max(1.0 / (@doubt.powi(-2) + precision).sqrt(), least_doubt)
-
-  // A change in the group's own demand would show on the servers that have most of its weight.
-  @disturbed += changed_share(source, changes)
-  if @disturbed > 0.0
-      and @disturbed >= source.total_share() / 2.0
-      and @activity.destination() is none {
-    change = source.links.sum(link => link.share * changes[link.server].known_part())
-      / source.links.sum(link => link.share * link.share)
-    @disturbed = 0.0
-    @doubt = if change.abs() < scale { min(@doubt + change.abs() / scale, 1.0) } else { 1.0 }
-    @activity.start_trial(@weights, change, scale)
+  sender.narrow_doubt(evidence.precision(group))
+  if sender.detect_change(source, changes) is some(change) {
+    scale = evidence.scale(group)
+    sender.start_trial(change, scale)
 
     // The change may have hidden what the last moves did.
     if change.abs() > idleness.least_trial * scale { return }
   }
+
+  judge_idleness(edit sender, evidence, group, source)
+}
+
+fn judge_idleness(edit sender: Sender, evidence: Evidence, group: Size, source: Source) {
+  proved require group < evidence.moves.size
+  proved require every link in source.links { link.server < evidence.rates.size }
 
   // Requests on a server that no other group uses can only be its own.
   is_alone = source.links.any(link => {
     link.share == evidence.crowds[link.server] and link.share * evidence.rates[link.server] > 0.0
   })
 
-  if is_alone { @activity = Activity(@weights) }
+  if is_alone { sender.note_own_traffic() }
   if is_alone or evidence.moves[group].links.is_empty() { return }
 
   // If one of its servers gets only a few requests, it's small at most, and they may be its own.
@@ -363,7 +286,20 @@ fn Sender.update(
     average = min(average, most)
   }
 
-  @activity.observe(evidence.outcomes(group), @weights, average)
+  sender.note_outcomes(evidence.outcomes(group), average)
+}
+
+// How much the reports say of the group's demand, compared with a first guess. The other groups'
+// moves count as noise.
+fn Evidence.precision(self, group: Size) -> F64 {
+  proved require group < @moves.size
+
+  scale = @scale(group)
+  @moves[group].links.sum(link => {
+    reading = @clear_reading(link.server) else return 0.0
+    own = (link.share * scale).powi(2)
+    own / (max(@signals[link.server] - own, 0.0) + reading.noise.powi(2))
+  })
 }
 
 fn Evidence.outcomes(self, group: Size) -> List<Outcome> {
