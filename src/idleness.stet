@@ -25,9 +25,9 @@ const most_trend = 0.1
 
 // A change to a link's share, and the report that first shows it. `effect` is how much the rate
 // changed, apart from what the other groups' moves are thought to have done, give or take `doubt`.
-pub data Outcome { share: F64, effect: F64, doubt: F64, reading: Reading }
+pub data Outcome { gain: F64, effect: F64, doubt: F64, reading: Reading }
 
-// The sums for a weighted least-squares fit of `effect = demand * share`. Divided by `weight`,
+// The sums for a weighted least-squares fit of `effect = demand * gain`. Divided by `weight`,
 // `effect` is the demand, `noise` is a demand whose effect is as large as the noise, and the root
 // of `variance` is the standard error.
 type Trial {
@@ -40,13 +40,12 @@ type Trial {
 
 fn Trial.add(edit self, outcome: Outcome) {
   doubt = outcome.doubt
-  (share, effect) = (outcome.share / doubt, outcome.effect / doubt)
-  @moved += outcome.share.abs() / 2.0
-  @weight += share * share
-  @effect += share * effect
-  @noise += share.abs() * max(outcome.reading.usual_noise - outcome.reading.one_request, 0.0)
-    / doubt
-  @variance += share * share * max(effect * effect, 1.0)
+  (gain, effect) = (outcome.gain / doubt, outcome.effect / doubt)
+  @moved += outcome.gain.abs() / 2.0
+  @weight += gain * gain
+  @effect += gain * effect
+  @noise += gain.abs() * max(outcome.reading.usual_noise - outcome.reading.one_request, 0.0) / doubt
+  @variance += gain * gain * max(effect * effect, 1.0)
 }
 
 type Phase = balancing | returning | resting

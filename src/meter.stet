@@ -66,13 +66,35 @@ pub fn Reading.doubt(self, unexplained: F64) -> F64 {
 
 pub fn Meter.new(first: Count) -> Meter { Meter { last: first } }
 
+// What the groups' moves should have done to a server's rate: the change that's expected, its
+// variance, and the largest that it could be.
+pub data Effect { expected: F64 = 0.0, variance: F64 = 0.0, most: F64 = 0.0 }
+
+// Moves each meter on to its server's latest count, and returns a reading for each that's new.
+pub fn read_all(edit meters: List<Meter>, counts: [Count], effects: [Effect]) -> List<Reading?> {
+  proved require meters.size == counts.size, effects.size == counts.size
+  claim result.size == counts.size and meters.size == counts.size
+
+  surprises =
+    List.filled_by(counts.size, at => meters[at].surprise(counts[at], effects[at].expected))
+
+  // Moves only pass requests around, so the surprises that they cause cancel out. Noise doesn't.
+  size = surprises.sum(surprise => surprise * surprise).sqrt()
+  noisy_part = if size > 0.0 { min(surprises.sum().abs() / size, 1.0) } else { 0.0 }
+  List.filled_by(counts.size, at => {
+    noise = max(noisy_part * surprises[at].abs(), surprises[at].abs() - effects[at].most)
+    change = counts[at].rate - meters[at].last.rate
+    meters[at].read(counts[at], surprises[at], min(noise, change.abs()))
+  })
+}
+
 // How much the server's latest change of rate differed from the one that was expected.
-pub fn Meter.surprise(self, count: Count, expected: F64) -> F64 {
+fn Meter.surprise(self, count: Count, expected: F64) -> F64 {
   if count.ended_at == @last.ended_at { @last_surprise } else { count.rate - @last.rate - expected }
 }
 
 // `noise` is how much of the surprise can't have come from moves. Returns none for an old count.
-pub fn Meter.read(edit self, count: Count, surprise: F64, noise: F64) -> Reading? {
+fn Meter.read(edit self, count: Count, surprise: F64, noise: F64) -> Reading? {
   if count.ended_at == @last.ended_at { return none }
 
   // Counts are whole numbers, so even exact ones have some noise.

@@ -4,14 +4,17 @@ import ./fleet { Table }
 import ./idleness { Activity, Outcome }
 import ./meter { Meter, TrafficChange }
 import ./reports { History }
-import ./traffic { Link, Source }
+import ./traffic { Source }
 import ./weights { Total }
 
 // Small changes in traffic go unnoticed, so no demand is taken as known to better than 1%.
 const least_doubt = 0.01
 
 // One round's change to each of a table's shares.
-type Step { made_at: Moment, shares: List<F64> }
+type Step { made_at: Moment, gains: List<F64> }
+
+// A change to a group's share of one fresh server. A loss is a negative gain.
+pub data Shift { server: Size, gain: F64 }
 
 pub type Sender {
   pub readonly weights: List<Int>,
@@ -25,7 +28,7 @@ pub type Sender {
   disturbed: F64 = 0.0,
   pub readonly activity: Activity,
 }
-  claim every step in @steps { step.shares.size == @weights.size }
+  claim every step in @steps { step.gains.size == @weights.size }
 
 pub fn Sender.new(weights: [Int]) -> Sender {
   claim result.weights == weights
@@ -43,45 +46,44 @@ pub fn Sender.refit(edit self, weights: [Int]) {
   @weights = weights
 }
 
+pub fn Sender.is_idle(self) -> Bool { @activity.is_idle() }
+
 pub fn Sender.note_step(edit self, weights: [Int], total: Total, now: Moment) {
   @activity.note_step(@weights, weights)
   if weights == @weights or weights.size != @weights.size { return }
-  shares = List.filled_by(weights.size, i => (F64(weights[i]) - F64(@weights[i])) / F64(total))
-  @steps.push(Step { made_at: now, shares })
+  gains = List.filled_by(weights.size, i => (F64(weights[i]) - F64(@weights[i])) / F64(total))
+  @steps.push(Step { made_at: now, gains })
   @weights = weights
 }
 
-// Returns the group as a source whose shares are the changes that the newest reports show, and the
-// ones before them didn't. Forgets the steps that they all show in full.
-pub fn Sender.shown_moves(
+// Returns the changes of share that the newest reports show, and the ones before them didn't.
+// Forgets the steps that they all show in full.
+pub fn Sender.take_shown_shifts(
   edit self,
   table: Table,
   fresh: Map<Text, History>,
   meters: [Meter],
   now: Moment,
-) -> Source {
+) -> List<Shift> {
   proved require @weights.size == table.weights.size, meters.size == fresh.size
-  claim every link in result.links { link.server < fresh.size }
+  claim every shift in result { shift.server < fresh.size }
   claim @weights == old @weights
 
-  var moves = Source { demand: @learned_demand, links: [] }
-  moves.is_idle = @activity.is_idle()
-  if @steps.is_empty() { return moves }
-
-  var shown_until = now
+  if @steps.is_empty() { return [] }
+  var shifts = List<Shift>(), shown_until = now
   for i, name in table.servers {
     server = fresh.position(name) else continue
     (before, after) = (meters[server].last, fresh.value_at(server).count())
-    share = @steps.sum(step => {
-      step.shares[i] * (before.part_before(step.made_at) - after.part_before(step.made_at))
+    gain = @steps.sum(step => {
+      step.gains[i] * (before.part_before(step.made_at) - after.part_before(step.made_at))
     })
 
-    if share != 0.0 { moves.links.push(Link { server, share }) }
+    if gain != 0.0 { shifts.push(Shift { server, gain }) }
     shown_until = min(shown_until, after.ended_at - after.period)
   }
 
   @steps.retain(step => shown_until < step.made_at <= now)
-  moves
+  shifts
 }
 
 // `precision` is how much the latest reports say of the demand, compared with a first guess.

@@ -6,12 +6,7 @@ pub data Link { server: Size, share: F64 }
 
 // A group of clients, with its demand in requests per second. Its shares add up to less than 1 if
 // it also sends to servers that are left out.
-pub data Source {
-  demand: F64,
-  links: List<Link>,
-  // Whether its moves have shown that it sends nothing.
-  is_idle: Bool = false,
-}
+pub data Source { demand: F64, links: List<Link> }
 
 // A fit that stops short is continued in the next round.
 const max_passes = 100
@@ -38,7 +33,9 @@ pub fn Source.total_share(self) -> F64 { @links.sum(link => link.share) }
 pub fn Source.most_demand(self, rates: [F64]) -> F64? {
   proved require every link in @links { link.server < rates.size }
 
-  @links.filter(link => link.share > 0.0).map(link => rates[link.server] / link.share).min()
+  @links
+    .filter_map(link => if link.share > 0.0 { rates[link.server] / link.share } else { none })
+    .min()
 }
 
 // What the group would send if all the groups on each of its servers had the same demand.
@@ -106,7 +103,7 @@ pub fn fit_demands(edit sources: List<Source>, handled: [F64]) {
   // A pass only multiplies, so a group that may have started needs a little demand to grow from.
   for edit source in sources {
     nearby = source.links.sum(link => link.share * handled[link.server])
-    source.demand = if source.is_idle { 0.0 } else { max(source.demand, nearby / 1000.0) }
+    source.demand = max(source.demand, nearby / 1000.0)
   }
 
   shares = sources.map(source => source.total_share())
