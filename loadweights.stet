@@ -8,15 +8,12 @@ pub module
 must not panic
 must terminate
 
+import ./src/demands { Demands, count_among, rate_changes }
 import ./src/falls { Condition }
 import ./src/fleet
 import ./src/raises
 import ./src/reports { History, Load }
-import ./src/snapshot {
-  Snapshot, changes_toward, count_among, inferred_sources, rate_changes, typical_cost,
-}
-import ./src/tracker { Tracker }
-import ./src/traffic { Source }
+import ./src/snapshot { Snapshot, typical_cost }
 import ./src/weights { Change, adds_up, wide_sum }
 
 pub type Group = fleet.Group
@@ -81,9 +78,7 @@ pub type Balancer {
   pub readonly tables: List<Table>,
   // A server's history is none until its first report.
   servers: Map<Text, History?>,
-  // Each group's requests per second, as inferred in the last round.
-  demands: Map<Text, F64> = Map(),
-  tracker: Tracker = Tracker(),
+  demands: Demands = Demands(),
   draining: Set<Text> = Set(),
 }
   claim every server in @draining { @servers.has(server) }
@@ -181,22 +176,21 @@ pub fn Balancer.set_fleet(edit self, servers: [Text], groups: [Group], now: Mome
       and @probation(server) == (old self).probation(server)
   }
 
-  claim identical(@tracker, old @tracker)
+  claim identical(@demands.tracker, old @demands.tracker)
   claim every group in groups {
-    identical(@demands.get(group.name), (old @demands).get(group.name))
+    identical(@demands.inferred.get(group.name), (old @demands).inferred.get(group.name))
   }
 
   fleet.validate(servers, groups)
   tables = @refitted_tables(groups, now)
   fresh = @fresh_servers(now)
-  inferred = inferred_sources(fresh, @tables, @demands, @settings.total)
-  changes = rate_changes(fresh, inferred, successors(@tables, tables), @settings.total)
+  inferred = @demands.infer(fresh, @tables, @settings.total).map(source => source.demand)
+  changes = rate_changes(fresh, inferred, @tables, successors(@tables, tables), @settings.total)
   @anticipate(fresh, changes, now)
 
   @tables = tables
   @servers = Map.of(servers, server => (server, @servers.get(server) else none))
-  names = Set.of(groups.map(group => group.name))
-  @demands.retain((name, _) => names.has(name))
+  @demands.keep_only(Set.of(groups.map(group => group.name)))
   @draining.retain(server => @servers.has(server))
 }
 
@@ -444,28 +438,20 @@ pub fn Balancer.rebalance(edit self, now: Moment) -> Round {
 
   fresh = @fresh_servers(now)
   healthy = @healthy_loads(now)
-  inferred = inferred_sources(fresh, @tables, @demands, @settings.total)
-  for at, table in @tables { @demands[table.group] = inferred[at].demand }
-  likely_demands = @tracker.learn(fresh, @tables, inferred, now)
-  active = @without_idle_demands(inferred)
-  var snapshot = Snapshot(
-    healthy,
-    typical_cost(fresh),
-    active,
-    likely_demands,
-    @tables,
-    @settings.total,
-    @settings.least_weight,
-  )
-  @tables = if @servers.any((server, _) => @is_withdrawn(server)) or @has_low_weight() {
+  (total, least_weight) = (@settings.total, @settings.least_weight)
+  known = @demands.update(fresh, @tables, total, now)
+  var snapshot = Snapshot(healthy, typical_cost(fresh), known, @tables, total, least_weight)
+  tables = if @servers.any((server, _) => @is_withdrawn(server)) or @has_low_weight() {
     raised = @after_falls_and_raises(edit snapshot, healthy, now)
     @after_step(raised, snapshot, healthy, now)
   } else {
     @after_step(@tables, snapshot, healthy, now)
   }
 
-  @tracker.note_round(@tables, @settings.total, now)
-  @anticipate(fresh, rate_changes(fresh, active, @tables, @settings.total), now)
+  changes = rate_changes(fresh, known.map(group => group.for_planning()), @tables, tables, total)
+  @demands.note_round(tables, total, now)
+  @tables = tables
+  @anticipate(fresh, changes, now)
 
   limited = imbalances(snapshot, healthy.keys(), @settings.tolerance)
   Round {
@@ -477,18 +463,6 @@ pub fn Balancer.rebalance(edit self, now: Moment) -> Round {
     drained: @drained_servers(),
     stuck: @tables.filter_map(table => if @is_stuck(table, now) { table.group } else { none }),
   }
-}
-
-// The planner leaves a group with no demand alone.
-fn Balancer.without_idle_demands(self, sources: [Source]) -> List<Source> {
-  proved require sources.size == @tables.size
-  claim traffic.have_same_links(sources, result)
-
-  demands = List.filled_by(sources.size, at => {
-    if @tracker.is_idle(@tables[at].group) { 0.0 } else { sources[at].demand }
-  })
-
-  traffic.with_demands(sources, demands)
 }
 
 fn Balancer.has_low_weight(self) -> Bool {
@@ -693,18 +667,8 @@ fn Balancer.after_step(
     adds_up(table.weights, @settings.total) and @allows_step(@tables[at], table, now)
   }
 
-  plan = snapshot.plan(@settings.step_percent, @settings.step_limit)
-  List.filled_by(raised.size, at => {
-    table = raised[at]
-    changes = if @tracker.destination(table.group) is some(goal)
-        and goal.size == table.weights.size {
-      changes_toward(goal, table, healthy, @settings.step_percent)
-    } else {
-      plan[at]
-    }
-
-    @stepped(@tables[at], table, changes, healthy, now)
-  })
+  plan = snapshot.plan(healthy, raised, @settings.step_percent, @settings.step_limit)
+  List.filled_by(raised.size, at => @stepped(@tables[at], raised[at], plan[at], healthy, now))
 }
 
 fn Balancer.fresh_servers(self, now: Moment) -> Map<Text, History> {

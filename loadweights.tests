@@ -280,7 +280,7 @@ fn large_and_small() -> Balancer {
 }
 
 fn Balancer.rounded_demands(self) -> List<(Text, F64)> {
-  @demands.map((group, demand) => (group, demand.round()))
+  @demands.inferred.map((group, demand) => (group, demand.round()))
 }
 
 test "earlier rounds say what each group sends, when the reports no longer do" {

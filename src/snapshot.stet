@@ -1,11 +1,12 @@
 // Turns named servers and whole-number weights into the numbers that a round is planned with, and
 // turns the plan back into whole numbers.
 import ./bottlenecks { Outlook }
+import ./demands { GroupDemand, count_among, sources_of }
 import ./estimator { nearly_full }
 import ./fleet { Table, least_in }
 import ./planner { Leeway, Server, has_one_per_link }
 import ./reports { History, Load }
-import ./traffic { Link, Source, links_fit }
+import ./traffic { Source, links_fit }
 import ./weights { Change, Percent, Total, Weight, max_total }
 
 // This is more than a half, so that a weight whose ideal is between two numbers doesn't flicker.
@@ -19,17 +20,17 @@ pub type Snapshot {
   servers: List<Server>,
   // The same, with the costs that they're named by.
   pub readonly likely_servers: List<Server>,
-  // One for each table, with demands that are safe to plan with.
+  // For each table: what's known of its group, its links with the demand to plan with, and what
+  // limits its changes.
+  demands: List<GroupDemand>,
   pub readonly sources: List<Source>,
-  // The demands that the servers are named by.
-  likely_demands: List<F64>,
   leeways: List<Leeway>,
   // The share of each table that later rounds' falls will free.
   incoming: List<F64>,
   total: Total,
 }
   claim @likely_servers.size == @servers.size and links_fit(@sources, @servers.size)
-  claim @likely_demands.size == @sources.size
+  claim @demands.size == @sources.size
   claim @leeways.size == @sources.size and @incoming.size == @sources.size
 
 // There's a server for each of these, and a link for each place where a table lists one.
@@ -39,61 +40,19 @@ pub spec fn Snapshot.is_of(self, loads: Map<Text, Load>, tables: [Table]) -> Boo
     and every at, source in @sources { source.links.size == count_among(tables[at].servers, loads) }
 }
 
-pub spec fn count_among<T>(servers: [Text], chosen: Map<Text, T>) -> Int {
-  servers.count(server => chosen.has(server))
-}
-
-// A source for each table, linked to its fresh servers, with the demand that their rates suggest.
-pub fn inferred_sources(
-  fresh: Map<Text, History>,
-  tables: [Table],
-  last_demands: Map<Text, F64>,
-  total: Total,
-) -> List<Source> {
-  claim result.size == tables.size and links_fit(result, fresh.size)
-
-  var sources = tables.map(table => Source {
-    demand: last_demands.get(table.group) else 0.0,
-    links: links_of(table, fresh, total),
-  })
-
-  traffic.fit_demands(edit sources, fresh.map((_, history) => history.rate))
-  sources
-}
-
-// The same demands, sent by these tables to these servers.
-fn relinked<T>(
-  sources: [Source],
-  tables: [Table],
-  servers: Map<Text, T>,
-  total: Total,
-) -> List<Source> {
-  proved require sources.size == tables.size
-  claim result.size == tables.size and links_fit(result, servers.size)
-  claim every at, source in result {
-    source.links.size == count_among(tables[at].servers, servers)
-  }
-
-  List.filled_by(tables.size, at => Source {
-    demand: sources[at].demand,
-    links: links_of(tables[at], servers, total),
-  })
-}
-
 // `typical` is the cost that's supposed where a server's own isn't known.
 pub fn Snapshot.new(
   loads: Map<Text, Load>,
   typical: F64,
-  inferred: [Source],
-  likely_demands: [F64],
+  demands: [GroupDemand],
   tables: [Table],
   total: Total,
   least_weight: Weight,
 ) -> Snapshot {
-  proved require inferred.size == tables.size, likely_demands.size == tables.size
+  proved require demands.size == tables.size
   claim result.is_of(loads, tables)
 
-  sources = relinked(inferred, tables, loads, total)
+  sources = sources_of(tables, demands.map(demand => demand.for_planning()), loads, total)
   leeways = tables.map(table => Leeway {
     least_share: F64(least_in(table, least_weight, total)) / F64(total),
   })
@@ -106,7 +65,7 @@ pub fn Snapshot.new(
   likely_servers =
     List.filled_by(loads.size, at => likely_server(servers[at], loads.value_at(at), typical))
   incoming = List.filled(tables.size, 0.0)
-  Snapshot { servers, likely_servers, sources, likely_demands, leeways, incoming, total }
+  Snapshot { servers, likely_servers, demands, sources, leeways, incoming, total }
 }
 
 // Where the servers would settle, with and without the limits on reach.
@@ -114,7 +73,8 @@ pub fn Snapshot.outlook(self) -> Outlook {
   claim result.within_reach.size == @likely_servers.size
   claim result.with_full_reach.size == @likely_servers.size
 
-  bottlenecks.outlook(@likely_servers, traffic.with_demands(@sources, @likely_demands), @incoming)
+  sources = traffic.with_demands(@sources, @demands.map(demand => demand.for_naming()))
+  bottlenecks.outlook(@likely_servers, sources, @incoming)
 }
 
 fn planned_server(load: Load, typical: F64, demand_in_reach: F64, total: Total) -> Server {
@@ -159,19 +119,6 @@ fn likely_server(planned: Server, load: Load, typical: F64) -> Server {
   Server { ..planned, cost }
 }
 
-fn links_of<T>(table: Table, servers: Map<Text, T>, total: Total) -> List<Link> {
-  claim result.size == count_among(table.servers, servers)
-  claim every link in result { link.server < servers.size }
-
-  var links = List<Link>()
-  for at, name in table.servers {
-    server = servers.position(name) else continue
-    links.push(Link { server, share: F64(table.weights[at]) / F64(total) })
-  }
-
-  links
-}
-
 // The mean cost of the requests that are being handled.
 pub fn typical_cost(fresh: Map<Text, History>) -> F64 {
   var load = 0.0, rate = 0.0
@@ -187,17 +134,32 @@ pub fn typical_cost(fresh: Map<Text, History>) -> F64 {
 }
 
 // For each table, the undamped change of weight for each of its links.
-pub fn Snapshot.plan(self, percent: Percent, step_limit: Total) -> List<List<Change>> {
+pub fn Snapshot.plan(
+  self,
+  loads: Map<Text, Load>,
+  tables: [Table],
+  percent: Percent,
+  step_limit: Total,
+) -> List<List<Change>> {
+  proved require @is_of(loads, tables)
   claim has_one_per_link(result, @sources)
 
   damping = F64(percent) / 100.0
   max_shift = min(F64(step_limit) / F64(@total) / damping, 1.0)
   shifts = planner.plan(@servers, @sources, @leeways, max_shift, damping)
-  shifts.map(row => round_together(row.map(shift => shift * F64(@total))))
+  List.filled_by(tables.size, at => {
+    // An idle group takes back the moves that showed it to be idle, or else each trial would leave
+    // its weights further off. The sizes always match, but nothing proves that.
+    if @demands[at] is :idle(some(home)) and home.size == tables[at].weights.size {
+      changes_toward(home, tables[at], loads, percent)
+    } else {
+      round_together(shifts[at].map(shift => shift * F64(@total)))
+    }
+  })
 }
 
 // A plan for one table that takes its weights to a goal, and is large enough to undo the damping.
-pub fn changes_toward(
+fn changes_toward(
   goal: [Int],
   table: Table,
   loads: Map<Text, Load>,
@@ -238,14 +200,14 @@ pub fn Snapshot.advance(edit self, loads: Map<Text, Load>, tables: [Table], inco
   proved require @is_of(loads, tables), incoming.size == tables.size
   claim @is_of(loads, tables)
 
-  sources = relinked(@sources, tables, loads, @total)
+  sources = sources_of(tables, @sources.map(source => source.demand), loads, @total)
   for at, source in sources {
     @incoming[at] = F64(incoming[at]) / F64(@total)
     for i, link in source.links {
       gained = link.share - @sources[at].links[i].share
       @leeways[at].gained.push(gained)
       @servers[link.server].add_rate(source.demand * gained)
-      @likely_servers[link.server].add_rate(@likely_demands[at] * gained)
+      @likely_servers[link.server].add_rate(@demands[at].for_naming() * gained)
     }
   }
 
@@ -271,19 +233,4 @@ fn round_together(numbers: [F64], threshold: F64 = least_change) -> List<Change>
   }
 
   rounded.map(number => number.to_int_clamped(-max_total, max_total))
-}
-
-// How much each fresh server's rate will change when the groups switch to new tables.
-pub fn rate_changes(
-  fresh: Map<Text, History>,
-  inferred: [Source],
-  tables: [Table],
-  total: Total,
-) -> List<F64> {
-  proved require links_fit(inferred, fresh.size), inferred.size == tables.size
-  claim result.size == fresh.size
-
-  before = traffic.arrivals(inferred, fresh.size)
-  after = traffic.arrivals(relinked(inferred, tables, fresh, total), fresh.size)
-  List.filled_by(fresh.size, at => after[at] - before[at])
 }
