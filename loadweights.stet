@@ -9,10 +9,11 @@ must not panic
 must terminate
 
 import ./src/demands { Demands, count_among, rate_changes }
+import ./src/estimator { Load }
 import ./src/falls { Condition }
 import ./src/fleet
 import ./src/raises
-import ./src/reports { History, Load }
+import ./src/reports { History }
 import ./src/snapshot { Snapshot, typical_cost }
 import ./src/weights { Change, adds_up, wide_sum }
 

@@ -9,7 +9,7 @@
 // negative.
 
 // Utilizations that differ by less than this aren't told apart.
-const resolution = 0.002
+pub const resolution = 0.002
 
 // Standard deviations: of a report's utilization until that's been learned, and of the cost's
 // relative change from one report to the next.
@@ -24,7 +24,7 @@ const most_background_drift = 0.5
 const learning_rate = 0.1
 
 // A report this many standard deviations off the line means that the server has changed.
-const surprise = 4.0
+pub const surprise = 4.0
 
 // A change of rate is the traffic's own if the balancer's moves make up less than this part of it.
 const most_steered_share = 1.0 / 3.0
@@ -37,18 +37,6 @@ const least_confidence = 1.5
 // The cost is kept positive: it isn't lowered to where requests would explain less than this share
 // of the utilization, which is too little to measure.
 const least_request_share = 1e-6
-
-// A server that's this busy may be pegged at its maximum, where extra requests seem to be free.
-pub const nearly_full = 0.95
-
-// A reading above this comes from a meter that doesn't stop at full utilization.
-const beyond_full = 1.05
-
-// Requests seem free if they explain less than this share of the utilization.
-pub const pegged_request_share = 0.05
-
-// A server that was pegged has been relieved once it's down to this.
-const relieved = 0.9
 
 // A cost is doubted afresh once this many reports have suggested over twice as much. Noise makes
 // about half of them do that, so each one that doesn't cancels several.
@@ -72,11 +60,11 @@ type EmptyCount = Int where 0 <= it <= empty_reports_to_forget
 pub type Estimator {
   // This is none until the server has handled a request.
   pub readonly cost: F64?,
-  cost_variance: F64,
+  pub readonly cost_variance: F64,
   anchor_rate: F64,
-  anchor_utilization: F64,
+  pub readonly anchor_utilization: F64,
   anchor_variance: F64,
-  noise_variance: F64,
+  pub readonly noise_variance: F64,
   background_drift: F64 = most_background_drift,
   // How far off the line the last report was, in standard deviations.
   last_misfit: F64 = 0.0,
@@ -84,9 +72,6 @@ pub type Estimator {
   confidence: F64 = first_confidence,
   // How far the balancer's own moves have taken the rate from the anchor's.
   steered_rate: F64 = 0.0,
-  // Whether the last reading had stopped at its maximum.
-  pub readonly is_pegged: Bool = false,
-  seemed_free: Bool = false,
   steep_reports: SteepCount = 0,
   empty_reports: EmptyCount = 0,
   // The mean of the last few reports, and what it was when the cost was last checked.
@@ -162,7 +147,6 @@ pub fn Estimator.observe(edit self, rate: F64, utilization: F64) {
     highest = highest_cost(@anchor_rate, @anchor_utilization)
     @cost = (cost + cost_change).clamp(min(cost, least_request_share * highest), highest)
     if rate > 0.0 {
-      @watch_for_relief(cost, highest_cost(rate, utilization))
       is_steep = error.abs() > resolution and error * distance > cost * square(distance)
       @watch_for_underestimate(is_steep, highest_cost(rate, utilization))
     }
@@ -219,33 +203,6 @@ fn Estimator.watch_for_disuse(edit self, rate: F64, utilization: F64) {
   @anchor_variance = @noise_variance
 }
 
-// Whether a reading seems to have stopped at its maximum, going by the line from before any did.
-pub fn seems_pegged(unpegged: Estimator?, rate: F64, utilization: F64) -> Bool {
-  if not (nearly_full <= utilization <= beyond_full) { return false }
-  line = unpegged else return is_full(utilization)
-
-  shortfall = line.utilization_at(rate) - utilization
-  if is_full(utilization) { return shortfall.abs() > resolution }
-
-  // If the server is always nearly full, it's likelier that its requests are cheap.
-  shortfall > surprise * line.noise_variance.sqrt() and line.anchor_utilization < nearly_full
-}
-
-pub fn is_full(utilization: F64) -> Bool { 1.0 - resolution <= utilization <= 1.0 }
-
-pub fn Estimator.mark_pegged(edit self) { @is_pegged = true }
-
-// A server can be pegged without seeming so, if its readings stop at an unusual maximum. What it
-// showed then isn't its cost, and a gradual relief brings no surprise to say so.
-fn Estimator.watch_for_relief(edit self, cost: F64, highest: F64) {
-  if @anchor_utilization >= nearly_full and cost < pegged_request_share * highest {
-    @seemed_free = true
-  } else if @seemed_free and @anchor_utilization < relieved {
-    @seemed_free = false
-    @cost_variance = guess_variance(highest)
-  }
-}
-
 // One false count can leave a cost both far too low and all but certain. The balancer then
 // overshoots, in swings that grow too slowly to be a surprise, and would be learned as noise.
 fn Estimator.watch_for_underestimate(edit self, is_steep: Bool, highest: F64) {
@@ -255,9 +212,12 @@ fn Estimator.watch_for_underestimate(edit self, is_steep: Bool, highest: F64) {
     @steep_reports += 1
   } else {
     @steep_reports = 0
-    @cost_variance = guess_variance(highest)
+    @doubt_cost(highest)
   }
 }
+
+// Makes the cost as doubtful as a first guess of this size.
+pub fn Estimator.doubt_cost(edit self, guess: F64) { @cost_variance = guess_variance(guess) }
 
 // Whether a report this far from the anchor's rate is evidence of the cost. When noise puts the
 // anchor too high, the balancer takes requests away, and the next reports are lower whatever those
@@ -326,7 +286,7 @@ pub fn Estimator.is_unused(self) -> Bool {
 
 // Whether the cost is more than a guess, and no report since has put it in doubt.
 pub fn Estimator.is_cost_measured(self) -> Bool {
-  if @is_unused() or @is_pegged { return false }
+  if @is_unused() { return false }
   @is_cost_precise() and @cost is some(cost) and @suspected_error < cost / 8.0
 }
 
@@ -335,8 +295,29 @@ pub fn Estimator.is_cost_precise(self) -> Bool {
   @cost is some(cost) and square(@confidence) * @cost_variance < square(cost / 4.0)
 }
 
+// What a round needs to know of a server to balance it.
+pub data Load {
+  rate: F64,
+  utilization: F64,
+  cost: F64?,
+  is_unused: Bool,
+  is_cost_precise: Bool,
+  is_cost_measured: Bool,
+}
+
+pub fn Estimator.load_at(self, rate: F64) -> Load {
+  Load {
+    rate,
+    utilization: @utilization_at(rate),
+    cost: @cost,
+    is_unused: @is_unused(),
+    is_cost_precise: @is_cost_precise(),
+    is_cost_measured: @is_cost_measured(),
+  }
+}
+
 // The cost that leaves no background load.
-fn highest_cost(rate: F64, utilization: F64) -> F64 { max(utilization, resolution) / rate }
+pub fn highest_cost(rate: F64, utilization: F64) -> F64 { max(utilization, resolution) / rate }
 
 fn guess_variance(cost: F64) -> F64 { square(cost / 2.0) }
 

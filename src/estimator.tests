@@ -1,18 +1,30 @@
 import random
 
-// Feeds in reports from a server with a known line, at rates from 200 to 400.
+// Rates from 200 to 400, with the utilizations of a server that has a known line.
+pub fn reports_on_line(
+  cost: F64,
+  background: F64,
+  count: Size,
+  noise: F64 = 0.0,
+  seed: u64 = 1,
+) -> List<(F64, F64)> {
+  var rng = random.new(seed)
+  List.filled_by(count, _ => {
+    rate = 200.0 + 200.0 * rng.float()
+    (rate, background + cost * rate + noise * rng.normal())
+  })
+}
+
 fn Estimator.watch(
   edit self,
   cost: F64,
   background: F64,
-  reports: Int,
+  count: Size,
   noise: F64 = 0.0,
   seed: u64 = 1,
 ) {
-  var rng = random.new(seed)
-  for _ in 0..reports {
-    rate = 200.0 + 200.0 * rng.float()
-    @observe(rate, background + cost * rate + noise * rng.normal())
+  for (rate, utilization) in reports_on_line(cost, background, count, noise, seed) {
+    @observe(rate, utilization)
   }
 }
 
@@ -102,39 +114,8 @@ test "a measurement is doubted if the reports then turn out to be noisy" {
   expect not estimator.is_cost_measured()
 }
 
-test "a server that was full but not pegged stays measured as its load falls" {
-  var estimator = Estimator(300.0, 0.8)
-  estimator.watch(0.002, 0.2, 50)
-  for rate in List.filled(20, 400.0) + List.filled(20, 200.0) {
-    estimator.observe(rate, 0.2 + 0.002 * rate)
-    expect estimator.is_cost_measured()
-  }
-}
-
-test "a cost that seemed free at 95% or more is learned again below 90%" {
-  (full, later) = (each(0.94, 0.96), each(0.89, 0.91))
-  var estimator = Estimator(300.0, full)
-  estimator.watch(0.0, full, 50)
-
-  // The load falls too slowly to be a surprise.
-  for n in 1..=300 { estimator.observe(300.0, max(full - 0.0003 * F64(n), later)) }
-  is_doubted = estimator.cost_variance > square(0.001)
-  expect is_doubted == (full >= 0.95 and later < 0.9)
-}
-
 test "requests never cost more than the whole utilization" {
   var estimator = Estimator(100.0, 0.8)
   estimator.observe(100.0, 0.1)
   expect estimator.is_near(0.001, 0.0, 0.002)
-}
-
-test "the cost stays positive and finite, whatever is reported" (picks: List<(u8, u8)>) {
-  rates = [0.0, 1e-12, 1.0, 300.0, 301.0, 1e25]
-  utilizations = [0.0, 1e-300, 0.3, 1.0, 1e6]
-  var estimator = Estimator(0.0, 0.0)
-  for (rate, utilization) in picks {
-    estimator.observe(rates[rate % 6], utilizations[utilization % 5])
-    if estimator.cost is some(cost) { expect cost > 0.0 and cost.is_finite() }
-    expect estimator.background().is_finite()
-  }
 }

@@ -1,5 +1,6 @@
 // Load reports, and what's remembered about a server that has sent some.
-import ./estimator { Estimator, is_full, pegged_request_share, seems_pegged }
+import ./estimator { Load }
+import ./pegging { Fit }
 
 // This is far beyond any real reading, and keeps the estimator's squares finite.
 const max_utilization = 1e6
@@ -104,16 +105,14 @@ pub type History {
   reported_rate: F64,
   pub readonly probation: Probation,
   // This is none if the server has been failing since its first report.
-  estimator: Estimator?,
-  // The estimator as of the last reading that wasn't pegged.
-  unpegged: Estimator? = none,
+  fit: Fit?,
   // The last reported rate, plus the moves that the report doesn't show. Without those, every round
   // until a report showed them would correct the same imbalance again.
   pub readonly rate: F64,
   // Those since the last report's period began.
   moves: List<Move> = [],
 }
-  claim @estimator is not none or @probation > 0
+  claim @fit is not none or @probation > 0
 
 pub fn History.new(first: Report, limit: FailureLimit) -> History {
   claim result.reported_at == first.ended_at and first.takes_probation(0, result.probation, limit)
@@ -121,15 +120,12 @@ pub fn History.new(first: Report, limit: FailureLimit) -> History {
 
   rate = first.rate()
   probation = first.probation_after(0, limit)
-  estimator = if probation > 0 { none } else { Estimator(rate, first.utilization) }
-  unpegged = if is_full(first.utilization) { none } else { estimator }
   History {
     reported_at: first.ended_at,
     period: first.period,
     reported_rate: rate,
     probation,
-    estimator,
-    unpegged,
+    fit: if probation > 0 { none } else { Fit(rate, first.utilization) },
     rate,
   }
 }
@@ -162,29 +158,13 @@ pub fn History.add(edit self, report: Report, limit: FailureLimit, now: Moment) 
   @probation = report.probation_after(@probation, limit)
   if @probation > 0 { return }
 
-  // Pegged readings say that a server is full, and nothing of what requests cost. So they only
-  // count while they last, and the first report after them goes on from the line that came before.
-  is_pegged = seems_pegged(@unpegged, report.rate(), report.utilization)
-  var estimator = report.teach(if is_pegged { @estimator } else { @unpegged }, unseen)
-  if is_pegged {
-    estimator.mark_pegged()
-  } else if not is_full(report.utilization) {
-    @unpegged = estimator
+  if edit @fit is some(fit) {
+    fit.observe(report.rate(), report.utilization, unseen)
+  } else {
+    var first = Fit(report.rate(), report.utilization)
+    first.steer(unseen)
+    @fit = first
   }
-
-  @estimator = estimator
-}
-
-// The estimator judges the report by just the moves that it shows.
-fn Report.teach(self, known: Estimator?, unseen: F64) -> Estimator {
-  var estimator = known else Estimator(@rate(), @utilization)
-  if known is not none {
-    estimator.steer(-unseen)
-    estimator.observe(@rate(), @utilization)
-  }
-
-  estimator.steer(unseen)
-  estimator
 }
 
 // The change comes from inferred demands, so it may take away more than the server had.
@@ -194,28 +174,20 @@ pub fn History.anticipate(edit self, rate_change: F64, now: Moment) {
   rate = max(@rate + rate_change, 0.0)
   if rate == @rate { return }
   @moves.push(Move { made_at: now, rate_change: rate - @rate })
-  if edit @estimator is some(estimator) { estimator.steer(rate - @rate) }
-  if edit @unpegged is some(estimator) { estimator.steer(rate - @rate) }
+  if edit @fit is some(fit) { fit.steer(rate - @rate) }
   @rate = rate
 }
 
 // All is as it was, but for one more move and its effect on the rate.
 pub spec fn History.differs_only_in_traffic(self, before: History) -> Bool {
   identical(self, before)
-    or (identical(self, History {
-      ..before,
-      rate: @rate,
-      moves: @moves,
-      estimator: @estimator,
-      unpegged: @unpegged,
-    })
+    or (identical(self, History { ..before, rate: @rate, moves: @moves, fit: @fit })
       and @moves.size == before.moves.size + 1
       and identical(@moves[..before.moves.size], before.moves[..])
-      and is_only_steered(@estimator, before.estimator)
-      and is_only_steered(@unpegged, before.unpegged))
+      and is_only_steered(@fit, before.fit))
 }
 
-spec fn is_only_steered(after: Estimator?, before: Estimator?) -> Bool {
+spec fn is_only_steered(after: Fit?, before: Fit?) -> Bool {
   match (after, before) {
     (some(steered), some(earlier)) => steered.differs_only_in_steering(earlier)
     (none, none) => true
@@ -223,28 +195,17 @@ spec fn is_only_steered(after: Estimator?, before: Estimator?) -> Bool {
   }
 }
 
-// What a round needs to know of a server to balance it.
-pub data Load { rate: F64, estimator: Estimator }
-
 pub fn History.load(self) -> Load? {
   claim result is not none or @is_failing()
 
-  Load { rate: @rate, estimator: try @estimator }
-}
-
-// A server that's pegged at its maximum seems to handle extra requests for free. So this raises a
-// cost that's next to nothing to what it might be on such a server.
-pub fn Load.cost_if_pegged(self) -> F64? {
-  cost = try @estimator.cost
-  if @rate == 0.0 { return cost }
-  max(cost, pegged_request_share * @estimator.utilization_at(@rate) / @rate)
+  (try @fit).load_at(@rate)
 }
 
 pub fn History.estimate(self) -> Estimate? {
-  estimator = try @estimator
+  fit = try @fit
   Estimate {
-    cost_per_request: estimator.cost,
-    background: estimator.background(),
-    is_measured: estimator.is_cost_measured(),
+    cost_per_request: fit.cost(),
+    background: fit.background(),
+    is_measured: fit.is_cost_measured(),
   }
 }

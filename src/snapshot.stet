@@ -2,10 +2,11 @@
 // turns the plan back into whole numbers.
 import ./bottlenecks { Outlook }
 import ./demands { GroupDemand, count_among, sources_of }
-import ./estimator { nearly_full }
+import ./estimator { Load }
 import ./fleet { Table, least_in }
+import ./pegging
 import ./planner { Leeway, Server, has_one_per_link }
-import ./reports { History, Load }
+import ./reports { History }
 import ./traffic { Source, links_fit }
 import ./weights { Change, Percent, Total, Weight, max_total }
 
@@ -81,9 +82,9 @@ fn planned_server(load: Load, typical: F64, demand_in_reach: F64, total: Total) 
   cost = planning_cost(load, typical, demand_in_reach / F64(total))
 
   // An unused server may be as slow as it last was, so one unit of weight is risked to find out.
-  is_on_trial = load.estimator.is_unused() and load.estimator.cost is some(last) and cost < last
+  is_on_trial = load.is_unused and load.cost is some(last) and cost < last
   Server {
-    utilization: load.estimator.utilization_at(load.rate),
+    utilization: load.utilization,
     cost,
     max_gain: if is_on_trial { 1.0 / F64(total) } else { 1.0 },
   }
@@ -93,25 +94,18 @@ fn planned_server(load: Load, typical: F64, demand_in_reach: F64, total: Total) 
 // load. Its weights would then never move a whole unit, and nothing would correct the guess. So a
 // guess that's above the typical cost is believed only as far as lets them move.
 fn planning_cost(load: Load, typical: F64, rate_per_weight: F64) -> F64 {
-  cost = cautious_cost(load, typical) else return typical
-  is_guess = load.estimator.is_unused() or not load.estimator.is_cost_precise()
+  cost = pegging.cautious_cost(load, typical) else return typical
+  is_guess = load.is_unused or not load.is_cost_precise
   if not is_guess or rate_per_weight == 0.0 { return cost }
   min(cost, max(typical, gap_worth_trying / rate_per_weight))
 }
 
-// A cost that's too low makes steps too large. But a server that has only a few requests isn't
-// pegged by them, so its cost isn't raised above the typical one.
-fn cautious_cost(load: Load, typical: F64) -> F64? {
-  max(try load.estimator.cost, min(try load.cost_if_pegged(), typical))
-}
-
 // A cautious cost would blame limited reach for what's really background load, so a server is named
-// by its fitted one. But one that may be pegged hides its cost, and is supposed to be typical.
+// by its fitted one. That's unless its readings may be hiding the cost.
 fn likely_server(planned: Server, load: Load, typical: F64) -> Server {
-  fitted = load.estimator.cost else return planned
-  may_be_pegged = planned.utilization >= nearly_full and not load.estimator.is_cost_measured()
-  cost = if may_be_pegged {
-    max(planned.cost, min(typical, planned.utilization / load.rate))
+  fitted = load.cost else return planned
+  cost = if pegging.hidden_cost(load, typical) is some(hidden) {
+    max(planned.cost, hidden)
   } else {
     min(planned.cost, fitted)
   }
@@ -124,7 +118,7 @@ pub fn typical_cost(fresh: Map<Text, History>) -> F64 {
   var load = 0.0, rate = 0.0
   for _, history in fresh {
     known = history.load() else continue
-    cost = known.cost_if_pegged() else continue
+    cost = pegging.cost_if_pegged(known) else continue
     load += cost * history.rate
     rate += history.rate
   }
