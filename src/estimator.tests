@@ -29,19 +29,19 @@ fn Estimator.watch(
 }
 
 fn Estimator.is_near(self, cost: F64, background: F64, margin: F64) -> Bool {
-  estimated = @cost else return false
+  estimated = @cost() else return false
   (estimated - cost).abs() * 300.0 < margin and (@background() - background).abs() < margin
 }
 
 test "one report blames everything on requests" {
   estimator = Estimator(100.0, 0.5)
-  expect estimator.cost == 0.005 and estimator.background() == 0.0
+  expect estimator.cost() == 0.005 and estimator.background() == 0.0
   expect not estimator.is_cost_measured()
 }
 
 test "an unused server shows its background, and its first requests show their cost" {
   var estimator = Estimator(0.0, 0.2)
-  expect estimator.cost is none and estimator.background() == 0.2
+  expect estimator.cost() is none and estimator.background() == 0.2
   estimator.observe(300.0, 0.5)
   expect estimator.is_near(0.001, 0.2, 0.002) and estimator.is_cost_measured()
 }

@@ -6,7 +6,8 @@
 //    once the server has been relieved (Line).
 // 3. Meanwhile, a round doesn't trust a cost that may have come from pegged readings (the functions
 //    on a Load, at the end).
-import ./estimator { Estimator, Load, highest_cost, resolution, surprise }
+import ./estimator { Estimator, Load }
+import ./filter { Point, resolution, surprise }
 
 // A server that's this busy may be pegged at its maximum, where extra requests seem to be free.
 const nearly_full = 0.95
@@ -46,14 +47,13 @@ pub fn Fit.observe(edit self, rate: F64, utilization: F64, unseen: F64) {
 // Whether a reading seems to have stopped at its maximum, going by the line from before any did.
 fn Fit.seems_pegged(self, rate: F64, utilization: F64) -> Bool {
   if not (nearly_full <= utilization <= beyond_full) { return false }
-  line = @unpegged else return is_full(utilization)
+  line = @unpegged?.estimator.filter else return is_full(utilization)
 
-  shortfall = line.estimator.utilization_at(rate) - utilization
+  shortfall = line.utilization_at(rate) - utilization
   if is_full(utilization) { return shortfall.abs() > resolution }
 
   // If the server is always nearly full, it's likelier that its requests are cheap.
-  shortfall > surprise * line.estimator.noise_variance.sqrt()
-    and line.estimator.anchor_utilization < nearly_full
+  shortfall > surprise * line.noise.variance.sqrt() and line.anchor.utilization < nearly_full
 }
 
 fn is_full(utilization: F64) -> Bool { 1.0 - resolution <= utilization <= 1.0 }
@@ -67,7 +67,7 @@ pub fn Fit.steer(edit self, rate_change: F64) {
 }
 
 pub spec fn Fit.differs_only_in_steering(self, before: Fit) -> Bool {
-  @is_pegged == before.is_pegged
+  identical(self, Fit { ..before, current: @current, unpegged: @unpegged })
     and @current.differs_only_in_steering(before.current)
     and match (@unpegged, before.unpegged) {
       (some(steered), some(earlier)) => steered.differs_only_in_steering(earlier)
@@ -80,7 +80,7 @@ pub fn Fit.load_at(self, rate: F64) -> Load {
   Load { ..@current.estimator.load_at(rate), is_cost_measured: @is_cost_measured() }
 }
 
-pub fn Fit.cost(self) -> F64? { @current.estimator.cost }
+pub fn Fit.cost(self) -> F64? { @current.estimator.cost() }
 
 pub fn Fit.background(self) -> F64 { @current.estimator.background() }
 
@@ -92,7 +92,8 @@ pub fn Fit.is_cost_measured(self) -> Bool {
 type Line { estimator: Estimator, seemed_free: Bool = false }
 
 spec fn Line.differs_only_in_steering(self, before: Line) -> Bool {
-  @seemed_free == before.seemed_free and @estimator.differs_only_in_steering(before.estimator)
+  identical(self, Line { ..before, estimator: @estimator })
+    and @estimator.differs_only_in_steering(before.estimator)
 }
 
 // The estimator judges a report by just the moves that it shows.
@@ -108,22 +109,22 @@ fn taught(known: Line?, rate: F64, utilization: F64, unseen: F64) -> Line {
 }
 
 fn Line.observe(edit self, rate: F64, utilization: F64) {
-  earlier_cost = @estimator.cost
+  earlier_cost = @estimator.cost()
   @estimator.observe(rate, utilization)
   if rate > 0.0 and earlier_cost is some(cost) {
-    @watch_for_relief(cost, highest_cost(rate, utilization))
+    @watch_for_relief(cost, Point { rate, utilization }.highest_cost())
   }
 }
 
 // A server can be pegged without seeming so, if its readings stop at an unusual maximum. What it
 // showed then isn't its cost, and a gradual relief brings no surprise to say so.
 fn Line.watch_for_relief(edit self, cost: F64, highest: F64) {
-  level = @estimator.anchor_utilization
+  level = @estimator.filter.anchor.utilization
   if level >= nearly_full and cost < pegged_request_share * highest {
     @seemed_free = true
   } else if @seemed_free and level < relieved {
     @seemed_free = false
-    @estimator.doubt_cost(highest)
+    @estimator.filter.doubt_cost(highest)
   }
 }
 

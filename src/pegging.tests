@@ -24,7 +24,7 @@ test "a cost that seemed free at 95% or more is learned again below 90%" {
 
   // The load falls too slowly to be a surprise.
   for n in 1..=300 { line.observe(300.0, max(full - 0.0003 * F64(n), later)) }
-  is_doubted = line.estimator.cost_variance > 0.001 * 0.001
+  is_doubted = line.estimator.filter.cost_variance > 0.001 * 0.001
   expect is_doubted == (full >= 0.95 and later < 0.9)
 }
 
@@ -34,7 +34,7 @@ test "the cost stays positive and finite, whatever is reported" (picks: List<(u8
   var line = Line { estimator: Estimator(0.0, 0.0) }
   for (rate, utilization) in picks {
     line.observe(rates[rate % 6], utilizations[utilization % 5])
-    if line.estimator.cost is some(cost) { expect cost > 0.0 and cost.is_finite() }
+    if line.estimator.cost() is some(cost) { expect cost > 0.0 and cost.is_finite() }
     expect line.estimator.background().is_finite()
   }
 }
