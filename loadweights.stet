@@ -442,11 +442,13 @@ pub fn Balancer.rebalance(edit self, now: Moment) -> Round {
   (total, least_weight) = (@settings.total, @settings.least_weight)
   known = @demands.update(fresh, @tables, total, now)
   var snapshot = Snapshot(healthy, typical_cost(fresh), known, @tables, total, least_weight)
-  tables = if @servers.any((server, _) => @is_withdrawn(server)) or @has_low_weight() {
-    raised = @after_falls_and_raises(edit snapshot, healthy, now)
-    @after_step(raised, snapshot, healthy, now)
+
+  // With nothing to fall or rise, that stage would move nothing, so it's skipped to save its time.
+  tables = if @may_fall_or_rise() {
+    raised = @fall_and_raise_all_tables(edit snapshot, healthy, now)
+    @step_all_tables(raised, snapshot, healthy, now)
   } else {
-    @after_step(@tables, snapshot, healthy, now)
+    @step_all_tables(@tables, snapshot, healthy, now)
   }
 
   changes = rate_changes(fresh, known.map(group => group.for_planning()), @tables, tables, total)
@@ -466,8 +468,9 @@ pub fn Balancer.rebalance(edit self, now: Moment) -> Round {
   }
 }
 
-fn Balancer.has_low_weight(self) -> Bool {
-  @tables.any(table => {
+// Only a withdrawn server's weight falls, and only a weight below the least is raised.
+fn Balancer.may_fall_or_rise(self) -> Bool {
+  @servers.any((server, _) => @is_withdrawn(server)) or @tables.any(table => {
     least = @least_in(table)
     table.weights.any(weight => weight < least)
   })
@@ -599,7 +602,7 @@ spec fn Balancer.are_healthy(self, servers: Map<Text, Load>, now: Moment) -> Boo
 }
 
 // Returns the tables that this round's falls and raises leave, and moves the snapshot on to them.
-fn Balancer.after_falls_and_raises(
+fn Balancer.fall_and_raise_all_tables(
   self,
   edit snapshot: Snapshot,
   healthy: Map<Text, Load>,
@@ -617,7 +620,7 @@ fn Balancer.after_falls_and_raises(
   gains = snapshot.place(freed, @settings.step_percent, limit)
   tables = List.filled_by(@tables.size, at => {
     table = @tables[at]
-    @fallen_and_raised(table, conditions[at], for_each_server(table, gains[at], healthy))
+    @fall_and_raise_one_table(table, conditions[at], for_each_server(table, gains[at], healthy))
   })
 
   incoming = List.filled_by(
@@ -628,7 +631,8 @@ fn Balancer.after_falls_and_raises(
   tables
 }
 
-fn Balancer.fallen_and_raised(
+// `wanted` says which servers should get the weight that the falls free.
+fn Balancer.fall_and_raise_one_table(
   self,
   table: Table,
   conditions: [Condition],
@@ -653,7 +657,7 @@ fn Balancer.fallen_and_raised(
 }
 
 // Takes the damped step from the tables that the falls and raises have left.
-fn Balancer.after_step(
+fn Balancer.step_all_tables(
   self,
   raised: [Table],
   snapshot: Snapshot,
@@ -669,7 +673,10 @@ fn Balancer.after_step(
   }
 
   plan = snapshot.plan(healthy, raised, @settings.step_percent, @settings.step_limit)
-  List.filled_by(raised.size, at => @stepped(@tables[at], raised[at], plan[at], healthy, now))
+  List.filled_by(
+    raised.size,
+    at => @step_one_table(@tables[at], raised[at], plan[at], healthy, now),
+  )
 }
 
 fn Balancer.fresh_servers(self, now: Moment) -> Map<Text, History> {
@@ -696,8 +703,9 @@ fn Balancer.healthy_loads(self, now: Moment) -> Map<Text, Load> {
   healthy
 }
 
+// The step limit counts from `before`, which is the table that the round began with.
 // `changes` has an entry for each of the table's healthy servers.
-fn Balancer.stepped(
+fn Balancer.step_one_table(
   self,
   before: Table,
   raised: Table,
