@@ -206,21 +206,19 @@ pub fn Balancer.rebalance(edit self, now: Moment) -> Round {
   fresh = @fresh_servers(now)
   healthy = @healthy_loads(now)
   (total, least_weight) = (@settings.total, @settings.least_weight)
-  known = @demands.update(fresh, @tables, total, now)
-  var snapshot = Snapshot(healthy, typical_cost(fresh), known, @tables, total, least_weight)
+  survey = @demands.update(fresh, @tables, total, now)
+  var snapshot = Snapshot(healthy, typical_cost(fresh), survey.groups, @tables, total, least_weight)
 
   // With nothing to fall or rise, that stage would move nothing, so it's skipped to save its time.
-  tables = if @may_fall_or_rise() {
+  @tables = if @may_fall_or_rise() {
     raised = @fall_and_raise_all_tables(edit snapshot, healthy, now)
     @step_all_tables(raised, snapshot, healthy, now)
   } else {
     @step_all_tables(@tables, snapshot, healthy, now)
   }
 
-  changes = rate_changes(fresh, known.map(group => group.for_planning()), @tables, tables, total)
-  @demands.note_round(tables, total, now)
-  @tables = tables
-  @anticipate(fresh, changes, now)
+  @demands.note_round(@tables, total, now)
+  @anticipate(fresh, rate_changes(fresh, survey.sources, @tables, total), now)
 
   limited = imbalances(snapshot, healthy.keys(), @settings.tolerance)
   Round {
@@ -302,8 +300,8 @@ pub fn Balancer.set_fleet(edit self, servers: [Text], groups: [Group], now: Mome
   fleet.validate(servers, groups)
   tables = @refitted_tables(groups, now)
   fresh = @fresh_servers(now)
-  inferred = @demands.infer(fresh, @tables, @settings.total).map(source => source.demand)
-  changes = rate_changes(fresh, inferred, @tables, successors(@tables, tables), @settings.total)
+  inferred = @demands.infer(fresh, @tables, @settings.total)
+  changes = rate_changes(fresh, inferred, successors(@tables, tables), @settings.total)
   @anticipate(fresh, changes, now)
 
   @tables = tables

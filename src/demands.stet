@@ -32,6 +32,10 @@ pub fn GroupDemand.for_naming(self) -> F64 {
   }
 }
 
+// What a round knows of each table's group, and its links to the fresh servers, with the demand to
+// plan with.
+pub data Survey { groups: List<GroupDemand>, sources: List<Source> }
+
 // What's carried from round to round.
 pub type Demands {
   // Each group's inferred demand in the last round, which the next one starts from.
@@ -56,23 +60,27 @@ pub fn Demands.infer(
   sources
 }
 
-// Takes in the reports since the last round, and returns what's known of each table's group.
+// Takes in the reports since the last round.
 pub fn Demands.update(
   edit self,
   fresh: Map<Text, History>,
   tables: [Table],
   total: Total,
   now: Moment,
-) -> List<GroupDemand> {
-  claim result.size == tables.size
+) -> Survey {
+  claim result.groups.size == tables.size and result.sources.size == tables.size
+  claim links_fit(result.sources, fresh.size)
 
-  sources = @infer(fresh, tables, total)
+  var sources = @infer(fresh, tables, total)
   for at, table in tables { @inferred[table.group] = sources[at].demand }
   learned = @tracker.learn(fresh, tables, sources, now)
-  List.filled_by(tables.size, at => {
+  groups: List<GroupDemand> = List.filled_by(tables.size, at => {
     if @tracker.is_idle(tables[at].group) { return :idle(@tracker.destination(tables[at].group)) }
     :sending(Estimates { inferred: sources[at].demand, learned: learned[at] })
   })
+
+  for at, edit source in sources { source.demand = groups[at].for_planning() }
+  Survey { groups, sources }
 }
 
 // Notes the tables that a round has made, so that later reports can show what its moves carried.
@@ -88,20 +96,19 @@ pub fn Demands.keep_only(edit self, groups: Set<Text>) {
   @inferred.retain((group, _) => groups.has(group))
 }
 
-// How much each fresh server's rate will change when groups with these demands switch tables.
+// How much each fresh server's rate will change when these sources switch to new tables.
 pub fn rate_changes(
   fresh: Map<Text, History>,
-  demands: [F64],
-  before: [Table],
-  after: [Table],
+  sources: [Source],
+  tables: [Table],
   total: Total,
 ) -> List<F64> {
-  proved require before.size == demands.size, after.size == demands.size
+  proved require links_fit(sources, fresh.size), sources.size == tables.size
   claim result.size == fresh.size
 
-  old_rates = traffic.arrivals(sources_of(before, demands, fresh, total), fresh.size)
-  new_rates = traffic.arrivals(sources_of(after, demands, fresh, total), fresh.size)
-  List.filled_by(fresh.size, at => new_rates[at] - old_rates[at])
+  switched = sources_of(tables, sources.map(source => source.demand), fresh, total)
+  (before, after) = (traffic.arrivals(sources, fresh.size), traffic.arrivals(switched, fresh.size))
+  List.filled_by(fresh.size, at => after[at] - before[at])
 }
 
 // These demands, sent by these tables. Only the chosen servers get links.
