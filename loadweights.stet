@@ -220,13 +220,14 @@ pub fn Balancer.rebalance(edit self, now: Moment) -> Round {
   @demands.note_round(@tables, total, now)
   @anticipate(fresh, rate_changes(fresh, survey.sources, @tables, total), now)
 
+  servers = @servers.keys()
   limited = imbalances(snapshot, healthy.keys(), @settings.tolerance)
   Round {
     tables: @tables,
-    stale: @servers.keys().filter(server => not fresh.has(server)),
+    stale: servers.filter(server => not fresh.has(server)),
     overloaded: limited.filter(server => server.within_reach > server.with_full_reach),
     underloaded: limited.filter(server => server.within_reach < server.with_full_reach),
-    failing: @servers.keys().filter(server => @is_failing(server)),
+    failing: servers.filter(server => @is_failing(server)),
     drained: @drained_servers(),
     stuck: @tables.filter_map(table => if @is_stuck(table, now) { table.group } else { none }),
   }

@@ -32,14 +32,16 @@ pub fn solve(take unknowns: List<Unknown>, equations: [Equation]) -> List<F64> {
       noise_variance = equation.noise * equation.noise
       var gap = equation.total - errors[at], variance = noise_variance
       for term in equation.terms {
-        gap -= term.factor * max(unknowns[term.unknown].value, 0.0)
-        variance += term.factor * term.factor * unknowns[term.unknown].variance
+        unknown = unknowns[term.unknown]
+        gap -= term.factor * max(unknown.value, 0.0)
+        variance += term.factor * term.factor * unknown.variance
       }
 
       pull = gap / variance
       errors[at] += pull * noise_variance
       for term in equation.terms {
-        unknowns[term.unknown].value += pull * term.factor * unknowns[term.unknown].variance
+        edit unknown = unknowns[term.unknown]
+        unknown.value += pull * term.factor * unknown.variance
       }
 
       if gap.abs() > precision * equation.noise { is_settled = false }

@@ -72,6 +72,12 @@ fn Balancer.barred_servers(self, reaches: [Text], now: Moment) -> Set<Text> {
 fn successors(before: [Table], after: [Table]) -> List<Table> {
   claim result.size == before.size
 
-  by_group = Map.of(after, table => (table.group, table))
-  before.map(table => by_group.get(table.group) else table)
+  var positions = Map<Text, Size>()
+  for at, table in after {
+    invariant every _, i in positions { i < at }
+
+    positions[table.group] = at
+  }
+
+  before.map(table => if positions.get(table.group) is some(at) { after[at] } else { table })
 }
