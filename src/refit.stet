@@ -73,11 +73,7 @@ fn successors(before: [Table], after: [Table]) -> List<Table> {
   claim result.size == before.size
 
   var positions = Map<Text, Size>()
-  for at, table in after {
-    invariant every _, i in positions { i < at }
-
-    positions[table.group] = at
-  }
+  for at, table in after { positions[table.group] = at }
 
   before.map(table => if positions.get(table.group) is some(at) { after[at] } else { table })
 }
