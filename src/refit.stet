@@ -73,7 +73,12 @@ fn successors(before: [Table], after: [Table]) -> List<Table> {
   claim result.size == before.size
 
   var positions = Map<Text, Size>()
-  for at, table in after { positions[table.group] = at }
+  for at, table in after {
+    // Without this, an importer's proof needs a long search (slow/importer.sh).
+    invariant every _, i in positions { i < at }
+
+    positions[table.group] = at
+  }
 
   before.map(table => if positions.get(table.group) is some(at) { after[at] } else { table })
 }

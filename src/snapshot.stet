@@ -101,7 +101,7 @@ fn planning_cost(load: Load, typical: F64, rate_per_weight: F64) -> F64 {
 }
 
 // A cautious cost would blame limited reach for what's really background load, so a server is named
-// by its fitted one. That's unless its readings may be hiding the cost.
+// by its fitted one, unless its readings may be hiding that.
 fn likely_server(planned: Server, load: Load, typical: F64) -> Server {
   fitted = load.cost else return planned
   cost = if pegging.hidden_cost(load, typical) is some(hidden) {
